@@ -1,0 +1,140 @@
+// The neighbor's secret policy. It has three articles, and the first that applies decides the day.
+import json { Json }
+import ./poles { Day, Move, ago, latest, toward }
+
+// The page states this limit to the player.
+pub const longest_grudge = 4
+
+// A country this small has a very short year, so any five days in a row include an anniversary.
+pub const shortest_year = 3
+pub const longest_year = 5
+
+pub type YearLength = Int where shortest_year <= it <= longest_year
+pub type Date = Int where 1 <= it <= longest_year
+pub type GrudgeLength = Int where 2 <= it <= longest_grudge
+
+// It falls on day `date`, and on every day that's a whole number of years from that.
+pub data Anniversary { year: YearLength, date: Date, move: Move }
+
+pub type Offense =
+  | raising
+  | looming
+  | showing_up
+  | lowering_twice
+  | holding_twice
+  | changing_course
+  | mimicry
+  | irreverence
+
+pub type Reprisal = escalate | sulk | spite
+
+// It begins on the morning after an offense. Each offense starts a grudge of its own.
+pub data Grudge { offense: Offense, length: GrudgeLength, reprisal: Reprisal }
+
+pub type Habit =
+  | copycat
+  | echo
+  | contrary
+  | level
+  | one_up
+  | trend
+  | patient
+  | steady
+  | restless
+  | flattered
+
+pub data Policy { anniversary: Anniversary, grudge: Grudge, habit: Habit }
+pub Policy is Json
+
+pub type Article = anniversary | grudge | habit
+pub Article is Json
+
+pub data Answer { move: Move, reason: Article }
+
+// Days are numbered from 1.
+pub fn Anniversary.falls_on(self, day_number: Int) -> Bool { day_number % @year == @date % @year }
+
+// Whether the last of these days gave offense.
+pub fn Offense.is_given(self, days: [Day], anniversary: Anniversary?) -> Bool {
+  day = days.last() else return false
+  previous: Move? = if days.size >= 2 { ago(days, 2).ours } else { none }
+  match self {
+    :raising => day.ours == :raise
+    :looming => day.our_height > day.their_height
+    :showing_up => day.our_height + 3 <= day.their_height
+    :lowering_twice => day.ours == :lower and previous == Move.lower
+    :holding_twice => day.ours == :hold and previous == Move.hold
+    :changing_course => day.ours != :hold and previous == day.ours.opposite()
+    :mimicry => day.ours == day.theirs
+    :irreverence => day.ours != :hold and anniversary is some(known) and known.falls_on(days.size)
+  }
+}
+
+// How many more mornings the latest grudge lasts, counting the one after `earlier`.
+pub fn Grudge.days_left(self, earlier: [Day], anniversary: Anniversary?) -> Int {
+  for age in 0..min(@length, earlier.size) {
+    if @offense.is_given(earlier[..earlier.size - age], anniversary) { return @length - age }
+  }
+
+  0
+}
+
+pub fn Reprisal.move(self, earlier: [Day]) -> Move {
+  match self {
+    :escalate => :raise
+    :sulk => :hold
+    :spite => latest(earlier).ours.opposite()
+  }
+}
+
+pub fn Habit.move(self, earlier: [Day]) -> Move {
+  yesterday = latest(earlier)
+  before = ago(earlier, 2)
+  match self {
+    :copycat => yesterday.ours
+    :echo => before.ours
+    :contrary => yesterday.ours.opposite()
+    :level => toward(yesterday.our_height - yesterday.their_height)
+    :one_up => toward(yesterday.our_height + 1 - yesterday.their_height)
+    :trend => toward(yesterday.ours.step + before.ours.step + ago(earlier, 3).ours.step)
+    :patient => if yesterday.ours == :hold { :lower } else { :raise }
+    :steady => if yesterday.ours == before.ours { :lower } else { :raise }
+    :restless => if yesterday.ours != before.ours { :lower } else { :raise }
+    :flattered => if yesterday.ours == yesterday.theirs { :lower } else { :raise }
+  }
+}
+
+pub fn Policy.is_offended(self, days: [Day]) -> Bool {
+  @grudge.offense.is_given(days, @anniversary)
+}
+
+// What the neighbor does on the morning after `earlier`. It's given nothing else, so it can't see
+// that morning's move, and a Day holds no prediction.
+pub fn Policy.answer(self, earlier: [Day]) -> Answer {
+  // No grudge outlasts the stated limit.
+  claim if result.reason == :grudge {
+    any age in 0..longest_grudge {
+      age < earlier.size and @is_offended(earlier[..earlier.size - age])
+    }
+  }
+
+  if @anniversary.falls_on(earlier.size + 1) {
+    Answer { move: @anniversary.move, reason: :anniversary }
+  } else if @grudge.days_left(earlier, @anniversary) > 0 {
+    Answer { move: @grudge.reprisal.move(earlier), reason: :grudge }
+  } else {
+    Answer { move: @habit.move(earlier), reason: :habit }
+  }
+}
+
+pub fn Policy.next_day(self, earlier: [Day], ours: Move) -> Day {
+  latest(earlier).followed_by(ours, @answer(earlier).move)
+}
+
+// However two histories began, the neighbor treats them alike once their last few days agree. The
+// day beyond the limit is there because some offenses take two days to give.
+pub proof fn forgets(policy: Policy, one: [Day], other: [Day]) {
+  require one.size == other.size
+  require every count in 1..=longest_grudge + 1 { ago(one, count) == ago(other, count) }
+  claim policy.answer(one) == policy.answer(other)
+}
