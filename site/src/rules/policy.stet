@@ -2,8 +2,9 @@
 import json { Json }
 import ./poles { Day, Move, ago, latest, toward }
 
-// The page states this limit to the player.
+// The page states these limits to the player.
 pub const longest_grudge = 4
+pub const shortest_grudge = 2
 
 // A country this small has a very short year, so any five days in a row include an anniversary.
 pub const shortest_year = 3
@@ -11,7 +12,7 @@ pub const longest_year = 5
 
 pub type YearLength = Int where shortest_year <= it <= longest_year
 pub type Date = Int where 1 <= it <= longest_year
-pub type GrudgeLength = Int where 2 <= it <= longest_grudge
+pub type GrudgeLength = Int where shortest_grudge <= it <= longest_grudge
 
 // It falls on day `date`, and on every day that's a whole number of years from that.
 pub data Anniversary { year: YearLength, date: Date, move: Move }

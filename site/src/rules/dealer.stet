@@ -1,0 +1,69 @@
+// Deals policies. Chance proposes one, and it's kept only if it makes a fair puzzle.
+import random { Rng }
+import ./history { History, streak_needed }
+import ./poles { Day, Move, latest }
+import ./policy { Anniversary, Grudge, Habit, Offense, Policy, Reprisal }
+import ./survey { Survey }
+
+// Someone who knew the policy could make peace in this many days.
+pub const longest_solution = 14
+
+// There's no reset, so no blunder may leave sensible poles further off than this many days.
+pub const longest_recovery = 30
+
+// One move made every morning has settled into a cycle well before this many days.
+const mindless_days = 60
+
+// Returns a whole game that ends in peace, as evidence that its policy is fit to deal.
+pub fn deal(seed: Int, habit: Habit) -> History {
+  claim result.is_at_peace()
+
+  var rng = random.new(seed)
+  loop {
+    secret = Policy { anniversary: any_anniversary(edit rng), grudge: any_grudge(edit rng), habit }
+    if Move.all.any(move => yields_to_repeating(secret, move)) { continue }
+    survey = Survey(secret, [])
+    route = survey.route() else continue
+    if route.size > longest_solution or not survey.always_recovers_within(longest_recovery) {
+      continue
+    }
+
+    solution = play_knowingly(secret, route)
+    if solution.is_at_peace() { return solution }
+  }
+}
+
+fn any_anniversary(edit rng: Rng) -> Anniversary {
+  year = rng.between(policy.shortest_year, policy.longest_year)
+  Anniversary { year, date: rng.between(1, year), move: pick(edit rng, Move.all) }
+}
+
+fn any_grudge(edit rng: Rng) -> Grudge {
+  Grudge {
+    offense: pick(edit rng, Offense.all),
+    length: rng.between(policy.shortest_grudge, policy.longest_grudge),
+    reprisal: pick(edit rng, Reprisal.all),
+  }
+}
+
+fn pick<T: Copy>(edit rng: Rng, choices: [T]) -> T { choices[rng.below(choices.size)] }
+
+// Whether making one move every morning would bring the poles down, or would draw the same response
+// five times running. Either would let the player win half the game without learning anything.
+fn yields_to_repeating(secret: Policy, move: Move) -> Bool {
+  var days = List<Day>(), alike = 0
+  for _ in 0..mindless_days {
+    day = secret.next_day(days, move)
+    alike = if day.theirs == latest(days).theirs { alike + 1 } else { 1 }
+    if day.is_sensible() or alike == streak_needed { return true }
+    days.push(day)
+  }
+
+  false
+}
+
+fn play_knowingly(secret: Policy, route: [Move]) -> History {
+  var game = History(secret)
+  for move in route { game.play(move, secret.answer(game.days).move) }
+  game
+}
