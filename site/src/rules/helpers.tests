@@ -1,6 +1,8 @@
 // Tests write moves as letters: "r" raises, "h" holds and "l" lowers.
+import ./history { History }
 import ./poles { Day, Move }
 import ./policy { Anniversary, Grudge, Policy }
+import ./posting { Posting, Temper }
 
 // Every fourth day they hold, two lowerings running make them raise for two days, and otherwise
 // they copy yesterday's move.
@@ -33,4 +35,35 @@ pub fn days_under(secret: Policy, ours: [Move]) -> List<Day> {
   var days = List<Day>()
   for move in ours { days.push(secret.next_day(days, move)) }
   days
+}
+
+// On days 3, 7, 11 and so on they lower, two lowerings running make them raise for two days, and
+// otherwise they copy yesterday's move.
+pub const touchy = Policy {
+  ..suspicious,
+  anniversary: Anniversary { year: 4, date: 3, move: :lower },
+}
+
+// Under `touchy`, these moves draw "hlllhlllh", and leave the poles at 3 and 2.
+pub const winning_moves = "lhlhlhlhl"
+
+// A posting under `touchy` in which these moves have been made. Those at the positions of an "x" in
+// `misses` were wrongly predicted, and the rest rightly.
+pub fn posting_after(ours: Str, misses: Str = "", temper: Temper = :candid) -> Posting {
+  solution = played_out(winning_moves)
+  if not solution.is_at_peace() { panic("the solution doesn't make peace") }
+  var made = Posting(:grumbold, temper, solution)
+  for i, move in moves(ours) {
+    response = touchy.answer(made.history.days).move
+    wrong: Move = if response == :raise { :hold } else { :raise }
+    made.play(move, if misses.bytes.get(i) == 'x' { wrong } else { response })
+  }
+
+  made
+}
+
+fn played_out(ours: Str) -> History {
+  var game = History(touchy)
+  for move in moves(ours) { game.play(move, touchy.answer(game.days).move) }
+  game
 }

@@ -1,0 +1,63 @@
+// One tour of duty, at one border.
+import json { Json }
+import ./history { History }
+import ./nations { Nation }
+import ./poles { Move }
+import ./policy { Article }
+
+// How much a neighbor gives away, which sets the difficulty.
+pub type Temper = candid | guarded | inscrutable
+
+// What can be seen over the neighbor's palace, besides the pole.
+pub type Sign = bunting | cloud
+
+pub table sign_of(temper: Temper, reason: Article) -> Sign? {
+  :candid or :guarded | :anniversary => :bunting
+  :candid             | :grudge      => :cloud
+  _                   | _            => none
+}
+
+pub type Posting {
+  pub readonly nation: Nation,
+  pub readonly temper: Temper,
+  pub readonly history: History,
+  pub readonly solution: History,
+}
+  // A peaceful ending is reachable from the start, since here's a game that reaches it.
+  claim @solution.policy == @history.policy and @solution.is_at_peace()
+
+pub Posting is Json
+
+pub fn Posting.new(nation: Nation, temper: Temper, solution: History) -> Posting {
+  proved require solution.is_at_peace()
+  claim result.history.days.is_empty()
+
+  Posting { nation, temper, history: History(solution.policy), solution }
+}
+
+// Peace opens the archives, and then every day's reason can be seen.
+pub fn Posting.openness(self) -> Temper {
+  if @history.is_at_peace() { :candid } else { @temper }
+}
+
+// What was seen on each day so far.
+pub fn Posting.signs(self) -> List<Sign?> {
+  temper = @openness()
+  days = @history.days[..]
+  List.filled_by(days.size, i => sign_of(temper, @history.policy.answer(days[..i]).reason))
+}
+
+// Whether `later` is this posting, with all that has happened in it and perhaps more.
+pub spec fn Posting.leads_to(self, later: Posting) -> Bool {
+  size = @history.days.size
+  later.history.policy == @history.policy
+    and later.history.days.size >= size
+    and later.history.days[..size] == @history.days
+    and later.history.predictions[..size] == @history.predictions
+}
+
+pub fn Posting.play(edit self, move: Move, prediction: Move?) {
+  claim (old self).leads_to(self)
+
+  @history.play(move, prediction)
+}
