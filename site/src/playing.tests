@@ -1,0 +1,27 @@
+// Helpers for the page's tests. They all play against the policy `touchy`.
+import json
+import test_tabs { BrowserTab, css, open_blank_tab, wait }
+import ./rules/career { Career }
+import ./rules/helpers { moves, posting_after }
+import ./rules/posting { Temper }
+import ./words
+
+// Opens the page on a saved game in which these moves have been made.
+pub fn open_after(ours: Str, misses: Str = "", temper: Temper = :candid) -> BrowserTab {
+  tab = open_blank_tab()
+  career = Career(posting_after(ours, misses: misses, temper: temper))
+  tab.store(:local, "career", json.encode(career))
+  tab.visit("/")
+  tab
+}
+
+pub fn play(tab: BrowserTab, ours: Str, predicted: Str = "") {
+  predictions = moves(predicted)
+  for i, move in moves(ours) {
+    if predictions.get(i) is some(prediction) { tab.click("Predict {prediction.name}") }
+    tab.click("{words.order_name(move)} our pole")
+    wait(1s)
+  }
+}
+
+pub fn text_of(tab: BrowserTab, selector: Str) -> Text { tab.texts(css(selector)).join(" | ") }
