@@ -4,6 +4,7 @@
 
 :root {
   --font-heading: "Iowan Old Style", "Palatino Linotype", Palatino, Georgia, "Liberation Serif", serif;
+  --font-size: 15px;
   --radius: 8px;
   --ink: #2f2a26;
   --faded: #73695c;
@@ -17,7 +18,7 @@
   --wrong: #9a4d00;
 }
 
-body { background: var(--parchment); color: var(--ink) }
+html, body { background: var(--parchment); color: var(--ink) }
 
 /* Whatever belongs to one side takes its color from --side. */
 .ours { --side: var(--ours) }
@@ -34,7 +35,7 @@ body { background: var(--parchment); color: var(--ink) }
 }
 
 h1 { margin: 0 auto 0 0; font-size: 1.7rem }
-h2 { margin: 0; font-size: 1.35rem }
+h2 { margin: 0; font-family: var(--font-heading); font-size: 1.35rem }
 h2:focus { outline: none }
 
 main {

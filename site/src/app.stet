@@ -2,6 +2,7 @@
 import ./game
 import ./views/desk { Desk }
 import ./views/gazette { Gazette }
+import ./views/scene { Scene }
 
 view Page() {
   <div class="page light">
@@ -10,6 +11,7 @@ view Page() {
     </header>
     <main>
       <section class="border sheet" aria-label="The border">
+        <Scene posting={game.posting}/>
         <Gazette posting={game.posting}/>
       </section>
       <Desk/>
