@@ -57,6 +57,7 @@ main {
 .gazette { margin: 0; padding: 0.6rem 1.1rem; font-family: var(--font-heading); font-size: 1.08rem }
 
 .arrow { flex: none; width: 0.9em; height: 0.9em; fill: currentColor }
+.sign { flex: none; width: 1.6em; height: 1.2em }
 
 @media (max-width: 60rem) {
   main { grid-template-columns: minmax(0, 1fr) }

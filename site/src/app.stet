@@ -1,5 +1,6 @@
 // The page's frame.
 import ./game
+import ./views/chronicle { Chronicle }
 import ./views/desk { Desk }
 import ./views/gazette { Gazette }
 import ./views/scene { Scene }
@@ -15,6 +16,7 @@ view Page() {
         <Gazette posting={game.posting}/>
       </section>
       <Desk/>
+      <Chronicle id="chronicle" posting={game.posting}/>
     </main>
   </div>
 }

@@ -34,3 +34,7 @@ pub fn report(days: [Day], sign: Sign?, nation: Nation) -> Text {
 
   "We {ours}. {nation.title} {theirs}{circumstance}."
 }
+
+pub fn summary(day: Day) -> Text {
+  "we {past_tense(day.ours)} ({day.our_height}), and they {past_tense(day.theirs)} ({day.their_height})"
+}

@@ -3,7 +3,7 @@ import ../game
 import ../rules/history { streak_needed }
 import ../rules/poles { Move, sensible_height }
 import ../words
-import ./arrow { Arrow }
+import ./symbols { Arrow }
 
 pub view Desk() {
   <section class="desk sheet" aria-label="Your desk">

@@ -1,0 +1,36 @@
+.chart { display: flex; font-size: 12.5px }
+.labels { flex: none }
+.labels text { text-anchor: end }
+svg { display: block; max-width: none }
+text { fill: var(--side, var(--faded)); text-anchor: middle; dominant-baseline: central }
+.labels .ours, .labels .theirs { font-weight: 700 }
+.scale { font-size: 11px }
+
+.strip { position: relative; display: grid; flex: 1; min-width: 0; overflow-x: auto; scrollbar-width: thin }
+.strip > * { grid-area: 1 / 1 }
+.paper { width: 100% }
+.band { fill: #dcebcf }
+.ruling { fill: var(--rule) }
+
+.blank { margin: 3.2rem 1rem 0 4.5rem; color: var(--faded); font-size: 0.95rem; font-style: italic }
+
+.backing { fill: transparent }
+.day:nth-of-type(even) .backing { fill: #2f2a2606 }
+.day[data-sign="bunting"] .backing { fill: #e3ac2c30 }
+.day[data-sign="cloud"] .backing { fill: #4b4c5c22 }
+.day:hover .backing { fill: #27599b22 }
+.today .backing { stroke: var(--faded); stroke-dasharray: 3 3; rx: 6px; scale: 0.94 0.995 }
+.today .date, .unknown { font-weight: 700 }
+.unknown { font-size: 16px }
+
+/* Their line is the wider, so that both show where they run together. */
+.line { fill: none; stroke: var(--side); stroke-width: 1.8; stroke-linejoin: round; pointer-events: none }
+.line.theirs { stroke-width: 4; stroke-opacity: 0.55 }
+.point, .mark { fill: var(--side) }
+.mark { scale: 0.85 }
+
+.mark.predictions { scale: 0.62 }
+.hit { --side: #4a3505 }
+.hit .seal { fill: #f0c24f }
+.miss { --side: #a79c8b }
+.miss .seal { fill: none }

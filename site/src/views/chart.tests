@@ -1,0 +1,52 @@
+import test_tabs { BrowserTab, css }
+import ../playing { open_after, play, text_of }
+
+with test_tabs
+
+// One row's marks from the first day on, as letters, with a dash where there's none.
+fn marks(tab: BrowserTab, row: Str) -> Text {
+  var letters = ""
+  for number in 1..=tab.count(css(".day")) {
+    mark = css("[data-day='{number}'] .mark.{row}")
+    move = if tab.count(mark) == 0 { none } else { tab.attribute(mark, "data-move") }
+    letters.add((move else "-").first_bytes(1))
+  }
+
+  letters
+}
+
+test "an empty chart says what it's for" {
+  tab = open_after("")
+  expect tab.count(css(".day")) == 0 and text_of(tab, ".today .date") == "1"
+  expect tab.is_visible("Every day will be written here, and none can be rubbed out.")
+}
+
+test "each day's moves, prediction and sign are in that day's column" {
+  tab = open_after("llhrhh", misses: "x")
+  play(tab, "r")
+  expect marks(tab, "ours") == "llhrhhr"
+  expect marks(tab, "theirs") == "hllrrhl"
+  expect marks(tab, "predictions") == "rllrrh-"
+  expect tab.count(css("[data-day='1'] .miss")) == 1 and tab.count(css(".hit")) == 5
+  expect text_of(tab, "[data-sign=bunting] .date") == "3 | 7"
+  expect text_of(tab, "[data-sign=cloud] .date") == "4"
+}
+
+test "the lines pass through each day's heights" {
+  tab = open_after("llhr")
+
+  // Our heights are 8 7 6 6 7, and theirs are 8 8 7 6 7. A height h is drawn at 126 - 8h.
+  expect tab.attribute(css(".line.ours"), "points") == "0,62 32,70 64,78 96,78 128,70"
+  expect tab.attribute(css(".line.theirs"), "points") == "0,62 32,62 64,70 96,78 128,70"
+  expect tab.attribute(css("[data-day='1'] .point.ours"), "cy") == "70"
+  expect tab.attribute(css("[data-day='1'] .point.theirs"), "cy") == "62"
+}
+
+test "a long history is all there, and is scrolled to today" {
+  tab = open_after("rhl".repeat(100))
+  play(tab, "h")
+  expect tab.count(css(".day")) == 301
+  strip = tab.bounding_box(css(".strip"))
+  today = tab.bounding_box(css(".today"))
+  expect strip.x < today.x and today.x + today.width <= strip.x + strip.width + 1.0
+}

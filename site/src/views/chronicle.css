@@ -1,0 +1,16 @@
+.chronicle { display: flex; flex-direction: column; gap: 0.5rem; padding: 0.7rem 1.1rem }
+
+header { display: flex; flex-wrap: wrap; align-items: center; justify-content: space-between }
+
+.key {
+  display: flex;
+  flex-wrap: wrap;
+  gap: 0.2rem 1.1rem;
+  margin: 0;
+  padding: 0;
+  color: var(--faded);
+  font-size: 0.82rem;
+}
+
+.key li { display: flex; align-items: center; gap: 0.35rem; margin: 0 }
+.seal { width: 0.9rem; height: 0.9rem; border-radius: 50%; background: #f0c24f }
