@@ -3,7 +3,7 @@ import json
 import test_tabs { BrowserTab, css, open_blank_tab, wait }
 import ./rules/career { Career }
 import ./rules/helpers { moves, posting_after }
-import ./rules/posting { Temper }
+import ./rules/temper { Temper }
 import ./words
 
 // Opens the page on a saved game in which these moves have been made.

@@ -1,7 +1,7 @@
 // The sentences that the page builds from the game.
 import ./rules/nations { Nation }
 import ./rules/poles { Day, Height, Move }
-import ./rules/posting { Sign }
+import ./rules/temper { Sign }
 
 pub table order_name(move: Move) -> Str {
   :raise => "Raise"

@@ -3,7 +3,9 @@ import json { Json }
 import ./dealer
 import ./poles { Move }
 import ./policy { Habit }
-import ./posting { Posting, Temper }
+import ./posting { Posting }
+import ./temper { Temper }
+import ./theory { Theory }
 
 pub type Career { pub readonly treaties: List<Posting>, pub readonly current: Posting }
   claim every past in @treaties { past.history.is_at_peace() }
@@ -21,6 +23,12 @@ pub fn Career.play(edit self, move: Move, prediction: Move?) {
   claim @treaties == old @treaties and (old @current).leads_to(@current)
 
   @current.play(move, prediction)
+}
+
+pub fn Career.revise(edit self, theory: Theory) {
+  claim @treaties == old @treaties and @current.history == old @current.history
+
+  @current.revise(theory)
 }
 
 // Moves on to the next border, whose habit is never that of the last.

@@ -2,7 +2,8 @@
 import ./history { History }
 import ./poles { Day, Move }
 import ./policy { Anniversary, Grudge, Policy }
-import ./posting { Posting, Temper }
+import ./posting { Posting }
+import ./temper { Temper }
 
 // Every fourth day they hold, two lowerings running make them raise for two days, and otherwise
 // they copy yesterday's move.

@@ -3,25 +3,15 @@ import json { Json }
 import ./history { History }
 import ./nations { Nation }
 import ./poles { Move }
-import ./policy { Article }
-
-// How much a neighbor gives away, which sets the difficulty.
-pub type Temper = candid | guarded | inscrutable
-
-// What can be seen over the neighbor's palace, besides the pole.
-pub type Sign = bunting | cloud
-
-pub table sign_of(temper: Temper, reason: Article) -> Sign? {
-  :candid or :guarded | :anniversary => :bunting
-  :candid             | :grudge      => :cloud
-  _                   | _            => none
-}
+import ./temper { Sign, Temper, sign_of }
+import ./theory { Theory, Verdict }
 
 pub type Posting {
   pub readonly nation: Nation,
   pub readonly temper: Temper,
   pub readonly history: History,
   pub readonly solution: History,
+  pub readonly theory: Theory = Theory {},
 }
   // A peaceful ending is reachable from the start, since here's a game that reaches it.
   claim @solution.policy == @history.policy and @solution.is_at_peace()
@@ -47,6 +37,12 @@ pub fn Posting.signs(self) -> List<Sign?> {
   List.filled_by(days.size, i => sign_of(temper, @history.policy.answer(days[..i]).reason))
 }
 
+// How the theory fares on each day so far.
+pub fn Posting.verdicts(self) -> List<Verdict> {
+  (days, signs, temper) = (@history.days[..], @signs(), @openness())
+  List.filled_by(days.size, i => @theory.verdict(days[..i], days[i].theirs, signs[i], temper))
+}
+
 // Whether `later` is this posting, with all that has happened in it and perhaps more.
 pub spec fn Posting.leads_to(self, later: Posting) -> Bool {
   size = @history.days.size
@@ -60,4 +56,10 @@ pub fn Posting.play(edit self, move: Move, prediction: Move?) {
   claim (old self).leads_to(self)
 
   @history.play(move, prediction)
+}
+
+pub fn Posting.revise(edit self, theory: Theory) {
+  claim @history == old @history
+
+  @theory = theory
 }

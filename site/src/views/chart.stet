@@ -1,6 +1,7 @@
 // The whole history as one strip, with a column for each day: the two heights, and then the moves.
 import ../rules/poles { Day, Move, highest, sensible_height }
-import ../rules/posting { Posting, Sign }
+import ../rules/posting { Posting }
+import ../rules/temper { Sign }
 import ../words
 import ./symbols { SignShape, shape }
 

@@ -1,5 +1,6 @@
 // The record of every day at one border.
-import ../rules/posting { Posting, Temper }
+import ../rules/posting { Posting }
+import ../rules/temper { Temper }
 import ./chart { Chart }
 import ./symbols { SignIcon }
 

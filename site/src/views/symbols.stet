@@ -1,6 +1,6 @@
 // The symbols that stand for a move or a sign, wherever it is shown.
 import ../rules/poles { Move }
-import ../rules/posting { Sign }
+import ../rules/temper { Sign }
 
 // Each shape fits in a square of 16 units around the origin.
 pub table shape(move: Move) -> Str {

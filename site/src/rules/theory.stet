@@ -1,0 +1,97 @@
+// The player's guess at a policy, and how it stands up to the record. Nothing here is given the
+// secret, so a verdict tells only what could be worked out from the chronicle.
+import json { Json }
+import ./poles { Day, Move }
+import ./policy {
+  Anniversary, Answer, Article, Date, Grudge, GrudgeLength, Habit, Offense, Policy, Reprisal,
+  YearLength,
+}
+import ./temper { Sign, Temper, sign_of }
+
+// An article counts only once all of its blanks are filled.
+pub data Theory {
+  year: YearLength? = none,
+  date: Date? = none,
+  celebration: Move? = none,
+  offense: Offense? = none,
+  reprisal: Reprisal? = none,
+  length: GrudgeLength? = none,
+  habit: Habit? = none,
+}
+
+pub Theory is Json
+
+// A day is unexplained if the theory misses it, but an unfinished article might be the reason.
+pub type Verdict = fits | clashes | unexplained
+
+pub fn Theory.anniversary(self) -> Anniversary? {
+  Anniversary { year: try @year, date: try @date, move: try @celebration }
+}
+
+pub fn Theory.grudge(self) -> Grudge? {
+  // Nobody can tell who moved on an anniversary without knowing when those are.
+  if @offense == Offense.irreverence and @anniversary() is none { return none }
+  Grudge { offense: try @offense, length: try @length, reprisal: try @reprisal }
+}
+
+pub fn Theory.policy(self) -> Policy? {
+  Policy { anniversary: try @anniversary(), grudge: try @grudge(), habit: try @habit }
+}
+
+pub fn Theory.has(self, article: Article) -> Bool {
+  match article {
+    :anniversary => @anniversary() is not none
+    :grudge => @grudge() is not none
+    :habit => @habit is not none
+  }
+}
+
+// What the first finished article that applies says about the morning after `earlier`.
+pub fn Theory.answer(self, earlier: [Day]) -> Answer? {
+  claim if @policy() is some(whole) { result == whole.answer(earlier) }
+
+  if @anniversary() is some(anniversary) and anniversary.falls_on(earlier.size + 1) {
+    Answer { move: anniversary.move, reason: :anniversary }
+  } else if @grudge() is some(grudge) and grudge.days_left(earlier, @anniversary()) > 0 {
+    Answer { move: grudge.reprisal.move(earlier), reason: :grudge }
+  } else {
+    Answer { move: (try @habit).move(earlier), reason: :habit }
+  }
+}
+
+// Judges the theory by the `response` and the `sign` that followed `earlier`.
+pub fn Theory.verdict(
+  self,
+  earlier: [Day],
+  response: Move,
+  sign: Sign?,
+  temper: Temper,
+) -> Verdict {
+  claim if result == :fits { @answer(earlier)?.move == response }
+  claim if @policy() is not none { result != :unexplained }
+
+  expected = @answer(earlier)
+  if expected is some(answer)
+      and answer.move == response
+      and sign_of(temper, answer.reason) == sign {
+    return :fits
+  }
+
+  // Only an article that comes before the one that applied could have overruled it.
+  rank = if expected is some(answer) { Int(answer.reason) } else { Article.all.size }
+  has_excuse = Article.all.any(
+    article => Int(article) < rank and not @has(article) and sign_of(temper, article) == sign
+  )
+  if has_excuse { :unexplained } else { :clashes }
+}
+
+// The notebook never talks a player out of the truth. If every finished article is right, then no
+// day clashes, however much is still blank or hidden.
+pub proof fn truth_never_clashes(theory: Theory, secret: Policy, earlier: [Day], temper: Temper) {
+  require theory.anniversary() is none or theory.anniversary() == secret.anniversary
+  require theory.grudge() is none or theory.grudge() == secret.grudge
+  require theory.habit is none or theory.habit == secret.habit
+
+  spec real = secret.answer(earlier)
+  claim theory.verdict(earlier, real.move, sign_of(temper, real.reason), temper) != :clashes
+}
