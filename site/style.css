@@ -61,12 +61,15 @@ main {
 
 @media (max-width: 60rem) {
   main { grid-template-columns: minmax(0, 1fr) }
+
+  /* The buttons below mustn't move when the news gets longer. */
+  .gazette { box-sizing: content-box; min-height: 2lh }
 }
 
 @media (max-width: 34rem) {
   .page { padding-inline: 0.5rem }
   h1 { font-size: 1.3rem }
-  .gazette { font-size: 1rem }
+  .gazette { min-height: 3lh; font-size: 1rem }
 }
 
 @media (prefers-reduced-motion: reduce) {

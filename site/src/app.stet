@@ -3,6 +3,7 @@ import ./game
 import ./views/chronicle { Chronicle }
 import ./views/desk { Desk }
 import ./views/gazette { Gazette }
+import ./views/notebook { Notebook }
 import ./views/scene { Scene }
 
 view Page() {
@@ -17,6 +18,7 @@ view Page() {
       </section>
       <Desk/>
       <Chronicle id="chronicle" posting={game.posting}/>
+      <Notebook/>
     </main>
   </div>
 }

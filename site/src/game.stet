@@ -2,6 +2,7 @@
 import storage
 import ./rules/career
 import ./rules/poles { Move }
+import ./rules/theory { Theory }
 
 // This is played only if nothing has been saved yet.
 var fresh_career = career.begin(new_seed())
@@ -39,3 +40,5 @@ pub action order(move: Move) {
   @prediction = none
   await sleep(400ms)
 }
+
+pub fn revise(theory: Theory) { @saved.change(it => it.revise(theory)) }

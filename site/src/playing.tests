@@ -25,3 +25,14 @@ pub fn play(tab: BrowserTab, ours: Str, predicted: Str = "") {
 }
 
 pub fn text_of(tab: BrowserTab, selector: Str) -> Text { tab.texts(css(selector)).join(" | ") }
+
+// Writes the true policy in the notebook.
+pub fn write_theory(tab: BrowserTab) {
+  tab.type("Days between anniversaries", "4")
+  tab.type("Day of an anniversary", "3")
+  tab.type("Move on an anniversary", "lower")
+  tab.type("Offense", "lower two days running")
+  tab.type("Move during a grudge", "raise")
+  tab.type("Length of a grudge", "2")
+  tab.type("Habit", "copy our last move")
+}

@@ -34,3 +34,7 @@ text { fill: var(--side, var(--faded)); text-anchor: middle; dominant-baseline: 
 .hit .seal { fill: #f0c24f }
 .miss { --side: #a79c8b }
 .miss .seal { fill: none }
+
+.verdict { font-size: 15px; font-weight: 700 }
+.fits { --side: var(--right) }
+.clashes { --side: var(--wrong) }

@@ -2,6 +2,7 @@
 import ../rules/poles { Day, Move, highest, sensible_height }
 import ../rules/posting { Posting }
 import ../rules/temper { Sign }
+import ../rules/theory { Verdict }
 import ../words
 import ./symbols { SignShape, shape }
 
@@ -15,6 +16,7 @@ table Row     | label: Str {
   ours        | "We"
   theirs      | "They"
   predictions | "Predicted"
+  theory      | "Theory"
 }
 
 const chart_height = plot_bottom + Row.all.size * row_height
@@ -35,6 +37,7 @@ fn line_through(days: [Day], height_of: fn(Day) -> Int) -> Text {
 pub view Chart(id: HtmlName, posting: Posting) {
   live days = posting.history.days
   live signs = posting.signs()
+  live verdicts = posting.verdicts()
   live is_over = posting.history.is_at_peace()
   live columns = @days.size + if @is_over { 0 } else { 1 }
   live width = x_of(@columns) + column_width / 2
@@ -60,6 +63,7 @@ pub view Chart(id: HtmlName, posting: Posting) {
             day={day}
             sign={@signs[i]}
             prediction={posting.history.predictions[i]}
+            verdict={@verdicts[i]}
           />
         }
       </svg>
@@ -105,7 +109,7 @@ view Backing() {
   <rect class="backing" x={-column_width / 2} width={column_width} height={chart_height}/>
 }
 
-view Column(number: Int, day: Day, sign: Sign?, prediction: Move?) {
+view Column(number: Int, day: Day, sign: Sign?, prediction: Move?, verdict: Verdict) {
   <g class="day" data-day={number} data-sign={sign?.name} transform="translate({x_of(number)} 0)">
     <title>"Day {number}: {words.summary(day)}"</title>
     <Backing/>
@@ -123,7 +127,14 @@ view Column(number: Int, day: Day, sign: Sign?, prediction: Move?) {
         <Mark row={:predictions} move={predicted}/>
       </g>
     }
+    <text class="verdict {verdict.name}" y={Row.theory.middle()}>{tick(verdict)}</text>
   </g>
+}
+
+table tick(verdict: Verdict) -> Str {
+  :fits        => "✓"
+  :clashes     => "✗"
+  :unexplained => "·"
 }
 
 view Mark(row: Row, move: Move) {

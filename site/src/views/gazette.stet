@@ -12,8 +12,7 @@ pub view Gazette(posting: Posting) {
       {words.report(@days, sign, posting.nation)}
     } else {
       <b>"You are Flagmaster of {nations.home}. "</b>
-      "{posting.nation.ruler} of {posting.nation.title} runs that other pole by a secret policy. "
-      "Experiment, and work it out."
+      "{posting.nation.ruler}’s pole follows a secret policy. Experiment, and work it out."
     }
   </p>
 }

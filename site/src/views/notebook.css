@@ -1,0 +1,52 @@
+.notebook {
+  display: flex;
+  flex-direction: column;
+  justify-content: space-between;
+  gap: 0.35rem;
+  padding: 0.7rem 1.25rem;
+}
+
+header { display: flex; align-items: baseline; justify-content: space-between; gap: 0.5rem }
+p { margin: 0 }
+
+.score { font-size: 0.85rem; font-weight: 600; text-align: end }
+.fits { color: var(--right) }
+.clashes { color: var(--wrong) }
+
+.clause { position: relative; padding-left: 0.65rem; border-left: 3px solid var(--rule) }
+.clause.finished { border-color: var(--ours) }
+.clause p { font-size: 0.9rem; line-height: 1.9rem }
+.clause small { display: block; color: var(--wrong); line-height: 1.3 }
+
+h3 {
+  margin: 0;
+  color: var(--faded);
+  font-size: 0.72rem;
+  letter-spacing: 0.08em;
+  text-transform: uppercase;
+}
+
+select {
+  display: inline-block;
+  width: auto;
+  max-width: 100%;
+  min-height: 0;
+  height: 1.65rem;
+  padding: 0 1.15rem 0 0.35rem;
+  border: 0;
+  border-bottom: 1.5px solid var(--ours);
+  border-radius: 4px 4px 0 0;
+  background-color: #27599b12;
+  background-position: right 0.62rem center, right 0.35rem center;
+  background-size: 0.28rem 0.28rem;
+  box-shadow: none;
+  color: var(--ours);
+  font-size: 0.88rem;
+  line-height: 1.6rem;
+  field-sizing: content;
+}
+
+select.unfilled { min-width: 2.7rem; border-bottom-style: dotted }
+
+.forecast { color: var(--faded); font-size: 0.85rem }
+.forecast b { color: var(--theirs) }

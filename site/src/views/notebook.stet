@@ -1,0 +1,155 @@
+// The player's theory, as a policy with blanks to fill in.
+import ../clauses
+import ../game
+import ../rules/poles { Move }
+import ../rules/policy { Article, Date, GrudgeLength, Habit, Offense, Reprisal, YearLength }
+import ../rules/theory { Theory }
+
+const year_lengths: List<YearLength> = [3, 4, 5]
+const dates: List<Date> = [1, 2, 3, 4, 5]
+const grudge_lengths: List<GrudgeLength> = [2, 3, 4]
+
+live theory = game.posting.theory
+
+pub view Notebook() {
+  <section class="notebook sheet" aria-label="Your theory">
+    <header>
+      <h2>"Your theory"</h2>
+      <Score/>
+    </header>
+    <AnniversaryClause/>
+    <GrudgeClause/>
+    <HabitClause/>
+    <Forecast/>
+  </section>
+}
+
+view Score() {
+  live verdicts = game.posting.verdicts()
+  live fitting = @verdicts.count(verdict => verdict == :fits)
+  live clashing = @verdicts.count(verdict => verdict == :clashes)
+
+  <p class="score" role="status">
+    if not @verdicts.is_empty() and Article.all.any(article => @theory.has(article)) {
+      <span class="fits">"Fits {@fitting} of {@verdicts.size.with_noun("day", "days")}"</span>
+      if @clashing > 0 { <span class="clashes">", clashes with {@clashing}"</span> }
+    }
+  </p>
+}
+
+view AnniversaryClause() {
+  <Clause article={:anniversary}>
+    "Every "
+    <Blank
+      label="Days between anniversaries"
+      choices={year_lengths}
+      wording={clauses.number}
+      chosen={@theory.year}
+      on.choose={game.revise(Theory { ..@theory, year: value })}
+    />
+    " days, including day "
+    <Blank
+      label="Day of an anniversary"
+      choices={dates}
+      wording={clauses.number}
+      chosen={@theory.date}
+      on.choose={game.revise(Theory { ..@theory, date: value })}
+    />
+    ", they "
+    <Blank
+      label="Move on an anniversary"
+      choices={Move.all}
+      wording={clauses.celebration}
+      chosen={@theory.celebration}
+      on.choose={game.revise(Theory { ..@theory, celebration: value })}
+    />
+  </Clause>
+}
+
+view GrudgeClause() {
+  <Clause article={:grudge}>
+    "After we "
+    <Blank
+      label="Offense"
+      choices={Offense.all}
+      wording={clauses.offense}
+      chosen={@theory.offense}
+      on.choose={game.revise(Theory { ..@theory, offense: value })}
+    />
+    <br/>
+    "they "
+    <Blank
+      label="Move during a grudge"
+      choices={Reprisal.all}
+      wording={clauses.reprisal}
+      chosen={@theory.reprisal}
+      on.choose={game.revise(Theory { ..@theory, reprisal: value })}
+    />
+    " for the next "
+    <Blank
+      label="Length of a grudge"
+      choices={grudge_lengths}
+      wording={clauses.number}
+      chosen={@theory.length}
+      on.choose={game.revise(Theory { ..@theory, length: value })}
+    />
+    " days"
+    if @theory.offense == Offense.irreverence and not @theory.has(:anniversary) {
+      <small>"This counts once the anniversary is filled in."</small>
+    }
+  </Clause>
+}
+
+view HabitClause() {
+  <Clause article={:habit}>
+    "Otherwise they "
+    <Blank
+      label="Habit"
+      choices={Habit.all}
+      wording={clauses.habit}
+      chosen={@theory.habit}
+      on.choose={game.revise(Theory { ..@theory, habit: value })}
+    />
+  </Clause>
+}
+
+view Clause(article: Article, children: view()) {
+  <div class="clause" class.finished={@theory.has(article)}>
+    <h3>{clauses.heading(article)}</h3>
+    <p>children()</p>
+  </div>
+}
+
+view Blank<T: Equal + Copy + Owned>(
+  label: Str,
+  choices: [T],
+  wording: fn(T) -> Text,
+  chosen: T?,
+  on.choose: T?,
+) {
+  live position = choices.find_where(choice => chosen == choice) else -1
+
+  <select
+    aria-label={label}
+    class.unfilled={chosen is none}
+    value={@position}
+    on.change={on.choose(choices.get(value))}
+  >
+    <option value="-1">"…"</option>
+    for i, choice in choices key i { <option value="{i}">{wording(choice)}</option> }
+  </select>
+}
+
+view Forecast() {
+  <p class="forecast">
+    if @theory.answer(game.history.days) is some(answer) {
+      "By its {answer.reason.name}, this theory says they’ll "
+      <b>{answer.move.name}</b>
+      " today."
+    } else if Article.all.any(article => @theory.has(article)) {
+      "This theory says nothing about today yet."
+    } else {
+      "They follow the first article that applies. Fill one in, and it’s checked against the chronicle."
+    }
+  </p>
+}

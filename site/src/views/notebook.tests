@@ -1,0 +1,44 @@
+import test_tabs { BrowserTab, css }
+import ../playing { open_after, play, text_of, write_theory }
+
+with test_tabs
+
+fn ticks(tab: BrowserTab) -> Text { tab.texts(css(".verdict")).join("") }
+
+test "the blanks offer every number that a policy can have" {
+  expect year_lengths == List.filled_by(20, n => n).filter_map(n => YearLength.of(n))
+  expect dates == List.filled_by(20, n => n).filter_map(n => Date.of(n))
+  expect grudge_lengths == List.filled_by(20, n => n).filter_map(n => GrudgeLength.of(n))
+}
+
+test "a theory is checked against each day as it's written, and can be rubbed out" {
+  tab = open_after("llhrhhr")
+  tab.type("Habit", "copy our move of two days ago")
+  expect ticks(tab) == "✓✗··✗✗·" and text_of(tab, ".score") == "Fits 1 of 7 days, clashes with 3"
+  tab.type("Habit", "copy our last move")
+  expect ticks(tab) == "✓✓··✓✓·" and text_of(tab, ".score") == "Fits 4 of 7 days"
+  tab.type("Habit", "…")
+  expect ticks(tab) == "·······" and text_of(tab, ".score") == ""
+}
+
+test "the true theory fits every day, forecasts the next, and outlasts a reload" {
+  tab = open_after("llhrhhr")
+  write_theory(tab)
+  tab.reload()
+  expect text_of(tab, ".score") == "Fits 7 of 7 days"
+  expect text_of(tab, ".forecast") == "By its habit, this theory says they’ll raise today."
+  play(tab, "ll")
+  expect text_of(tab, ".forecast") == "By its grudge, this theory says they’ll raise today."
+  play(tab, "h")
+  expect text_of(tab, ".forecast") == "By its anniversary, this theory says they’ll lower today."
+}
+
+test "a half-filled article doesn't count" {
+  tab = open_after("llh")
+  tab.type("Days between anniversaries", "4")
+  tab.type("Day of an anniversary", "3")
+  expect ticks(tab) == "···" and tab.count(css(".finished")) == 0
+  tab.type("Move on an anniversary", "lower")
+  expect ticks(tab) == "··✓" and tab.count(css(".finished")) == 1
+  expect text_of(tab, ".forecast") == "This theory says nothing about today yet."
+}
