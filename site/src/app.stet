@@ -1,4 +1,5 @@
 // The page's frame.
+import widgets/dialog
 import ./game
 import ./views/chronicle { Chronicle }
 import ./views/desk { Desk }
@@ -20,5 +21,6 @@ view Page() {
       <Chronicle id="chronicle" posting={game.posting}/>
       <Notebook/>
     </main>
+    <dialog.ConfirmDialog/>
   </div>
 }

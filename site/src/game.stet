@@ -1,7 +1,9 @@
 // The game in progress, which is saved after every change.
 import storage
+import widgets/dialog
 import ./rules/career
 import ./rules/poles { Move }
+import ./rules/policy { Article }
 import ./rules/theory { Theory }
 
 // This is played only if nothing has been saved yet.
@@ -42,3 +44,19 @@ pub action order(move: Move) {
 }
 
 pub fn revise(theory: Theory) { @saved.change(it => it.revise(theory)) }
+
+pub action send_spy(article: Article) {
+  skip if running
+
+  border = @saved.value.treaties.size
+  is_sure = await dialog.confirm(
+    "Send a spy for their {article.name}?",
+    detail: "You’ll learn that article exactly, but the treaty will record that you stole it.",
+    accept: "Send the spy",
+  )
+
+  // Another tab may have moved on to the next border while the question was open.
+  if is_sure {
+    @saved.change(it => if it.treaties.size == border { it.steal(article) })
+  }
+}

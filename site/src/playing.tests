@@ -36,3 +36,8 @@ pub fn write_theory(tab: BrowserTab) {
   tab.type("Length of a grudge", "2")
   tab.type("Habit", "copy our last move")
 }
+
+pub fn steal(tab: BrowserTab, article: Str) {
+  tab.click("Spy on their {article}")
+  tab.click("Send the spy")
+}

@@ -2,7 +2,7 @@
 import json { Json }
 import ./dealer
 import ./poles { Move }
-import ./policy { Habit }
+import ./policy { Article, Habit }
 import ./posting { Posting }
 import ./temper { Temper }
 import ./theory { Theory }
@@ -29,6 +29,12 @@ pub fn Career.revise(edit self, theory: Theory) {
   claim @treaties == old @treaties and @current.history == old @current.history
 
   @current.revise(theory)
+}
+
+pub fn Career.steal(edit self, article: Article) {
+  claim @treaties == old @treaties and @current.history == old @current.history
+
+  @current.steal(article)
 }
 
 // Moves on to the next border, whose habit is never that of the last.

@@ -28,3 +28,16 @@ test "after peace comes a new neighbor with a new habit, and the old history is 
   expect career.current.history.policy.habit != :copycat
   expect json.try_decode<Career>(json.encode(career)) == career
 }
+
+test "an article is stolen once, can't be overwritten, and can't be stolen after peace" {
+  var career = Career(posting_after("r"))
+  career.steal(:habit)
+  career.steal(:habit)
+  career.revise(Theory { habit: :echo, year: 5 })
+  expect career.current.stolen == [:habit]
+  expect career.current.theory == Theory { habit: :copycat, year: 5 }
+
+  var finished = Career(posting_after(winning_moves))
+  finished.steal(:grudge)
+  expect finished.current.stolen.is_empty()
+}

@@ -3,6 +3,7 @@ import json { Json }
 import ./history { History }
 import ./nations { Nation }
 import ./poles { Move }
+import ./policy { Article }
 import ./temper { Sign, Temper, sign_of }
 import ./theory { Theory, Verdict }
 
@@ -12,6 +13,7 @@ pub type Posting {
   pub readonly history: History,
   pub readonly solution: History,
   pub readonly theory: Theory = Theory {},
+  pub readonly stolen: List<Article> = [],
 }
   // A peaceful ending is reachable from the start, since here's a game that reaches it.
   claim @solution.policy == @history.policy and @solution.is_at_peace()
@@ -58,8 +60,19 @@ pub fn Posting.play(edit self, move: Move, prediction: Move?) {
   @history.play(move, prediction)
 }
 
+// What a spy has brought back can't be overwritten.
 pub fn Posting.revise(edit self, theory: Theory) {
   claim @history == old @history
 
   @theory = theory
+  for article in @stolen { @theory.copy_from(@history.policy, article) }
+}
+
+// A spy copies one article into the notebook. The treaty will mention it, and is never amended.
+pub fn Posting.steal(edit self, article: Article) {
+  claim @history == old @history
+
+  if @stolen.has(article) or @history.is_at_peace() { return }
+  @stolen.push(article)
+  @theory.copy_from(@history.policy, article)
 }

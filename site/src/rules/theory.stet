@@ -1,5 +1,5 @@
-// The player's guess at a policy, and how it stands up to the record. Nothing here is given the
-// secret, so a verdict tells only what could be worked out from the chronicle.
+// The player's guess at a policy, and how it stands up to the record. A verdict isn't given the
+// secret, so it tells only what could be worked out from the chronicle.
 import json { Json }
 import ./poles { Day, Move }
 import ./policy {
@@ -43,6 +43,23 @@ pub fn Theory.has(self, article: Article) -> Bool {
     :anniversary => @anniversary() is not none
     :grudge => @grudge() is not none
     :habit => @habit is not none
+  }
+}
+
+// Writes in one article as the secret has it, and leaves the others alone.
+pub fn Theory.copy_from(edit self, secret: Policy, article: Article) {
+  match article {
+    :anniversary => {
+      @year = secret.anniversary.year
+      @date = secret.anniversary.date
+      @celebration = secret.anniversary.move
+    }
+    :grudge => {
+      @offense = secret.grudge.offense
+      @reprisal = secret.grudge.reprisal
+      @length = secret.grudge.length
+    }
+    :habit => @habit = secret.habit
   }
 }
 

@@ -18,6 +18,11 @@ p { margin: 0 }
 .clause p { font-size: 0.9rem; line-height: 1.9rem }
 .clause small { display: block; color: var(--wrong); line-height: 1.3 }
 
+.clause .quoted { padding-block: 0.2rem; color: var(--theirs); line-height: 1.4 }
+
+.spy { position: absolute; top: -0.15rem; right: 0; gap: 0.25rem; color: var(--faded); font-size: 0.8rem }
+.stolen { color: var(--theirs); font-weight: 700; rotate: -4deg }
+
 h3 {
   margin: 0;
   color: var(--faded);

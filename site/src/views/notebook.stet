@@ -1,4 +1,5 @@
 // The player's theory, as a policy with blanks to fill in.
+import icons { Icon }
 import ../clauses
 import ../game
 import ../rules/poles { Move }
@@ -94,9 +95,6 @@ view GrudgeClause() {
       on.choose={game.revise(Theory { ..@theory, length: value })}
     />
     " days"
-    if @theory.offense == Offense.irreverence and not @theory.has(:anniversary) {
-      <small>"This counts once the anniversary is filled in."</small>
-    }
   </Clause>
 }
 
@@ -116,7 +114,25 @@ view HabitClause() {
 view Clause(article: Article, children: view()) {
   <div class="clause" class.finished={@theory.has(article)}>
     <h3>{clauses.heading(article)}</h3>
-    <p>children()</p>
+    if game.posting.stolen.has(article) {
+      <span class="spy stolen">"Stolen"</span>
+      <p class="quoted">{clauses.sentence(game.history.policy, article)}</p>
+    } else {
+      <button
+        class="spy link"
+        aria-label="Spy on their {article.name}"
+        on.click={game.send_spy(article)}
+      >
+        <Icon name={icons.binoculars}/>
+        "Spy"
+      </button>
+      <p>children()</p>
+    }
+    if article == :grudge
+        and @theory.offense == Offense.irreverence
+        and not @theory.has(:anniversary) {
+      <small>"This counts once the anniversary is filled in."</small>
+    }
   </div>
 }
 

@@ -1,5 +1,5 @@
 import test_tabs { BrowserTab, css }
-import ../playing { open_after, play, text_of, write_theory }
+import ../playing { open_after, play, steal, text_of, write_theory }
 
 with test_tabs
 
@@ -41,4 +41,27 @@ test "a half-filled article doesn't count" {
   tab.type("Move on an anniversary", "lower")
   expect ticks(tab) == "··✓" and tab.count(css(".finished")) == 1
   expect text_of(tab, ".forecast") == "This theory says nothing about today yet."
+}
+
+test "a spy brings back one article, in place of a wrong guess" {
+  tab = open_after("llhrhhr")
+  tab.type("Habit", "reverse our last move")
+  steal(tab, "habit")
+  expect text_of(tab, ".quoted") == "Otherwise they copy our last move."
+  expect ticks(tab) == "✓✓··✓✓·"
+  steal(tab, "grudge")
+  steal(tab, "anniversary")
+  expect tab.texts(css(".quoted")) == [
+    "Every 4 days, including day 3, they lower.",
+    "After we lower two days running, they raise for the next 2 days.",
+    "Otherwise they copy our last move.",
+  ]
+  expect ticks(tab) == "✓✓✓✓✓✓✓"
+}
+
+test "a spy who's called off reveals nothing" {
+  tab = open_after("llh")
+  tab.click("Spy on their habit")
+  tab.press("escape")
+  expect tab.count(css(".quoted")) == 0 and ticks(tab) == "···"
 }
