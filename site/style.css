@@ -38,6 +38,17 @@ h1 { margin: 0 auto 0 0; font-size: 1.7rem }
 h2 { margin: 0; font-family: var(--font-heading); font-size: 1.35rem }
 h2:focus { outline: none }
 
+h3 {
+  margin: 0;
+  color: var(--faded);
+  font-size: 0.72rem;
+  letter-spacing: 0.08em;
+  text-transform: uppercase;
+}
+
+dialog { background: var(--paper); color: var(--ink) }
+dialog > h2 { margin-bottom: 0.9rem }
+
 main {
   display: grid;
   grid-template-columns: minmax(0, 1fr) 26.5rem;

@@ -6,6 +6,7 @@ import ./views/desk { Desk }
 import ./views/gazette { Gazette }
 import ./views/notebook { Notebook }
 import ./views/scene { Scene }
+import ./views/treaty { Declassified, Treaty }
 
 view Page() {
   <div class="page light">
@@ -17,9 +18,9 @@ view Page() {
         <Scene posting={game.posting}/>
         <Gazette posting={game.posting}/>
       </section>
-      <Desk/>
+      if game.is_at_peace { <Treaty/> } else { <Desk/> }
       <Chronicle id="chronicle" posting={game.posting}/>
-      <Notebook/>
+      if game.is_at_peace { <Declassified posting={game.posting}/> } else { <Notebook/> }
     </main>
     <dialog.ConfirmDialog/>
   </div>

@@ -4,6 +4,7 @@ import widgets/dialog
 import ./rules/career
 import ./rules/poles { Move }
 import ./rules/policy { Article }
+import ./rules/temper { Temper }
 import ./rules/theory { Theory }
 
 // This is played only if nothing has been saved yet.
@@ -59,4 +60,13 @@ pub action send_spy(article: Article) {
   if is_sure {
     @saved.change(it => if it.treaties.size == border { it.steal(article) })
   }
+}
+
+pub action move_on(temper: Temper) {
+  skip if running
+
+  seed = new_seed()
+  @saved.change(it => it.move_on(temper, seed))
+  await next_draw()
+  Window.focus("morning")
 }

@@ -30,6 +30,14 @@ pub fn History.is_foreseen(self, index: Int) -> Bool {
   @predictions[index] == @days[index].theirs
 }
 
+pub fn History.count_predicted(self) -> Int {
+  @predictions.count(prediction => prediction is not none)
+}
+
+pub fn History.count_foreseen(self) -> Int {
+  List.filled_by(@days.size, i => @is_foreseen(i)).count(is_right => is_right)
+}
+
 // How many predictions in a row were right, counting back from the latest day.
 pub fn History.streak(self) -> Int {
   claim 0 <= result <= @days.size

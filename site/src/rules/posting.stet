@@ -39,6 +39,13 @@ pub fn Posting.signs(self) -> List<Sign?> {
   List.filled_by(days.size, i => sign_of(temper, @history.policy.answer(days[..i]).reason))
 }
 
+// Whether each day gave offense, as far as we've been told. That's secret until there's peace.
+pub fn Posting.known_offenses(self) -> List<Bool> {
+  is_told = @history.is_at_peace()
+  days = @history.days[..]
+  List.filled_by(days.size, i => is_told and @history.policy.is_offended(days[..i + 1]))
+}
+
 // How the theory fares on each day so far.
 pub fn Posting.verdicts(self) -> List<Verdict> {
   (days, signs, temper) = (@history.days[..], @signs(), @openness())

@@ -28,6 +28,7 @@ text { fill: var(--side, var(--faded)); text-anchor: middle; dominant-baseline: 
 .line.theirs { stroke-width: 4; stroke-opacity: 0.55 }
 .point, .mark { fill: var(--side) }
 .mark { scale: 0.85 }
+.offense { fill: none; stroke: var(--theirs); stroke-width: 1.5 }
 
 .mark.predictions { scale: 0.62 }
 .hit { --side: #4a3505 }

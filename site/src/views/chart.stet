@@ -38,6 +38,7 @@ pub view Chart(id: HtmlName, posting: Posting) {
   live days = posting.history.days
   live signs = posting.signs()
   live verdicts = posting.verdicts()
+  live offenses = posting.known_offenses()
   live is_over = posting.history.is_at_peace()
   live columns = @days.size + if @is_over { 0 } else { 1 }
   live width = x_of(@columns) + column_width / 2
@@ -64,6 +65,7 @@ pub view Chart(id: HtmlName, posting: Posting) {
             sign={@signs[i]}
             prediction={posting.history.predictions[i]}
             verdict={@verdicts[i]}
+            gave_offense={@offenses[i]}
           />
         }
       </svg>
@@ -109,7 +111,14 @@ view Backing() {
   <rect class="backing" x={-column_width / 2} width={column_width} height={chart_height}/>
 }
 
-view Column(number: Int, day: Day, sign: Sign?, prediction: Move?, verdict: Verdict) {
+view Column(
+  number: Int,
+  day: Day,
+  sign: Sign?,
+  prediction: Move?,
+  verdict: Verdict,
+  gave_offense: Bool,
+) {
   <g class="day" data-day={number} data-sign={sign?.name} transform="translate({x_of(number)} 0)">
     <title>"Day {number}: {words.summary(day)}"</title>
     <Backing/>
@@ -119,6 +128,7 @@ view Column(number: Int, day: Day, sign: Sign?, prediction: Move?, verdict: Verd
     if sign is some(seen) {
       <g transform="translate(0 {Row.signs.middle()})"><SignShape sign={seen}/></g>
     }
+    if gave_offense { <circle class="offense" cy={Row.ours.middle()} r="10"/> }
     <Mark row={:ours} move={day.ours}/>
     <Mark row={:theirs} move={day.theirs}/>
     if prediction is some(predicted) {

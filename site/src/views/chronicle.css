@@ -13,4 +13,6 @@ header { display: flex; flex-wrap: wrap; align-items: center; justify-content: s
 }
 
 .key li { display: flex; align-items: center; gap: 0.35rem; margin: 0 }
-.seal { width: 0.9rem; height: 0.9rem; border-radius: 50%; background: #f0c24f }
+.seal, .ring { width: 0.9rem; height: 0.9rem; border-radius: 50% }
+.seal { background: #f0c24f }
+.ring { border: 1.5px solid var(--theirs) }

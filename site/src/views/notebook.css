@@ -23,14 +23,6 @@ p { margin: 0 }
 .spy { position: absolute; top: -0.15rem; right: 0; gap: 0.25rem; color: var(--faded); font-size: 0.8rem }
 .stolen { color: var(--theirs); font-weight: 700; rotate: -4deg }
 
-h3 {
-  margin: 0;
-  color: var(--faded);
-  font-size: 0.72rem;
-  letter-spacing: 0.08em;
-  text-transform: uppercase;
-}
-
 select {
   display: inline-block;
   width: auto;

@@ -1,0 +1,83 @@
+// The end of a posting: the treaty, the policy that was secret, and the choice of what comes next.
+import widgets/dialog
+import ../clauses
+import ../game
+import ../rules/policy { Article }
+import ../rules/posting { Posting }
+import ../rules/temper { Temper }
+import ./flagpole { Flag, HomeFlag }
+
+pub view Treaty() {
+  var is_choosing = false
+
+  <section class="treaty sheet">
+    <svg class="flags" viewBox="-84 -8 168 66" aria-hidden="true">
+      <g transform="translate(-12 0) scale(-1 1) rotate(10)"><HomeFlag/></g>
+      <g transform="translate(12 0) rotate(10)"><Flag nation={game.posting.nation}/></g>
+      <path d="M -13 -4 L 3 58 M 13 -4 L -3 58" stroke="#8d8070" stroke-width="3"/>
+    </svg>
+    <h2 tabindex="-1" autofocus>"Peace with {game.posting.nation.title}"</h2>
+    <Terms posting={game.posting}/>
+    <button class="primary" on.click={@is_choosing = true}>"On to the next border"</button>
+    if @is_choosing { <NextBorder on.close={@is_choosing = false}/> }
+  </section>
+}
+
+table honor(articles_stolen: Int) -> Str {
+  0    => "You are awarded the Order of the Modest Flag, for work done without a single spy."
+  1    => "You are awarded a firm handshake. The one stolen article is not mentioned at dinner."
+  else => "You are awarded a long look. Their filing cabinet is returned, with apologies."
+}
+
+pub view Terms(posting: Posting) {
+  <dl class="terms">
+    <div><dt>"Days taken"</dt><dd>{posting.history.days.size}</dd></div>
+    <div><dt>"Fewest possible"</dt><dd>{posting.solution.days.size}</dd></div>
+    <div>
+      <dt>"Predicted rightly"</dt>
+      <dd>"{posting.history.count_foreseen()} of {posting.history.count_predicted()}"</dd>
+    </div>
+    <div><dt>"Articles stolen"</dt><dd>{posting.stolen.size}</dd></div>
+  </dl>
+  <p class="honor">{honor(posting.stolen.size)}</p>
+}
+
+pub view Declassified(posting: Posting) {
+  <section class="declassified sheet">
+    <header>
+      <h2>"Their policy"</h2>
+      <span class="stamp">"Declassified"</span>
+    </header>
+    for article in Article.all {
+      <div>
+        <h3>{clauses.heading(article)}</h3>
+        <p>{clauses.sentence(posting.history.policy, article)}</p>
+      </div>
+    }
+  </section>
+}
+
+table describe(temper: Temper) -> (Str, Str) {
+  :candid      => ("Candid", "You’ll see their anniversaries and their grudges.")
+  :guarded     => ("Guarded", "You’ll see their anniversaries, but not their grudges.")
+  :inscrutable => ("Inscrutable", "You’ll see nothing but their pole.")
+}
+
+view NextBorder(on.close) {
+  live nation = game.posting.nation.next()
+
+  <dialog.Dialog aria-label="The next border" on.close={on.close()}>
+    <h2>"Trouble with {@nation.title}"</h2>
+    <p>"{@nation.ruler} has a tall pole, and a new secret policy. How much do they give away?"</p>
+    <div class="tempers">
+      for temper in Temper.all {
+        (name, detail) = describe(temper)
+        <button aria-label={name} on.click={game.move_on(temper)}>
+          <b>{name}</b>
+          <span>{detail}</span>
+        </button>
+      }
+    </div>
+    <button class="ghost" on.click={on.close()}>"Not yet"</button>
+  </dialog.Dialog>
+}

@@ -1,0 +1,56 @@
+import test_tabs { css, open_tab }
+import ../playing { open_after, play, steal, text_of }
+import ../rules/helpers { winning_moves }
+
+with test_tabs
+
+test "a whole game ends in a treaty that reports it" {
+  tab = open_after("", temper: :guarded)
+  steal(tab, "habit")
+
+  // The first prediction is wrong, and the next five are right.
+  play(tab, "rlhllh", predicted: "rrlhlr")
+  expect tab.is_visible("Five in a row. Talks are open!")
+
+  // Their pole goes 8 9 8 8 7 8, and then 7 6 6 5 4.
+  play(tab, "lhlhl")
+  expect text_of(tab, ".heights") == "3 and 4" and tab.count(css(".treaty")) == 0
+  play(tab, "h")
+  expect tab.is_visible("Peace with Grumbold") and tab.count(css(".desk")) == 0
+  expect text_of(tab, ".terms dd") == "12 | 9 | 5 of 6 | 1"
+  expect text_of(tab, ".honor").contains("The one stolen article")
+  expect tab.count(css(".declassified p")) == 3 and tab.count(css(".rainbow")) == 1
+
+  // The grudge that was hidden now shows, and so does its cause.
+  expect text_of(tab, "[data-sign=cloud] .date") == "6"
+  expect text_of(tab, ".day:has(.offense) .date") == "5"
+}
+
+test "low poles alone don't make peace, and offenses stay secret until it's made" {
+  tab = open_after(winning_moves + "ll", misses: "xxxxxxxxxxx")
+  expect text_of(tab, ".heights") == "1 and 1" and tab.count(css(".treaty")) == 0
+  expect tab.count(css(".offense")) == 0
+}
+
+test "the next border starts a new history, with the temper that was chosen" {
+  tab = open_after(winning_moves)
+  tab.click("On to the next border")
+  tab.click("Not yet")
+  expect tab.is_visible("Peace with Grumbold")
+  tab.click("On to the next border")
+  tab.click("Guarded")
+  expect tab.is_visible("Morning of day 1") and tab.is_focused(css("#morning"))
+  expect tab.is_visible("Upper Snood has sealed its order. What is it?")
+  expect tab.is_visible("This neighbor hides its grudges.") and tab.count(css(".day")) == 0
+}
+
+test "a spy who's approved after another tab has moved on steals nothing there" {
+  one = open_after(winning_moves[..8])
+  other = open_tab("/")
+  other.click("Spy on their habit")
+  play(one, "l")
+  one.click("On to the next border")
+  one.click("Candid")
+  if other.is_visible("Send the spy") { other.click("Send the spy") }
+  expect one.is_visible("Morning of day 1") and one.count(css(".quoted")) == 0
+}
