@@ -13,6 +13,7 @@ var fresh_career = career.begin(new_seed())
 // A prediction is about one morning, so it's dropped if another tab has moved on.
 live saved = storage.slot("career", @fresh_career, on.outside_change: @prediction = none)
 
+pub live treaties = @saved.value.treaties
 pub live posting = @saved.value.current
 pub live history = @posting.history
 pub live today = @history.days.size + 1
@@ -49,7 +50,7 @@ pub fn revise(theory: Theory) { @saved.change(it => it.revise(theory)) }
 pub action send_spy(article: Article) {
   skip if running
 
-  border = @saved.value.treaties.size
+  border = @treaties.size
   is_sure = await dialog.confirm(
     "Send a spy for their {article.name}?",
     detail: "You’ll learn that article exactly, but the treaty will record that you stole it.",
