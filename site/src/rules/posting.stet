@@ -2,7 +2,7 @@
 import json { Json }
 import ./history { History }
 import ./nations { Nation }
-import ./poles { Move }
+import ./poles { Day, Move }
 import ./policy { Article }
 import ./temper { Sign, Temper, sign_of }
 import ./theory { Theory, Verdict }
@@ -39,17 +39,30 @@ pub fn Posting.signs(self) -> List<Sign?> {
   List.filled_by(days.size, i => sign_of(temper, @history.policy.answer(days[..i]).reason))
 }
 
-// Whether each day gave offense, as far as we've been told. That's secret until there's peace.
-pub fn Posting.known_offenses(self) -> List<Bool> {
-  is_told = @history.is_at_peace()
-  days = @history.days[..]
-  List.filled_by(days.size, i => is_told and @history.policy.is_offended(days[..i + 1]))
+// All that the player may know about one day. Whether it gave offense is secret until there's
+// peace.
+pub data Entry {
+  key number: Int,
+  day: Day,
+  our_last: Move,
+  prediction: Move?,
+  sign: Sign?,
+  verdict: Verdict,
+  is_known_offense: Bool,
 }
 
-// How the theory fares on each day so far.
-pub fn Posting.verdicts(self) -> List<Verdict> {
+pub fn Posting.entries(self) -> List<Entry> {
   (days, signs, temper) = (@history.days[..], @signs(), @openness())
-  List.filled_by(days.size, i => @theory.verdict(days[..i], days[i].theirs, signs[i], temper))
+  is_over = @history.is_at_peace()
+  List.filled_by(days.size, i => Entry {
+    number: i + 1,
+    day: days[i],
+    our_last: poles.latest(days[..i]).ours,
+    prediction: @history.predictions[i],
+    sign: signs[i],
+    verdict: @theory.verdict(days[..i], days[i].theirs, signs[i], temper),
+    is_known_offense: is_over and @history.policy.is_offended(days[..i + 1]),
+  })
 }
 
 // Whether `later` is this posting, with all that has happened in it and perhaps more.

@@ -7,7 +7,7 @@ const right_grudge = Theory { offense: :lowering_twice, reprisal: :escalate, len
 fn verdicts(theory: Theory, temper: Temper = :candid) -> Text {
   var posting = posting_after("llhrhhr", temper: temper)
   posting.revise(theory)
-  marks = posting.verdicts().map(verdict => match verdict {
+  marks = posting.entries().map(entry => match entry.verdict {
     :fits => "+"
     :clashes => "x"
     :unexplained => "."

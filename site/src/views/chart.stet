@@ -1,7 +1,6 @@
 // The whole history as one strip, with a column for each day: the two heights, and then the moves.
 import ../rules/poles { Day, Move, highest, sensible_height }
-import ../rules/posting { Posting }
-import ../rules/temper { Sign }
+import ../rules/posting { Entry, Posting }
 import ../rules/theory { Verdict }
 import ../words
 import ./symbols { SignShape, shape }
@@ -36,9 +35,6 @@ fn line_through(days: [Day], height_of: fn(Day) -> Int) -> Text {
 
 pub view Chart(id: HtmlName, posting: Posting) {
   live days = posting.history.days
-  live signs = posting.signs()
-  live verdicts = posting.verdicts()
-  live offenses = posting.known_offenses()
   live is_over = posting.history.is_at_peace()
   live columns = @days.size + if @is_over { 0 } else { 1 }
   live width = x_of(@columns) + column_width / 2
@@ -58,16 +54,7 @@ pub view Chart(id: HtmlName, posting: Posting) {
         <polyline class="line theirs" points={line_through(@days, day => day.their_height)}/>
         <polyline class="line ours" points={line_through(@days, day => day.our_height)}/>
         if not @is_over { <Today number={@columns}/> }
-        for i, day in @days key i {
-          <Column
-            number={i + 1}
-            day={day}
-            sign={@signs[i]}
-            prediction={posting.history.predictions[i]}
-            verdict={@verdicts[i]}
-            gave_offense={@offenses[i]}
-          />
-        }
+        for entry in posting.entries() { <Column entry={entry}/> }
       </svg>
       if @days.is_empty() {
         <p class="blank">"Every day will be written here, and none can be rubbed out."</p>
@@ -111,14 +98,9 @@ view Backing() {
   <rect class="backing" x={-column_width / 2} width={column_width} height={chart_height}/>
 }
 
-view Column(
-  number: Int,
-  day: Day,
-  sign: Sign?,
-  prediction: Move?,
-  verdict: Verdict,
-  gave_offense: Bool,
-) {
+view Column(entry: Entry) {
+  Entry { number, day, prediction, sign, verdict, is_known_offense, .. } = entry
+
   <g class="day" data-day={number} data-sign={sign?.name} transform="translate({x_of(number)} 0)">
     <title>"Day {number}: {words.summary(day)}"</title>
     <Backing/>
@@ -128,7 +110,7 @@ view Column(
     if sign is some(seen) {
       <g transform="translate(0 {Row.signs.middle()})"><SignShape sign={seen}/></g>
     }
-    if gave_offense { <circle class="offense" cy={Row.ours.middle()} r="10"/> }
+    if is_known_offense { <circle class="offense" cy={Row.ours.middle()} r="10"/> }
     <Mark row={:ours} move={day.ours}/>
     <Mark row={:theirs} move={day.theirs}/>
     if prediction is some(predicted) {

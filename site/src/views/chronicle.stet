@@ -1,14 +1,41 @@
 // The record of every day at one border.
+import widgets/tabs
 import ../rules/posting { Posting }
 import ../rules/temper { Temper }
 import ./chart { Chart }
+import ./ledger { Ledger }
 import ./symbols { SignIcon }
 
+table Form | title: Str {
+  chart    | "Chart"
+  ledger   | "Ledger"
+}
+
 pub view Chronicle(id: HtmlName, posting: Posting) {
+  var form = Form.chart
+
   <section class="chronicle sheet">
-    <header><h2>"The chronicle"</h2></header>
-    <Chart id={id} posting={posting}/>
-    <Key temper={posting.openness()} shows_offenses={posting.history.is_at_peace()}/>
+    <header>
+      <h2>"The chronicle"</h2>
+      <tabs.Tabs
+        id={id}
+        aria-label="Form of the chronicle"
+        items={Form.all}
+        selected={@form}
+        on.select={@form = value}
+      >
+        view label(form) { {form.title} }
+      </tabs.Tabs>
+    </header>
+    <tabs.Panel id={id} class="record">
+      match @form {
+        :chart => {
+          <Chart id="{id}-strip" posting={posting}/>
+          <Key temper={posting.openness()} shows_offenses={posting.history.is_at_peace()}/>
+        }
+        :ledger => <Ledger entries={posting.entries()}/>
+      }
+    </tabs.Panel>
   </section>
 }
 

@@ -20,7 +20,17 @@ p { margin: 0 }
 
 .clause .quoted { padding-block: 0.2rem; color: var(--theirs); line-height: 1.4 }
 
-.spy { position: absolute; top: -0.15rem; right: 0; gap: 0.25rem; color: var(--faded); font-size: 0.8rem }
+.spy {
+  position: absolute;
+  top: -0.15rem;
+  right: 0;
+  display: flex;
+  align-items: center;
+  gap: 0.25rem;
+  color: var(--faded);
+  font-size: 0.8rem;
+}
+
 .stolen { color: var(--theirs); font-weight: 700; rotate: -4deg }
 
 select {
@@ -34,8 +44,8 @@ select {
   border-bottom: 1.5px solid var(--ours);
   border-radius: 4px 4px 0 0;
   background-color: #27599b12;
-  background-position: right 0.62rem center, right 0.35rem center;
-  background-size: 0.28rem 0.28rem;
+  background-position: right 10px center, right 5px center;
+  background-size: 5px 5px;
   box-shadow: none;
   color: var(--ours);
   font-size: 0.88rem;

@@ -26,7 +26,7 @@ pub view Notebook() {
 }
 
 view Score() {
-  live verdicts = game.posting.verdicts()
+  live verdicts = game.posting.entries().map(entry => entry.verdict)
   live fitting = @verdicts.count(verdict => verdict == :fits)
   live clashing = @verdicts.count(verdict => verdict == :clashes)
 

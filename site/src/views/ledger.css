@@ -1,0 +1,9 @@
+.ledger {
+  --background: var(--paper);
+  display: grid;
+  grid-template-columns: minmax(0, 1fr);
+  gap: 0.3rem;
+  font-size: 0.85rem;
+}
+
+.ledger :global(:is(th, td)) { height: auto; padding-block: 0.15rem; white-space: nowrap }

@@ -1,0 +1,70 @@
+// The history as a table, for sorting and filtering, and for those who can't see the chart.
+import fields
+import extra/data_table { column }
+import ../rules/posting { Entry }
+import ../words
+
+data Line {
+  day: Int,
+  seen: Text,
+  our_last: Text,
+  ours: Text,
+  theirs: Text,
+  our_height: Int,
+  their_height: Int,
+  predicted: Text,
+  theory: Text,
+}
+
+Line is fields.Fields
+
+fn line_for(entry: Entry) -> Line {
+  Line {
+    day: entry.number,
+    seen: match entry.sign {
+      some(:bunting) => "anniversary"
+      some(:cloud) => "grudge"
+      none => "nothing"
+    },
+    our_last: words.past_tense(entry.our_last),
+    ours: words.past_tense(entry.day.ours),
+    theirs: words.past_tense(entry.day.theirs),
+    our_height: entry.day.our_height,
+    their_height: entry.day.their_height,
+    predicted: entry.prediction?.name else "",
+    theory: entry.verdict.name,
+  }
+}
+
+pub view Ledger(entries: [Entry]) {
+  live columns = [
+    column("day", "Day", width: 68, numeric: true),
+    column("seen", "Seen", filter: true, width: 124),
+    column("our_last", "Our last move", filter: true, width: 136),
+    column("theirs", "They", filter: true, width: 86),
+    column("ours", "We", width: 86),
+    column("our_height", "Ours", width: 74, numeric: true),
+    column("their_height", "Theirs", width: 84, numeric: true),
+    column("predicted", "Predicted", width: 104),
+    column("theory", "Theory", width: 104),
+  ]
+
+  live lines = entries.map(line_for)
+  live table =
+    data_table.table(@lines, line => "{line.day}", @columns, default_sort: "-day", is_paged: false)
+
+  <div class="ledger">
+    <div class="row">
+      for filtered in @columns.filter(it => it.filter) key filtered.field {
+        <data_table.Filter table={@table} field={filtered.field}/>
+      }
+    </div>
+    <data_table.Table
+      table={@table}
+      label="Every day"
+      empty="No days yet."
+      cards={false}
+      style.max-height="14.2rem"
+    />
+  </div>
+}

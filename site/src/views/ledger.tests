@@ -1,0 +1,24 @@
+import test_tabs { css }
+import ../playing { open_after, play, text_of }
+
+with test_tabs
+
+test "the ledger lists each day, newest first" {
+  tab = open_after("llhr", misses: "x")
+  tab.type("Habit", "copy our move of two days ago")
+  tab.click("Ledger")
+  expect tab.texts(css("tbody td")).chunks(9).map(cells => cells.join(" ")) == [
+    "4 grudge held raised raised 7 7 raise unexplained",
+    "3 anniversary lowered lowered held 6 6 lower unexplained",
+    "2 nothing lowered lowered lowered 6 7 lower clashes",
+    "1 nothing held held lowered 7 8 raise fits",
+  ]
+}
+
+test "an empty ledger says so, and then follows the game" {
+  tab = open_after("")
+  tab.click("Ledger")
+  expect tab.is_visible("No days yet.")
+  play(tab, "r", predicted: "h")
+  expect text_of(tab, "tbody td:first-child") == "1"
+}
