@@ -7,6 +7,7 @@ import ./views/chronicle { Chronicle }
 import ./views/desk { Desk }
 import ./views/gazette { Gazette }
 import ./views/notebook { Notebook }
+import ./views/planner { Planner }
 import ./views/scene { Scene }
 import ./views/treaty { Declassified, Treaty }
 
@@ -29,7 +30,9 @@ view Page() {
         <Gazette posting={game.posting}/>
       </section>
       if game.is_at_peace { <Treaty/> } else { <Desk/> }
-      <Chronicle id="chronicle" posting={game.posting}/>
+      <Chronicle id="chronicle" posting={game.posting} prospects={game.prospects}>
+        if not game.is_at_peace { <Planner/> }
+      </Chronicle>
       if game.is_at_peace { <Declassified posting={game.posting}/> } else { <Notebook/> }
     </main>
     if @shows_archive {

@@ -2,16 +2,18 @@
 import storage
 import widgets/dialog
 import ./rules/career
+import ./rules/plan
 import ./rules/poles { Move }
 import ./rules/policy { Article }
+import ./rules/survey { Survey }
 import ./rules/temper { Temper }
 import ./rules/theory { Theory }
 
 // This is played only if nothing has been saved yet.
 var fresh_career = career.begin(new_seed())
 
-// A prediction is about one morning, so it's dropped if another tab has moved on.
-live saved = storage.slot("career", @fresh_career, on.outside_change: @prediction = none)
+// A prediction and a plan start from one morning, so they're dropped if another tab changes things.
+live saved = storage.slot("career", @fresh_career, on.outside_change: clear_desk())
 
 pub live treaties = @saved.value.treaties
 pub live posting = @saved.value.current
@@ -24,6 +26,18 @@ pub var prediction: Move? = none
 
 // Whether the player has just tried to move without the prediction that's needed.
 pub var was_reminded = false
+
+var pencilled: List<Move> = []
+pub live prospects = plan.rehearse(@pencilled, @posting.theory, @history.days)
+
+// The last resort is open only to a player who has nothing left to find out.
+pub live can_ask_for_route = @are_talks_open and @posting.stolen.size == Article.all.size
+
+fn clear_desk() {
+  @prediction = none
+  @was_reminded = false
+  @pencilled = []
+}
 
 fn new_seed() -> Size { Random.below(1_000_000_000) }
 
@@ -42,10 +56,20 @@ pub action order(move: Move) {
   predicted = @prediction
   @saved.change(it => it.play(move, predicted))
   @prediction = none
+  @pencilled = if @is_at_peace { [] } else { plan.rest_after(@pencilled, move) }
   await sleep(400ms)
 }
 
 pub fn revise(theory: Theory) { @saved.change(it => it.revise(theory)) }
+
+pub fn pencil_in(move: Move) { @pencilled.push(move) }
+
+pub fn erase() { _ = @pencilled.pop() }
+
+pub fn ask_for_route() {
+  route = Survey(@history.policy, @history.days).route()
+  @pencilled = route else panic("a policy was dealt that leaves no way down")
+}
 
 pub action send_spy(article: Article) {
   skip if running

@@ -24,8 +24,9 @@ text { fill: var(--side, var(--faded)); text-anchor: middle; dominant-baseline: 
 .unknown { font-size: 16px }
 
 /* Their line is the wider, so that both show where they run together. */
-.line { fill: none; stroke: var(--side); stroke-width: 1.8; stroke-linejoin: round; pointer-events: none }
-.line.theirs { stroke-width: 4; stroke-opacity: 0.55 }
+polyline { fill: none; stroke: var(--side); stroke-width: 1.8; stroke-linejoin: round; pointer-events: none }
+polyline.theirs { stroke-width: 4; stroke-opacity: 0.55 }
+.sketch polyline { stroke-dasharray: 4 3; opacity: 0.7 }
 .point, .mark { fill: var(--side) }
 .mark { scale: 0.85 }
 .offense { fill: none; stroke: var(--theirs); stroke-width: 1.5 }
@@ -39,3 +40,7 @@ text { fill: var(--side, var(--faded)); text-anchor: middle; dominant-baseline: 
 .verdict { font-size: 15px; font-weight: 700 }
 .fits { --side: var(--right) }
 .clashes { --side: var(--wrong) }
+
+.prospect { opacity: 0.75 }
+.prospect .date { font-style: italic }
+.prospect .mark, .prospect .point { fill: var(--paper); stroke: var(--side); stroke-width: 1.5 }

@@ -1,6 +1,8 @@
 // The whole history as one strip, with a column for each day: the two heights, and then the moves.
+import ../rules/plan { Prospect }
 import ../rules/poles { Day, Move, highest, sensible_height }
 import ../rules/posting { Entry, Posting }
+import ../rules/temper { Sign, sign_of }
 import ../rules/theory { Verdict }
 import ../words
 import ./symbols { SignShape, shape }
@@ -27,16 +29,15 @@ fn y_of(height: Int) -> Int { plot_bottom - height * step_size }
 
 fn Row.middle(self) -> Int { plot_bottom + Int(self) * row_height + row_height / 2 }
 
-fn line_through(days: [Day], height_of: fn(Day) -> Int) -> Text {
-  List
-    .filled_by(days.size + 1, n => "{x_of(n)},{y_of(height_of(poles.latest(days[..n])))}")
-    .join(" ")
+// A line through one height for each day, from the day with the number `first`.
+fn line_through(first: Int, heights: [Int]) -> Text {
+  List.filled_by(heights.size, i => "{x_of(first + i)},{y_of(heights[i])}").join(" ")
 }
 
-pub view Chart(id: HtmlName, posting: Posting) {
+pub view Chart(id: HtmlName, posting: Posting, prospects: [Prospect]) {
   live days = posting.history.days
   live is_over = posting.history.is_at_peace()
-  live columns = @days.size + if @is_over { 0 } else { 1 }
+  live columns = @days.size + if @is_over { 0 } else { max(prospects.size, 1) }
   live width = x_of(@columns) + column_width / 2
 
   task keep_latest_in_view {
@@ -51,12 +52,17 @@ pub view Chart(id: HtmlName, posting: Posting) {
     <div class="strip" id={id} tabindex="0" role="group" aria-label="Chart of every day">
       <Paper/>
       <svg class="days" width={@width} height={chart_height} aria-hidden="true">
-        <polyline class="line theirs" points={line_through(@days, day => day.their_height)}/>
-        <polyline class="line ours" points={line_through(@days, day => day.our_height)}/>
-        if not @is_over { <Today number={@columns}/> }
+        <g class="line"><Lines first={0} start={poles.latest([])} days={@days}/></g>
+        <g class="sketch">
+          <Lines first={@days.size} start={poles.latest(@days)} days={prospects.map(it => it.day)}/>
+        </g>
+        if not @is_over {
+          <Today number={@days.size + 1} is_blank={prospects.is_empty()}/>
+        }
         for entry in posting.entries() { <Column entry={entry}/> }
+        for prospect in prospects { <PencilledColumn prospect={prospect}/> }
       </svg>
-      if @days.is_empty() {
+      if @days.is_empty() and prospects.is_empty() {
         <p class="blank">"Every day will be written here, and none can be rubbed out."</p>
       }
     </div>
@@ -86,11 +92,20 @@ view Paper() {
   </svg>
 }
 
-view Today(number: Int) {
+view Lines(first: Int, start: Day, days: [Day]) {
+  live drawn = [start].list() + days
+
+  <polyline class="theirs" points={line_through(first, @drawn.map(day => Int(day.their_height)))}/>
+  <polyline class="ours" points={line_through(first, @drawn.map(day => Int(day.our_height)))}/>
+}
+
+view Today(number: Int, is_blank: Bool) {
   <g class="today" transform="translate({x_of(number)} 0)">
     <Backing/>
-    <text class="date" y="12">{number}</text>
-    <text class="unknown theirs" y={Row.theirs.middle()}>"?"</text>
+    if is_blank {
+      <text class="date" y="12">{number}</text>
+      <text class="unknown theirs" y={Row.theirs.middle()}>"?"</text>
+    }
   </g>
 }
 
@@ -102,17 +117,8 @@ view Column(entry: Entry) {
   Entry { number, day, prediction, sign, verdict, is_known_offense, .. } = entry
 
   <g class="day" data-day={number} data-sign={sign?.name} transform="translate({x_of(number)} 0)">
-    <title>"Day {number}: {words.summary(day)}"</title>
-    <Backing/>
-    <text class="date" y="12">{number}</text>
-    <circle class="point theirs" cy={y_of(day.their_height)} r="4.5"/>
-    <circle class="point ours" cy={y_of(day.our_height)} r="2.8"/>
-    if sign is some(seen) {
-      <g transform="translate(0 {Row.signs.middle()})"><SignShape sign={seen}/></g>
-    }
+    <Events number={number} day={day} sign={sign}/>
     if is_known_offense { <circle class="offense" cy={Row.ours.middle()} r="10"/> }
-    <Mark row={:ours} move={day.ours}/>
-    <Mark row={:theirs} move={day.theirs}/>
     if prediction is some(predicted) {
       <g class={if predicted == day.theirs { "hit" } else { "miss" }}>
         <circle class="seal" cy={Row.predictions.middle()} r="9.5"/>
@@ -121,6 +127,32 @@ view Column(entry: Entry) {
     }
     <text class="verdict {verdict.name}" y={Row.theory.middle()}>{tick(verdict)}</text>
   </g>
+}
+
+view PencilledColumn(prospect: Prospect) {
+  live sign = sign_of(:candid, prospect.reason)
+
+  <g
+    class="prospect"
+    data-day={prospect.number}
+    data-sign={@sign?.name}
+    transform="translate({x_of(prospect.number)} 0)"
+  >
+    <Events number={prospect.number} day={prospect.day} sign={@sign}/>
+  </g>
+}
+
+view Events(number: Int, day: Day, sign: Sign?) {
+  <title>"Day {number}: {words.summary(day)}"</title>
+  <Backing/>
+  <text class="date" y="12">{number}</text>
+  <circle class="point theirs" cy={y_of(day.their_height)} r="4.5"/>
+  <circle class="point ours" cy={y_of(day.our_height)} r="2.8"/>
+  if sign is some(seen) {
+    <g transform="translate(0 {Row.signs.middle()})"><SignShape sign={seen}/></g>
+  }
+  <Mark row={:ours} move={day.ours}/>
+  <Mark row={:theirs} move={day.theirs}/>
 }
 
 table tick(verdict: Verdict) -> Str {

@@ -36,8 +36,8 @@ test "the lines pass through each day's heights" {
   tab = open_after("llhr")
 
   // Our heights are 8 7 6 6 7, and theirs are 8 8 7 6 7. A height h is drawn at 126 - 8h.
-  expect tab.attribute(css(".line.ours"), "points") == "0,62 32,70 64,78 96,78 128,70"
-  expect tab.attribute(css(".line.theirs"), "points") == "0,62 32,62 64,70 96,78 128,70"
+  expect tab.attribute(css(".line .ours"), "points") == "0,62 32,70 64,78 96,78 128,70"
+  expect tab.attribute(css(".line .theirs"), "points") == "0,62 32,62 64,70 96,78 128,70"
   expect tab.attribute(css("[data-day='1'] .point.ours"), "cy") == "70"
   expect tab.attribute(css("[data-day='1'] .point.theirs"), "cy") == "62"
 }

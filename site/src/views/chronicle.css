@@ -1,6 +1,12 @@
 .chronicle { display: flex; flex-direction: column; gap: 0.5rem; padding: 0.7rem 1.1rem }
 
-header { display: flex; flex-wrap: wrap; align-items: center; justify-content: space-between }
+header, footer {
+  display: flex;
+  flex-wrap: wrap;
+  align-items: center;
+  justify-content: space-between;
+  gap: 0.3rem 1.5rem;
+}
 header :global([role="tab"]) { min-height: 0; padding-block: 0.2rem }
 
 .record { display: grid; grid-template-columns: minmax(0, 1fr); gap: 0.5rem; margin: 0; padding: 0 }

@@ -1,5 +1,6 @@
 // The record of every day at one border.
 import widgets/tabs
+import ../rules/plan { Prospect }
 import ../rules/posting { Posting }
 import ../rules/temper { Temper }
 import ./chart { Chart }
@@ -11,7 +12,13 @@ table Form | title: Str {
   ledger   | "Ledger"
 }
 
-pub view Chronicle(id: HtmlName, posting: Posting) {
+// The children are controls to put under the chart.
+pub view Chronicle(
+  id: HtmlName,
+  posting: Posting,
+  prospects: [Prospect] = [],
+  children: view() = view() {},
+) {
   var form = Form.chart
 
   <section class="chronicle sheet">
@@ -30,8 +37,11 @@ pub view Chronicle(id: HtmlName, posting: Posting) {
     <tabs.Panel id={id} class="record">
       match @form {
         :chart => {
-          <Chart id="{id}-strip" posting={posting}/>
-          <Key temper={posting.openness()} shows_offenses={posting.history.is_at_peace()}/>
+          <Chart id="{id}-strip" posting={posting} prospects={prospects}/>
+          <footer>
+            children()
+            <Key temper={posting.openness()} shows_offenses={posting.history.is_at_peace()}/>
+          </footer>
         }
         :ledger => <Ledger entries={posting.entries()}/>
       }

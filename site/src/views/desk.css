@@ -73,6 +73,7 @@
 .choices legend { margin-bottom: 0.35rem; padding: 0; font-size: 0.95rem; font-weight: 400 }
 
 .choices button {
+  position: relative;
   min-height: 2.75rem;
   border: 1.5px solid var(--side);
   background: transparent;
@@ -89,6 +90,19 @@
 .choices button[aria-pressed="true"] { background: var(--side); color: white }
 
 .choices.ready button:hover { filter: brightness(1.15) }
+
+.planned {
+  position: absolute;
+  right: 0.3rem;
+  bottom: -0.5rem;
+  padding: 0 0.4rem;
+  border-radius: 1rem;
+  background: #f0c24f;
+  color: var(--ink);
+  font-size: 0.7rem;
+  line-height: 1rem;
+}
+
 .reminded { animation: shake 0.35s }
 
 .outcome { min-height: 1.5rem; margin: 0; font-size: 0.95rem; font-weight: 600 }

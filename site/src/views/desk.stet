@@ -66,6 +66,7 @@ view Order() {
       <button aria-label="{words.order_name(move)} our pole" on.click={game.order(move)}>
         <Arrow move={move}/>
         {words.order_name(move)}
+        if game.prospects.first()?.day.ours == move { <span class="planned">"planned"</span> }
       </button>
     }
   </fieldset>

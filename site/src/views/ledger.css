@@ -1,4 +1,5 @@
 .ledger {
+  --card: var(--paper);
   --background: var(--paper);
   display: grid;
   grid-template-columns: minmax(0, 1fr);
@@ -6,4 +7,4 @@
   font-size: 0.85rem;
 }
 
-.ledger :global(:is(th, td)) { height: auto; padding-block: 0.15rem; white-space: nowrap }
+.ledger :global(:is(th, td)) { height: auto; padding: 0.15rem 0.5rem; white-space: nowrap }

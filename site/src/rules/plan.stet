@@ -1,0 +1,25 @@
+// Moves that the player has pencilled in. They're played out against the player's own theory, so a
+// plan tells nothing about the secret, and leaves the history as it is.
+import ./poles { Day, Move }
+import ./policy { Article }
+import ./theory { Theory }
+
+pub data Prospect { key number: Int, day: Day, reason: Article }
+
+// The days that would follow if the theory were true. There are none until it's finished.
+pub fn rehearse(plan: [Move], theory: Theory, earlier: [Day]) -> List<Prospect> {
+  supposed = theory.policy() else return []
+  var days = earlier.list(), prospects = List<Prospect>()
+  for move in plan {
+    day = supposed.next_day(days, move)
+    prospects.push(Prospect { number: days.size + 1, day, reason: supposed.answer(days).reason })
+    days.push(day)
+  }
+
+  prospects
+}
+
+// What's left of a plan once a real move is made. One that wasn't followed is dropped.
+pub fn rest_after(plan: [Move], move: Move) -> List<Move> {
+  if plan.first() == move { plan[1..].list() } else { [] }
+}
