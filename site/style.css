@@ -31,7 +31,7 @@ html, body { background: var(--parchment); color: var(--ink) }
   flex-wrap: wrap;
   align-items: center;
   gap: 0.25rem 0.5rem;
-  padding: 0.6rem 0.25rem;
+  padding: 0.4rem 0.25rem;
 }
 
 h1 { margin: 0 auto 0 0; font-size: 1.7rem }

@@ -1,11 +1,14 @@
 // The page's frame.
 import icons { Icon }
 import widgets/dialog
+import widgets/shortcuts
+import ./commands { commands }
 import ./game
 import ./views/archive { Archive }
 import ./views/chronicle { Chronicle }
 import ./views/desk { Desk }
 import ./views/gazette { Gazette }
+import ./views/help { Help }
 import ./views/notebook { Notebook }
 import ./views/planner { Planner }
 import ./views/scene { Scene }
@@ -13,8 +16,21 @@ import ./views/treaty { Declassified, Treaty }
 
 view Page() {
   var shows_archive = false
+  var shows_help = false
+  var listener = shortcuts.Listener()
 
-  <div class="page light">
+  fn hear(key: KeyEvent) {
+    // A key that's held down mustn't spend day after day.
+    if key.repeat { return }
+    request = @listener.press(key, commands) else return
+    match request {
+      :predict(move) => game.predict(move)
+      :order(move) => game.order(move)
+      :help => @shows_help = true
+    }
+  }
+
+  <div class="page light" on.keydown={hear(event)}>
     <header>
       <h1>"The Neighbor’s Flagpole"</h1>
       if not game.treaties.is_empty() {
@@ -23,6 +39,10 @@ view Page() {
           "Treaties"
         </button>
       }
+      <button class="ghost" on.click={@shows_help = true}>
+        <Icon name={icons.book_open}/>
+        "How to play"
+      </button>
     </header>
     <main>
       <section class="border sheet" aria-label="The border">
@@ -38,6 +58,7 @@ view Page() {
     if @shows_archive {
       <Archive treaties={game.treaties} on.close={@shows_archive = false}/>
     }
+    if @shows_help { <Help on.close={@shows_help = false}/> }
     <dialog.ConfirmDialog/>
   </div>
 }

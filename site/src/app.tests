@@ -1,5 +1,6 @@
 import test_tabs { css, open_tab, wait }
 import ./playing { open_after, play, text_of }
+import ./rules/helpers { winning_moves }
 
 with test_tabs
 
@@ -80,4 +81,42 @@ test "a damaged save gives a new game" {
   tab.store(:local, "career", "oops")
   tab.reload()
   expect tab.is_visible("Morning of day 1")
+}
+
+test "the help states how long a grudge can last" {
+  tab = open_after("")
+  expect tab.is_visible("II. The grudge (4 days at most)")
+  tab.click("How to play")
+  expect tab.has_text(css("dialog"), "They take it badly for 2 to 4 days")
+  tab.click("Close")
+  expect tab.count(css("dialog")) == 0
+}
+
+test "a morning can be played from the keyboard, but not from inside a dialog or a blank" {
+  tab = open_after("")
+  tab.press("2")
+  tab.press("l")
+  wait(1s)
+  expect text_of(tab, ".heights") == "7 and 8" and tab.count(css(".seal.earned")) == 1
+  tab.press("3")
+  tab.press("?")
+  tab.press("r")
+  tab.press("escape")
+  tab.press_in("Move on an anniversary", "r")
+  expect tab.is_visible("Morning of day 2")
+}
+
+test "a key that's pressed at the treaty doesn't reach the next border" {
+  tab = open_after(winning_moves)
+  tab.press("r")
+  tab.press("1")
+  expect tab.count(css(".day")) == 9
+  tab.click("On to the next border")
+  tab.click("Candid")
+  expect tab.is_visible("Morning of day 1") and tab.count(css("[aria-pressed=true]")) == 0
+}
+
+test "random clicking breaks nothing" {
+  set_time_limit(120s)
+  open_after(each("", "hhhhh", winning_moves)).run_random_steps(80)
 }

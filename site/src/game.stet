@@ -92,6 +92,7 @@ pub action move_on(temper: Temper) {
 
   seed = new_seed()
   @saved.change(it => it.move_on(temper, seed))
+  clear_desk()
   await next_draw()
   Window.focus("morning")
 }
