@@ -65,16 +65,24 @@ main {
 
 .border { display: flex; flex-direction: column; overflow: hidden }
 
-.gazette { margin: 0; padding: 0.6rem 1.1rem; font-family: var(--font-heading); font-size: 1.08rem }
+/* There's always room for the longest news, so that the buttons don't move from day to day. */
+.gazette {
+  box-sizing: content-box;
+  align-content: center;
+  min-height: 2lh;
+  margin: 0;
+  padding: 0.35rem 1.1rem;
+  font-family: var(--font-heading);
+  font-size: 1.08rem;
+  line-height: 1.3;
+  text-align: center;
+}
 
 .arrow { flex: none; width: 0.9em; height: 0.9em; fill: currentColor }
 .sign { flex: none; width: 1.6em; height: 1.2em }
 
-@media (max-width: 60rem) {
+@media (max-width: 56rem) {
   main { grid-template-columns: minmax(0, 1fr) }
-
-  /* The buttons below mustn't move when the news gets longer. */
-  .gazette { box-sizing: content-box; min-height: 2lh }
 }
 
 @media (max-width: 34rem) {

@@ -34,14 +34,14 @@ view Page() {
     <header>
       <h1>"The Neighbor’s Flagpole"</h1>
       if not game.treaties.is_empty() {
-        <button class="ghost" on.click={@shows_archive = true}>
+        <button class="ghost" aria-label="Treaties" on.click={@shows_archive = true}>
           <Icon name={icons.scroll_text}/>
-          "Treaties"
+          <span class="wide-only">"Treaties"</span>
         </button>
       }
-      <button class="ghost" on.click={@shows_help = true}>
+      <button class="ghost" aria-label="How to play" on.click={@shows_help = true}>
         <Icon name={icons.book_open}/>
-        "How to play"
+        <span class="wide-only">"How to play"</span>
       </button>
     </header>
     <main>

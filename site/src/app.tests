@@ -1,5 +1,5 @@
 import test_tabs { css, open_tab, wait }
-import ./playing { open_after, play, text_of }
+import ./playing { open_after, play, text_of, write_theory }
 import ./rules/helpers { winning_moves }
 
 with test_tabs
@@ -48,7 +48,7 @@ test "no day passes without a prediction until the talks are open" {
   expect tab.is_visible("Morning of day 5") and tab.count(css(".seal.earned")) == 4
   expect text_of(tab, ".outcome") == "Make a prediction first. A guess will do."
   play(tab, "hh", predicted: "h")
-  expect tab.is_visible("Morning of day 7") and tab.is_visible("Five in a row. Talks are open!")
+  expect tab.is_visible("Morning of day 7") and tab.is_visible("Peace talks are open!")
   expect tab.count(css(".seal.earned")) == 5 and text_of(tab, ".outcome") == ""
 }
 
@@ -119,4 +119,15 @@ test "a key that's pressed at the treaty doesn't reach the next border" {
 test "random clicking breaks nothing" {
   set_time_limit(120s)
   open_after(each("", "hhhhh", winning_moves)).run_random_steps(80)
+}
+
+test "the page fits a phone, even with the longest clauses" {
+  tab = open_after("rhl".repeat(10))
+  tab.resize(360, 740)
+  write_theory(tab)
+  tab.type("Offense", "raise then lower, or lower then raise")
+  tab.type("Habit", "lower if we just matched their move, else raise")
+  expect not tab.overflows_horizontally(css("html"))
+  tab.click("Ledger")
+  expect not tab.overflows_horizontally(css("html"))
 }

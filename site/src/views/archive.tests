@@ -30,5 +30,5 @@ test "every finished history can be read again, after any later one" {
   expect text_of(tab, ".terms dd") == "9 | 9 | 7 of 9 | 0"
   expect tab.count(css(".archive .day")) == 9
   tab.click("Close")
-  expect tab.is_visible("Vexilia has sealed its order. What is it?")
+  expect tab.is_visible("Predict Vexilia’s sealed order.")
 }

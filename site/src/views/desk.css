@@ -72,6 +72,8 @@
 
 .choices legend { margin-bottom: 0.35rem; padding: 0; font-size: 0.95rem; font-weight: 400 }
 
+.choices small { color: var(--faded) }
+
 .choices button {
   position: relative;
   min-height: 2.75rem;

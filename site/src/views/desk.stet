@@ -21,7 +21,7 @@ view Goals() {
   <ol class="goals">
     <li class.done={game.are_talks_open}>
       <span>
-        if game.are_talks_open { "Five in a row. Talks are open!" } else { "Predict five in a row" }
+        if game.are_talks_open { "Peace talks are open!" } else { "Predict five in a row" }
       </span>
       <span class="seals" role="img" aria-label="{@streak} of {streak_needed}">
         for i in 0..streak_needed { <span class="seal" class.earned={i < @streak}></span> }
@@ -41,8 +41,8 @@ view Goals() {
 view Prediction() {
   <fieldset class="choices theirs" class.reminded={game.was_reminded}>
     <legend>
-      "{game.posting.nation.title} has sealed its order. What is it?"
-      if game.are_talks_open { <small>" (optional)"</small> }
+      "Predict {game.posting.nation.title}’s sealed order."
+      if game.are_talks_open { <small>" Optional"</small> }
     </legend>
     for move in Move.all {
       <button

@@ -1,4 +1,4 @@
-.scene { display: block; flex: 1 1 auto; width: 100%; max-height: max(19rem, 43vh); min-height: 0 }
+.scene { display: block; flex: 1 1 auto; width: 100%; max-height: max(19rem, 42vh); min-height: 0 }
 
 .level { stroke: #27599b; stroke-opacity: 0.14; stroke-dasharray: 2 4 }
 .sensible { stroke: var(--right); stroke-width: 1.5; stroke-dasharray: 7 5 }
@@ -12,4 +12,9 @@
   font-weight: 700;
   letter-spacing: 0.16em;
   text-transform: uppercase;
+}
+
+/* On a phone the margins are cropped, to make the poles larger. */
+@media (max-width: 34rem) {
+  .scene { width: 106%; max-width: none; margin-left: -3% }
 }

@@ -10,7 +10,7 @@ test "a whole game ends in a treaty that reports it" {
 
   // The first prediction is wrong, and the next five are right.
   play(tab, "rlhllh", predicted: "rrlhlr")
-  expect tab.is_visible("Five in a row. Talks are open!")
+  expect tab.is_visible("Peace talks are open!")
 
   // Their pole goes 8 9 8 8 7 8, and then 7 6 6 5 4.
   play(tab, "lhlhl")
@@ -40,7 +40,7 @@ test "the next border starts a new history, with the temper that was chosen" {
   tab.click("On to the next border")
   tab.click("Guarded")
   expect tab.is_visible("Morning of day 1") and tab.is_focused(css("#morning"))
-  expect tab.is_visible("Upper Snood has sealed its order. What is it?")
+  expect tab.is_visible("Predict Upper Snood’s sealed order.")
   expect tab.is_visible("This neighbor hides its grudges.") and tab.count(css(".day")) == 0
 }
 
