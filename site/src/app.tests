@@ -23,7 +23,7 @@ test "the gazette reports each day" {
     == "Day 3. We held at 6. Grumbold lowered to 6, on the anniversary of the Great Turnip."
   play(tab, "r", predicted: "h")
   expect text_of(tab, ".gazette")
-    == "Day 4. We raised to 7. Grumbold raised to 7, and Duke Osric was nursing a grudge."
+    == "Day 4. We raised to 7. Grumbold raised to 7. Duke Osric was nursing a grudge."
 }
 
 test "the gazette says when a pole had nowhere to go, and keeps an inscrutable neighbor's reasons" {
@@ -85,7 +85,7 @@ test "a damaged save gives a new game" {
 
 test "the help states how long a grudge can last" {
   tab = open_after("")
-  expect tab.is_visible("II. The grudge (4 days at most)")
+  expect tab.is_visible("II. The grudge (each 4 days at most)")
   tab.click("How to play")
   expect tab.has_text(css("dialog"), "They take it badly for 2 to 4 days")
   tab.click("Close")

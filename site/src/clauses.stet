@@ -5,7 +5,7 @@ import ./rules/policy { Article, Habit, Offense, Policy, Reprisal }
 
 pub table heading(article: Article) -> Text {
   :anniversary => "I. The anniversary"
-  :grudge      => "II. The grudge ({policy.longest_grudge} days at most)"
+  :grudge      => "II. The grudge (each {policy.longest_grudge} days at most)"
   :habit       => "III. The habit"
 }
 

@@ -28,7 +28,7 @@ pub fn report(days: [Day], sign: Sign?, nation: Nation) -> Text {
   theirs = deed(day.theirs, before.their_height, day.their_height)
   circumstance = match sign {
     some(:bunting) => ", on the anniversary of {nation.holiday}"
-    some(:cloud) => ", and {nation.ruler} was nursing a grudge"
+    some(:cloud) => ". {nation.ruler} was nursing a grudge"
     none => ""
   }
 
