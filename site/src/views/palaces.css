@@ -12,4 +12,4 @@
 
 @keyframes gather { from { opacity: 0; translate: 0 -10px } }
 @keyframes burst { from { scale: 0.4 } 70% { opacity: 1 } to { scale: 1.25; opacity: 0 } }
-@keyframes pour { to { stroke-dashoffset: -12 } }
+@keyframes pour { from { translate: 2.4px -12px } }
