@@ -131,3 +131,12 @@ test "the page fits a phone, even with the longest clauses" {
   tab.click("Ledger")
   expect not tab.overflows_horizontally(css("html"))
 }
+
+test "a key that's held down spends one day" {
+  tab = open_after("hhhhh")
+  tab.key_down("r")
+  wait(1s)
+  tab.key_repeat("r")
+  tab.key_up("r")
+  expect tab.is_visible("Morning of day 7")
+}

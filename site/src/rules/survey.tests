@@ -42,3 +42,13 @@ test "there's no route past a neighbor who can never be brought to lower" {
 test "poles that are sensible already need no moves" {
   expect Survey(suspicious, days_of("lllll", "lllll")).route() == List<Move>()
 }
+
+test "recovery is measured from the worst that can be done, and not from the start" {
+  survey = Survey(suspicious, [])
+  from_start = survey.route() else panic("there's no route")
+  worst = days_under(suspicious, moves("llllllllllllll"))
+  from_worst = Survey(suspicious, worst).route() else panic("there's no route")
+  expect from_worst.size > from_start.size
+  expect not survey.always_recovers_within(from_worst.size - 1)
+  expect survey.always_recovers_within(60)
+}

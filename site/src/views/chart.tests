@@ -50,3 +50,8 @@ test "a long history is all there, and is scrolled to today" {
   today = tab.bounding_box(css(".today"))
   expect strip.x < today.x and today.x + today.width <= strip.x + strip.width + 1.0
 }
+
+test "the green band holds heights 1 to 3, and not 4" {
+  tab = open_after("")
+  expect tab.attribute(css(".band"), "y") == "98" and tab.attribute(css(".band"), "height") == "28"
+}

@@ -1,4 +1,4 @@
-import test_tabs { css }
+import test_tabs { css, role }
 import ../playing { open_after, play, text_of }
 
 with test_tabs
@@ -21,4 +21,12 @@ test "an empty ledger says so, and then follows the game" {
   expect tab.is_visible("No days yet.")
   play(tab, "r", predicted: "h")
   expect text_of(tab, "tbody td:first-child") == "1"
+}
+
+test "a filter shows what they did after each of our lowerings" {
+  tab = open_after("llhrlh")
+  tab.click("Ledger")
+  tab.click("Filter by Our last move")
+  tab.click(role(:checkbox, "lowered"))
+  expect text_of(tab, "tbody td:first-child") == "6 | 3 | 2"
 }

@@ -53,3 +53,11 @@ test "a player who has stolen everything is shown a way down, and it works" {
   for _ in 0..tab.count(css(".prospect")) { play(tab, first_pencilled(tab).first_bytes(1)) }
   expect tab.is_visible("Peace with Grumbold") and tab.count(css(".prospect")) == 0
 }
+
+test "the spy shows no way down until the talks are open" {
+  tab = open_after("hhhh")
+  for article in ["anniversary", "grudge", "habit"] { steal(tab, article) }
+  expect not tab.is_visible("Ask the spy")
+  play(tab, "h", predicted: "h")
+  expect tab.is_visible("Ask the spy")
+}

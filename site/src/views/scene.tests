@@ -22,3 +22,9 @@ test "bunting marks an anniversary and a cloud marks a grudge, each for its own 
 test "a guarded neighbor's grudge doesn't show" {
   expect open_after("llhh", temper: :guarded).count(css(".thundercloud")) == 0
 }
+
+test "a pole of height 3 comes just to the sensible line" {
+  tab = open_after("lllll", misses: "xxxxx")
+  expect (tab.attribute(css(".ours .masthead"), "style") else "").contains(" 266px")
+  expect tab.attribute(css(".sensible"), "d") == "M 250 266 H 620"
+}

@@ -34,6 +34,7 @@ test "low poles alone don't make peace, and offenses stay secret until it's made
 
 test "the next border starts a new history, with the temper that was chosen" {
   tab = open_after(winning_moves)
+  expect text_of(tab, ".honor").contains("without a single spy")
   tab.click("On to the next border")
   tab.click("Not yet")
   expect tab.is_visible("Peace with Grumbold")
