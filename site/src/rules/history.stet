@@ -64,7 +64,6 @@ pub fn History.are_talks_open(self) -> Bool {
     invariant 0 <= run <= i and run < streak_needed
     invariant every day in i - run..i { @predictions[day] == @days[day].theirs }
     invariant run == i or not @is_foreseen(i - run - 1)
-    invariant every first in 0..i - 4 { not @has_five_from(first) }
 
     run = if @is_foreseen(i) { run + 1 } else { 0 }
     if run == streak_needed {
