@@ -98,10 +98,10 @@ pub fn History.play(edit self, move: Move, prediction: Move?) {
   @predictions.push(prediction)
 }
 
-spec fn History.response_to(self, move: Move, prediction: Move?) -> Move {
+spec fn History.response_to(self, move: Move, prediction: Move?) -> Move? {
   var after = self
   after.play(move, prediction)
-  poles.latest(after.days).theirs
+  after.days.last()?.theirs
 }
 
 // A morning gets the same response, whatever is ordered or predicted on it.

@@ -28,12 +28,12 @@ pub fn Move.opposite(self) -> Move { toward(-@step) }
 // A pole that's at the end of its travel stays there, though the move still counts as made.
 pub fn moved(height: Height, move: Move) -> Height {
   claim if move == :raise {
-    result == if height == highest { height } else { height + 1 }
+    result == if height == 12 { height } else { height + 1 }
   }
 
   claim if move == :hold { result == height }
   claim if move == :lower {
-    result == if height == lowest { height } else { height - 1 }
+    result == if height == 1 { height } else { height - 1 }
   }
 
   (height + move.step).clamp(lowest, highest)
@@ -58,9 +58,20 @@ pub fn ago(days: [Day], count: Int) -> Day {
   if count <= days.size { days[days.size - count] } else { before_records }
 }
 
-pub fn latest(days: [Day]) -> Day { ago(days, 1) }
+pub fn latest(days: [Day]) -> Day {
+  claim if days.last() is some(last) {
+    result == last
+  } else {
+    result == Day { ours: :hold, theirs: :hold, our_height: 8, their_height: 8 }
+  }
+
+  ago(days, 1)
+}
 
 pub fn Day.followed_by(self, ours: Move, theirs: Move) -> Day {
+  claim result.ours == ours and result.our_height == moved(@our_height, ours)
+  claim result.theirs == theirs and result.their_height == moved(@their_height, theirs)
+
   Day {
     ours,
     theirs,

@@ -1,6 +1,7 @@
 // The neighbor's secret policy. It has three articles, and the first that applies decides the day.
 import json { Json }
 import ./poles { Day, Move, ago, latest, toward }
+import ./promises { article_due, gave_offense, gave_offense_within, move_due }
 
 // The page states these limits to the player.
 pub const longest_grudge = 4
@@ -106,18 +107,20 @@ pub fn Habit.move(self, earlier: [Day]) -> Move {
 }
 
 pub fn Policy.is_offended(self, days: [Day]) -> Bool {
+  claim result == gave_offense(self, days, days.size)
+
   @grudge.offense.is_given(days, @anniversary)
 }
 
 // What the neighbor does on the morning after `earlier`. It's given nothing else, so it can't see
 // that morning's move, and a Day holds no prediction.
 pub fn Policy.answer(self, earlier: [Day]) -> Answer {
-  // No grudge outlasts the stated limit.
-  claim if result.reason == :grudge {
-    any age in 0..longest_grudge {
-      age < earlier.size and @is_offended(earlier[..earlier.size - age])
-    }
-  }
+  // They do just what the articles say, so each grudge lasts exactly its own length.
+  claim result.reason == article_due(self, earlier)
+  claim result.move == move_due(self, result.reason, earlier)
+
+  // Whatever the policy, four days without offense end a grudge.
+  claim if result.reason == :grudge { gave_offense_within(self, earlier, 4) }
 
   if @anniversary.falls_on(earlier.size + 1) {
     Answer { move: @anniversary.move, reason: :anniversary }
@@ -132,10 +135,10 @@ pub fn Policy.next_day(self, earlier: [Day], ours: Move) -> Day {
   latest(earlier).followed_by(ours, @answer(earlier).move)
 }
 
-// However two histories began, the neighbor treats them alike once their last few days agree. The
-// day beyond the limit is there because some offenses take two days to give.
+// However two histories began, the neighbor treats them alike once their last five days agree. The
+// fifth is there because some offenses take two days to give.
 pub proof fn forgets(policy: Policy, one: [Day], other: [Day]) {
   require one.size == other.size
-  require every count in 1..=longest_grudge + 1 { ago(one, count) == ago(other, count) }
+  require every count in 1..=5 { ago(one, count) == ago(other, count) }
   claim policy.answer(one) == policy.answer(other)
 }

@@ -47,6 +47,17 @@ test "a grudge begins the morning after, and then expires" {
   expect answers(suspicious, "hhllhhhhhh") == "hhhhrrhhhh"
 }
 
+test "a grudge lasts its own length, and not the longest" {
+  length = GrudgeLength(each(2, 3, 4))
+  secret = Policy {
+    anniversary: Anniversary { year: 5, date: 1, move: :hold },
+    grudge: Grudge { offense: :raising, length, reprisal: :escalate },
+    habit: :copycat,
+  }
+
+  expect answers(secret, "rllll") == ["hrrll", "hrrrl", "hrrrr"][length - 2]
+}
+
 test "a second offense starts a second grudge" {
   expect answers(suspicious, "hhlllhhhhh") == "hhhhrrrhhh"
 }
