@@ -10,9 +10,19 @@ import ./theory { Theory }
 pub type Career { pub readonly treaties: List<Posting>, pub readonly current: Posting }
   claim every past in @treaties { past.history.is_at_peace() }
 
+  // No method loses a treaty or a day, and a border is left only by filing it with the treaties.
+  claim every method {
+    (@treaties == old @treaties and (old @current).leads_to(@current))
+      or @treaties == old @treaties + [old @current]
+  }
+
 pub Career is Json
 
-pub fn Career.new(first: Posting) -> Career { Career { treaties: [], current: first } }
+pub fn Career.new(first: Posting) -> Career {
+  claim result.treaties.is_empty() and result.current == first
+
+  Career { treaties: [], current: first }
+}
 
 pub fn begin(seed: Size) -> Career {
   habit = Habit.all[seed % Habit.all.size]
@@ -20,19 +30,19 @@ pub fn begin(seed: Size) -> Career {
 }
 
 pub fn Career.play(edit self, move: Move, prediction: Move?) {
-  claim @treaties == old @treaties and (old @current).leads_to(@current)
+  claim @treaties == old @treaties and (old @current).plays_to(@current, move, prediction)
 
   @current.play(move, prediction)
 }
 
 pub fn Career.revise(edit self, theory: Theory) {
-  claim @treaties == old @treaties and @current.history == old @current.history
+  claim @treaties == old @treaties and (old @current).revises_to(@current, theory)
 
   @current.revise(theory)
 }
 
 pub fn Career.steal(edit self, article: Article) {
-  claim @treaties == old @treaties and @current.history == old @current.history
+  claim @treaties == old @treaties and (old @current).steals_to(@current, article)
 
   @current.steal(article)
 }
@@ -43,6 +53,11 @@ pub fn Career.move_on(edit self, temper: Temper, seed: Size) {
     @treaties == old @treaties + [old @current] and @current.history.days.is_empty()
   } else {
     identical(self, old self)
+  }
+
+  // The new border has the temper that was chosen, and nothing is known of it.
+  claim if old @current.history.is_at_peace() {
+    @current.temper == temper and @current.theory == Theory {} and @current.stolen.is_empty()
   }
 
   if not @current.history.is_at_peace() { return }

@@ -4,6 +4,7 @@ import ./history { History }
 import ./nations { Nation }
 import ./poles { Day, Move }
 import ./policy { Article }
+import ./promises { article_due, move_due }
 import ./temper { Sign, Temper, sign_of }
 import ./theory { Theory, Verdict }
 
@@ -18,11 +19,15 @@ pub type Posting {
   // A peaceful ending is reachable from the start, since here's a game that reaches it.
   claim @solution.policy == @history.policy and @solution.is_at_peace()
 
+  // No method changes the policy, a past day or a past prediction.
+  claim every method { (old self).leads_to(self) }
+
 pub Posting is Json
 
 pub fn Posting.new(nation: Nation, temper: Temper, solution: History) -> Posting {
   proved require solution.is_at_peace()
-  claim result.history.days.is_empty()
+  claim result.nation == nation and result.temper == temper and result.solution == solution
+  claim result.history.days.is_empty() and result.theory == Theory {} and result.stolen.is_empty()
 
   Posting { nation, temper, history: History(solution.policy), solution }
 }
@@ -74,23 +79,51 @@ pub spec fn Posting.leads_to(self, later: Posting) -> Bool {
     and later.history.predictions[..size] == @history.predictions
 }
 
+// Whether `later` is this posting with one more day, on which just this move and this prediction
+// were made and the neighbor kept to its articles. After peace there are no more days.
+pub spec fn Posting.plays_to(self, later: Posting, move: Move, prediction: Move?) -> Bool {
+  if @history.is_at_peace() { return later == self }
+  (secret, days) = (@history.policy, @history.days[..])
+  response = move_due(secret, article_due(secret, days), days)
+  later.history.days == days + [poles.latest(days).followed_by(move, response)]
+    and later.history.predictions == @history.predictions + [prediction]
+    and (later.nation, later.temper) == (@nation, @temper)
+    and later.solution == @solution
+    and later.theory == @theory
+    and later.stolen == @stolen
+}
+
 pub fn Posting.play(edit self, move: Move, prediction: Move?) {
-  claim (old self).leads_to(self)
+  claim (old self).plays_to(self, move, prediction)
 
   @history.play(move, prediction)
 }
 
+// Whether `later` is this posting with `guess` in the notebook, apart from the stolen articles.
+pub spec fn Posting.revises_to(self, later: Posting, guess: Theory) -> Bool {
+  later == Posting { ..self, theory: later.theory }
+    and later.theory.is_corrected(guess, @history.policy, @stolen)
+}
+
 // What a spy has brought back can't be overwritten.
 pub fn Posting.revise(edit self, theory: Theory) {
-  claim @history == old @history
+  claim (old self).revises_to(self, theory)
 
   @theory = theory
   for article in @stolen { @theory.copy_from(@history.policy, article) }
 }
 
+// Whether `later` is this posting with that article stolen, and nothing else learned.
+pub spec fn Posting.steals_to(self, later: Posting, article: Article) -> Bool {
+  if @stolen.has(article) or @history.is_at_peace() { return later == self }
+  later == Posting { ..self, theory: later.theory, stolen: later.stolen }
+    and later.stolen == @stolen + [article]
+    and later.theory.is_corrected(@theory, @history.policy, [article])
+}
+
 // A spy copies one article into the notebook. The treaty will mention it, and is never amended.
 pub fn Posting.steal(edit self, article: Article) {
-  claim @history == old @history
+  claim (old self).steals_to(self, article)
 
   if @stolen.has(article) or @history.is_at_peace() { return }
   @stolen.push(article)

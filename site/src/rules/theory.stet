@@ -46,6 +46,22 @@ pub fn Theory.has(self, article: Article) -> Bool {
   }
 }
 
+// Whether this has the `known` articles as the secret has them, and the others as `guess` has them.
+pub spec fn Theory.is_corrected(self, guess: Theory, secret: Policy, known: [Article]) -> Bool {
+  Policy { anniversary, grudge, habit } = secret
+  (if known.has(:anniversary) {
+    @year == anniversary.year and @date == anniversary.date and @celebration == anniversary.move
+  } else {
+    @year == guess.year and @date == guess.date and @celebration == guess.celebration
+  })
+    and (if known.has(:grudge) {
+      @offense == grudge.offense and @reprisal == grudge.reprisal and @length == grudge.length
+    } else {
+      @offense == guess.offense and @reprisal == guess.reprisal and @length == guess.length
+    })
+    and (if known.has(:habit) { @habit == habit } else { @habit == guess.habit })
+}
+
 // Writes in one article as the secret has it, and leaves the others alone.
 pub fn Theory.copy_from(edit self, secret: Policy, article: Article) {
   match article {
