@@ -1,7 +1,7 @@
 // The neighbor's secret policy. It has three articles, and the first that applies decides the day.
 import json { Json }
 import ./poles { Day, Move, ago, latest, toward }
-import ./promises { article_due, gave_offense, gave_offense_within, move_due }
+import ./promises { after_move, article_due, gave_offense, gave_offense_within, move_due }
 
 // The page states these limits to the player.
 pub const longest_grudge = 4
@@ -132,6 +132,8 @@ pub fn Policy.answer(self, earlier: [Day]) -> Answer {
 }
 
 pub fn Policy.next_day(self, earlier: [Day], ours: Move) -> Day {
+  claim earlier + [result] == after_move(self, earlier, ours)
+
   latest(earlier).followed_by(ours, @answer(earlier).move)
 }
 

@@ -4,7 +4,7 @@ import ./poles { Day, Move }
 import ./policy { Article, Policy }
 
 // Before day 1, both poles had held at 8.
-spec fn day_at(days: [Day], number: Int) -> Day {
+pub spec fn day_at(days: [Day], number: Int) -> Day {
   if 1 <= number <= days.size { return days[number - 1] }
   Day { ours: :hold, theirs: :hold, our_height: 8, their_height: 8 }
 }
@@ -91,4 +91,14 @@ spec fn step_between(from: Int, to: Int) -> Move {
 
 spec fn lower_if(is_pleased: Bool) -> Move {
   if is_pleased { :lower } else { :raise }
+}
+
+// These days and one more, on which we make this move and the neighbor keeps to its articles.
+pub spec fn after_move(secret: Policy, earlier: [Day], ours: Move) -> [Day] {
+  theirs = move_due(secret, article_due(secret, earlier), earlier)
+  earlier + [day_at(earlier, earlier.size).followed_by(ours, theirs)]
+}
+
+pub spec fn ends_low(days: [Day]) -> Bool {
+  day_at(days, days.size).our_height <= 3 and day_at(days, days.size).their_height <= 3
 }

@@ -1,6 +1,9 @@
 // Maps every situation that a policy can lead to, to find the ways down to a sensible height.
 import ./poles { Day, Height, Move, ago, latest }
 import ./policy { Policy }
+import ./promises { after_move, article_due, day_at, ends_low, gave_offense, move_due }
+
+part proofs/survey
 
 // All of a history that still matters to the neighbor. Histories never end, but there are only a
 // few thousand outlooks.
@@ -15,6 +18,8 @@ data Outlook {
 }
 
 fn outlook_of(secret: Policy, days: [Day]) -> Outlook {
+  claim result == outlook_at(secret, days)
+
   Outlook {
     date: days.size % secret.anniversary.year,
     our_height: latest(days).our_height,
@@ -27,11 +32,12 @@ fn outlook_of(secret: Policy, days: [Day]) -> Outlook {
 }
 
 // `exits` has the place that each of `Move.all` leads to. `distance` is the fewest days that it
-// takes to make both poles sensible, and is none if they never can be.
-data Place { exits: List<Int> = [], distance: Int? }
+// takes to make both poles sensible, and is none if they never can be. `example` is one history
+// that ends here.
+data Place { exits: List<Int> = [], distance: Int?, example: ProofOnly<List<Day>> }
 
 fn place_after(days: [Day]) -> Place {
-  Place { distance: if latest(days).is_sensible() { 0 } else { none } }
+  Place { distance: if latest(days).is_sensible() { 0 } else { none }, example: proof_only(days) }
 }
 
 // The first place is where the survey set out from.
@@ -44,6 +50,9 @@ pub fn Survey.new(secret: Policy, start: [Day]) -> Survey {
 }
 
 fn explore(secret: Policy, start: [Day]) -> List<Place> {
+  claim result.size > 0 and result[0].example == start
+  claim every i in 0..result.size { is_explored(secret, result, i) and is_unmeasured(result[i]) }
+
   var places: List<Place> = [place_after(start)]
   var known = Map<Outlook, Int>()
   known[outlook_of(secret, start)] = 0
@@ -51,8 +60,17 @@ fn explore(secret: Policy, start: [Day]) -> List<Place> {
   waiting.push_back((0, start.list()))
 
   while waiting.pop_front() is some((from, earlier)) {
+    invariant is_charted(secret, start, places, known) and is_queued(places, waiting.items())
+    invariant every i in 0..places.size - waiting.size { is_explored(secret, places, i) }
+
     var days = copy earlier
-    for move in Move.all {
+    for taken, move in Move.all {
+      invariant is_charted(secret, start, places, known) and is_queued(places, waiting.items())
+      invariant 0 <= from and from + 1 + waiting.size == places.size
+      invariant every i in 0..from { is_explored(secret, places, i) }
+      invariant days == earlier and places[from].example == earlier
+      invariant places[from].exits.size == taken and has_true_exits(secret, places, from)
+
       days.push(secret.next_day(days, move))
       to = known.get_or_insert(outlook_of(secret, days), places.size)
       if to == places.size {
@@ -100,20 +118,4 @@ pub fn Survey.route(self) -> List<Move>? {
 // Whether both poles can be made sensible within this many days, whatever has been done first.
 pub fn Survey.always_recovers_within(self, days: Int) -> Bool {
   @places.all(place => place.distance is some(distance) and distance <= days)
-}
-
-// Histories with the same outlook keep the same outlook after any move, so the survey loses nothing
-// by treating them as one place.
-pub proof fn outlook_is_enough(secret: Policy, one: [Day], other: [Day], move: Move) {
-  require one.size < Size.max_items() and other.size < Size.max_items()
-  require outlook_of(secret, one) == outlook_of(secret, other)
-  claim outlook_after(secret, one, move) == outlook_after(secret, other, move)
-}
-
-spec fn outlook_after(secret: Policy, earlier: [Day], move: Move) -> Outlook {
-  require earlier.size < Size.max_items()
-
-  var days = earlier.list()
-  days.push(secret.next_day(earlier, move))
-  outlook_of(secret, days)
 }
