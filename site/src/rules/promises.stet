@@ -99,6 +99,29 @@ pub spec fn after_move(secret: Policy, earlier: [Day], ours: Move) -> [Day] {
   earlier + [day_at(earlier, earlier.size).followed_by(ours, theirs)]
 }
 
+pub spec fn after_moves(secret: Policy, earlier: [Day], moves: [Move]) -> [Day] {
+  last = moves.last() else return earlier
+  after_move(secret, after_moves(secret, earlier, moves[..moves.size - 1]), last)
+}
+
 pub spec fn ends_low(days: [Day]) -> Bool {
   day_at(days, days.size).our_height <= 3 and day_at(days, days.size).their_height <= 3
+}
+
+// Whether some way of playing on gets both poles to 3 or lower within `limit` more days.
+pub spec fn can_get_low(secret: Policy, days: [Day], limit: Int) -> Bool {
+  decreases max(limit, 0)
+
+  if limit <= 0 { return limit == 0 and ends_low(days) }
+  ends_low(days)
+    or can_get_low(secret, after_move(secret, days, :raise), limit - 1)
+    or can_get_low(secret, after_move(secret, days, :hold), limit - 1)
+    or can_get_low(secret, after_move(secret, days, :lower), limit - 1)
+}
+
+// Whether that's so after any blunders at all, however many.
+pub spec fn always_can_get_low(secret: Policy, start: [Day], limit: Int) -> Bool {
+  every blunders: List<Move> {
+    can_get_low(secret, after_moves(secret, start, blunders), limit)
+  }
 }

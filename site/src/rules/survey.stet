@@ -1,7 +1,10 @@
 // Maps every situation that a policy can lead to, to find the ways down to a sensible height.
 import ./poles { Day, Height, Move, ago, latest }
 import ./policy { Policy }
-import ./promises { after_move, article_due, day_at, ends_low, gave_offense, move_due }
+import ./promises {
+  after_move, after_moves, always_can_get_low, article_due, can_get_low, day_at, ends_low,
+  gave_offense, move_due,
+}
 
 part proofs/survey
 
@@ -41,12 +44,19 @@ fn place_after(days: [Day]) -> Place {
 }
 
 // The first place is where the survey set out from.
-pub type Survey { places: List<Place> }
+pub type Survey {
+  pub readonly secret: ProofOnly<Policy>,
+  pub readonly start: ProofOnly<List<Day>>,
+  places: List<Place>,
+}
+  claim @places.size > 0 and @places[0].example == @start and is_complete(@secret, @places)
 
 pub fn Survey.new(secret: Policy, start: [Day]) -> Survey {
+  claim result.secret == secret and result.start == start
+
   var places = explore(secret, start)
   measure(edit places)
-  Survey { places }
+  Survey { secret: proof_only(secret), start: proof_only(start), places }
 }
 
 fn explore(secret: Policy, start: [Day]) -> List<Place> {
@@ -88,10 +98,33 @@ fn explore(secret: Policy, start: [Day]) -> List<Place> {
 
 // Spreads the distances outward from the sensible places, by one day in each round.
 fn measure(edit places: List<Place>) {
+  proved require every i in 0..places.size { is_unmeasured(places[i]) and stays_on_map(places, i) }
+  claim has_same_paths(places, old places)
+  claim every i in 0..places.size { is_not_too_near(places, i) and is_not_too_far(places, i) }
+
   var reached = 0, is_spreading = true
   while is_spreading {
+    invariant reached >= 0 and has_same_paths(places, old places)
+    invariant every j in 0..places.size {
+      is_not_too_near(places, j) and is_spread_to(places, j, reached)
+    }
+
+    invariant every j in 0..places.size {
+      if places[j].distance is some(d) { d < reached or (is_spreading and d == reached) }
+    }
+
     is_spreading = false
     for i in 0..places.size {
+      invariant has_same_paths(places, old places)
+      invariant every j in 0..places.size {
+        is_not_too_near(places, j)
+          and is_spread_to(places, j, if j < i { reached + 1 } else { reached })
+      }
+
+      invariant every j in 0..places.size {
+        if places[j].distance is some(d) { d <= reached or (is_spreading and d == reached + 1) }
+      }
+
       if places[i].distance is none and places[i].exits.any(to => places[to].distance == reached) {
         places[i].distance = reached + 1
         is_spreading = true
@@ -104,10 +137,27 @@ fn measure(edit places: List<Place>) {
 
 // The fewest moves that make both poles sensible, or none if no moves do.
 pub fn Survey.route(self) -> List<Move>? {
+  claim if result is some(moves) { ends_low(after_moves(@secret, @start, moves)) }
+  claim every limit: Int {
+    can_get_low(@secret, @start, limit) == (result is some(moves) and moves.size <= limit)
+  }
+
+  prove every limit: Int {
+    can_get_low(@secret, @start, limit) == is_within(@places[0], limit)
+  } by {
+    distance_is_true(@secret, @places, 0, @start, limit)
+  }
+
   var moves = List<Move>(), here = 0
   for left in reverse 0..(try @places[0].distance) {
+    invariant 0 <= here < @places.size
+      and @places[here].distance == left
+      and @places[0].distance == moves.size + left
+    invariant stands_for(@secret, @places[here], after_moves(@secret, @start, moves))
+
     exits = @places[here].exits
     exit = exits.find_where(to => @places[to].distance == left) else panic("a route broke off")
+    proof exit_is_true(@secret, @places, here, after_moves(@secret, @start, moves), Move.all[exit])
     moves.push(Move.all[exit])
     here = exits[exit]
   }
@@ -117,5 +167,22 @@ pub fn Survey.route(self) -> List<Move>? {
 
 // Whether both poles can be made sensible within this many days, whatever has been done first.
 pub fn Survey.always_recovers_within(self, days: Int) -> Bool {
+  claim if result { always_can_get_low(@secret, @start, days) }
+
+  prove every blunders: List<Move> {
+    if every place in @places { is_within(place, days) } {
+      can_get_low(@secret, after_moves(@secret, @start, blunders), days)
+    }
+  } by {
+    moves_stay_on_map(@secret, @places, blunders)
+    distance_is_true(
+      @secret,
+      @places,
+      place_reached(@places, blunders),
+      after_moves(@secret, @start, blunders),
+      days,
+    )
+  }
+
   @places.all(place => place.distance is some(distance) and distance <= days)
 }

@@ -80,3 +80,122 @@ spec fn is_queued(places: [Place], waiting: [(Int, List<Day>)]) -> Bool {
       waiting[k].0 == first + k and waiting[k].1 == places[first + k].example
     }
 }
+
+spec fn stays_on_map(places: [Place], at: Int) -> Bool {
+  require 0 <= at < places.size
+
+  every to in places[at].exits { 0 <= to < places.size }
+}
+
+spec fn has_same_paths(one: [Place], other: [Place]) -> Bool {
+  one.size == other.size and every i in 0..one.size {
+    one[i].exits == other[i].exits and one[i].example == other[i].example
+  }
+}
+
+spec fn is_within(place: Place, limit: Int) -> Bool {
+  place.distance is some(distance) and distance <= limit
+}
+
+// A sensible place is 0 days off, and any other that has a distance is a day beyond an exit.
+spec fn is_not_too_near(places: [Place], at: Int) -> Bool {
+  require 0 <= at < places.size
+
+  if ends_low(places[at].example) { return places[at].distance == 0 }
+  distance = places[at].distance else return true
+  distance > 0 and any to in places[at].exits {
+    0 <= to < places.size and places[to].distance == distance - 1
+  }
+}
+
+// A place is at most a day beyond any of its exits.
+spec fn is_not_too_far(places: [Place], at: Int) -> Bool {
+  require 0 <= at < places.size
+
+  every to in places[at].exits {
+    if 0 <= to < places.size and places[to].distance is some(distance) {
+      is_within(places[at], distance + 1)
+    }
+  }
+}
+
+// The same, for just the exits that are nearer than `reached`.
+spec fn is_spread_to(places: [Place], at: Int, reached: Int) -> Bool {
+  require 0 <= at < places.size
+
+  every to in places[at].exits {
+    if 0 <= to < places.size and places[to].distance is some(distance) and distance < reached {
+      is_within(places[at], distance + 1)
+    }
+  }
+}
+
+spec fn is_complete(secret: Policy, places: [Place]) -> Bool {
+  every i in 0..places.size {
+    is_explored(secret, places, i) and is_not_too_near(places, i) and is_not_too_far(places, i)
+  }
+}
+
+spec fn stands_for(secret: Policy, place: Place, days: [Day]) -> Bool {
+  outlook_at(secret, place.example) == outlook_at(secret, days)
+}
+
+// An exit is true of every history that ends at its place, and not only of the example.
+proof fn exit_is_true(secret: Policy, places: [Place], at: Int, days: [Day], move: Move) {
+  require 0 <= at < places.size
+    and is_explored(secret, places, at)
+    and stands_for(secret, places[at], days)
+
+  spec to = places[at].exits[Int(move)]
+  claim 0 <= to < places.size and stands_for(secret, places[to], after_move(secret, days, move))
+  claim ends_low(days) == ends_low(places[at].example)
+
+  outlook_is_enough(secret, places[at].example, days, move)
+}
+
+// A place's distance is the fewest days that it takes to get low, from any history that ends there.
+proof fn distance_is_true(secret: Policy, places: [Place], at: Int, days: [Day], limit: Int) {
+  require is_complete(secret, places)
+    and 0 <= at < places.size
+    and stands_for(secret, places[at], days)
+  decreases max(limit, 0)
+  claim can_get_low(secret, days, limit) == is_within(places[at], limit)
+
+  exit_is_true(secret, places, at, days, :raise)
+  exit_is_true(secret, places, at, days, :hold)
+  exit_is_true(secret, places, at, days, :lower)
+  if limit > 0 {
+    exits = places[at].exits
+    distance_is_true(secret, places, exits[0], after_move(secret, days, :raise), limit - 1)
+    distance_is_true(secret, places, exits[1], after_move(secret, days, :hold), limit - 1)
+    distance_is_true(secret, places, exits[2], after_move(secret, days, :lower), limit - 1)
+  }
+}
+
+// Where these moves lead from the first place.
+spec fn place_reached(places: [Place], moves: [Move]) -> Int {
+  last = moves.last() else return 0
+  places.get(place_reached(places, moves[..moves.size - 1]))?.exits.get(Int(last)) else 0
+}
+
+// No moves lead to a history that the survey has no place for.
+proof fn moves_stay_on_map(secret: Policy, places: [Place], moves: [Move]) {
+  require places.size > 0 and is_complete(secret, places)
+
+  spec start = places[0].example
+  spec end = place_reached(places, moves)
+  claim 0 <= end < places.size
+    and stands_for(secret, places[end], after_moves(secret, start, moves))
+
+  if moves.last() is some(last) {
+    rest = moves[..moves.size - 1]
+    moves_stay_on_map(secret, places, rest)
+    exit_is_true(
+      secret,
+      places,
+      place_reached(places, rest),
+      after_moves(secret, start, rest),
+      last,
+    )
+  }
+}
