@@ -25,6 +25,9 @@ pub fn Career.new(first: Posting) -> Career {
 }
 
 pub fn begin(seed: Size) -> Career {
+  claim result.treaties.is_empty() and result.current.history.days.is_empty()
+  claim dealer.is_fair(result.current.solution)
+
   habit = Habit.all[seed % Habit.all.size]
   Career(Posting(:grumbold, :candid, dealer.deal(seed, habit)))
 }
@@ -58,6 +61,11 @@ pub fn Career.move_on(edit self, temper: Temper, seed: Size) {
   // The new border has the temper that was chosen, and nothing is known of it.
   claim if old @current.history.is_at_peace() {
     @current.temper == temper and @current.theory == Theory {} and @current.stolen.is_empty()
+  }
+
+  claim if old @current.history.is_at_peace() {
+    dealer.is_fair(@current.solution)
+      and @current.history.policy.habit != old @current.history.policy.habit
   }
 
   if not @current.history.is_at_peace() { return }

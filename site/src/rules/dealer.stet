@@ -3,6 +3,7 @@ import random { Rng }
 import ./history { History, streak_needed }
 import ./poles { Day, Move, latest }
 import ./policy { Anniversary, Grudge, Habit, Offense, Policy, Reprisal }
+import ./promises { always_can_get_low, can_get_low }
 import ./survey { Survey }
 
 // Someone who knew the policy could make peace in this many days.
@@ -14,9 +15,19 @@ pub const longest_recovery = 30
 // One move made every morning has settled into a cycle well before this many days.
 const mindless_days = 60
 
+// The solution takes at most 14 days, no game takes fewer, and no blunder leaves low poles more
+// than 30 days off. The numbers are written out, so that loosening a limit above breaks the proof.
+pub spec fn is_fair(solution: History) -> Bool {
+  solution.days.size <= 14
+    and not can_get_low(solution.policy, [], solution.days.size - 1)
+    and always_can_get_low(solution.policy, [], 30)
+}
+
 // Returns a whole game that ends in peace, as evidence that its policy is fit to deal.
 pub fn deal(seed: Int, habit: Habit) -> History {
-  claim result.is_at_peace()
+  claim result.is_at_peace() and result.policy.habit == habit
+  claim is_fair(result)
+  claim every move: Move { not yields_to_repeating(result.policy, move) }
 
   var rng = random.new(seed)
   loop {
@@ -63,6 +74,8 @@ fn yields_to_repeating(secret: Policy, move: Move) -> Bool {
 }
 
 fn play_knowingly(secret: Policy, route: [Move]) -> History {
+  claim result.policy == secret and result.days.size <= route.size
+
   var game = History(secret)
   for move in route { game.play(move, secret.answer(game.days).move) }
   game

@@ -1,4 +1,4 @@
-import ./helpers { days_under, spell }
+import ./helpers { days_under, every_anniversary, every_grudge, spell }
 
 test "every habit can be dealt, with a solution that a player could follow" {
   habit = each(Habit.all)
@@ -30,6 +30,37 @@ test "peace is still within reach after a long run of blunders" {
   route = Survey(secret, game.days).route() else panic("the player is stuck")
   for move in route { game.play(move, none) }
   expect game.is_at_peace() and route.size <= 30
+}
+
+// But for the dealer's check, these seeds would deal policies that take 35, 31 and 41 days.
+test "a policy that could leave a blunderer over 30 days off is thrown back" {
+  (seed, habit) = each((1119, Habit.flattered), (43, Habit.flattered), (42, Habit.patient))
+  expect Survey(deal(seed, habit).policy, []).always_recovers_within(30)
+}
+
+// The slow way to tell whether one move, made for 200 days, wins half the game.
+fn gives_in(secret: Policy, move: Move) -> Bool {
+  var days = List<Day>()
+  for i in 0..200 {
+    day = secret.next_day(days, move)
+    days.push(day)
+    if day.our_height <= 3 and day.their_height <= 3 { return true }
+    if i >= 4 and days[i - 4..].all(other => other.theirs == day.theirs) { return true }
+  }
+
+  false
+}
+
+test "the check on repeating one move is right for every policy that there is" {
+  (habit, offense) = (each(Habit.all), each(Offense.all))
+  for anniversary in every_anniversary() {
+    for grudge in every_grudge().filter(it => it.offense == offense) {
+      secret = Policy { anniversary, grudge, habit }
+      for move in Move.all {
+        expect yields_to_repeating(secret, move) == gives_in(secret, move)
+      }
+    }
+  }
 }
 
 test "different seeds deal different policies" {

@@ -1,7 +1,7 @@
 // Tests write moves as letters: "r" raises, "h" holds and "l" lowers.
 import ./history { History }
 import ./poles { Day, Move }
-import ./policy { Anniversary, Grudge, Policy }
+import ./policy { Anniversary, Grudge, Offense, Policy, Reprisal }
 import ./posting { Posting }
 import ./temper { Temper }
 
@@ -11,6 +11,28 @@ pub const suspicious = Policy {
   anniversary: Anniversary { year: 4, date: 4, move: :hold },
   grudge: Grudge { offense: :lowering_twice, length: 2, reprisal: :escalate },
   habit: :copycat,
+}
+
+pub fn every_anniversary() -> List<Anniversary> {
+  var all = List<Anniversary>()
+  for year in 3..=5 {
+    for date in 1..=year {
+      for move in Move.all { all.push(Anniversary { year, date, move }) }
+    }
+  }
+
+  all
+}
+
+pub fn every_grudge() -> List<Grudge> {
+  var all = List<Grudge>()
+  for offense in Offense.all {
+    for length in 2..=4 {
+      for reprisal in Reprisal.all { all.push(Grudge { offense, length, reprisal }) }
+    }
+  }
+
+  all
 }
 
 pub fn moves(letters: Str) -> List<Move> {

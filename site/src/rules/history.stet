@@ -2,6 +2,7 @@
 import json { Json }
 import ./poles { Day, Move }
 import ./policy { Policy }
+import ./promises { after_moves }
 
 // This many right predictions in a row open the peace talks.
 pub const streak_needed = 5
@@ -118,4 +119,15 @@ pub proof fn moves_in_steps(history: History, index: Int) {
   claim day.our_height == before.our_height or day.our_height == before.our_height + day.ours.step
   claim day.their_height == before.their_height
     or day.their_height == before.their_height + day.theirs.step
+}
+
+// Every real history is what some list of moves leads to, so a promise about all moves covers it.
+pub proof fn follows_from_moves(history: History, count: Int) {
+  require 0 <= count <= history.days.size
+  decreases count
+
+  spec days = history.days[..count]
+  claim days == after_moves(history.policy, [], days.map(day => day.ours))
+
+  if count > 0 { follows_from_moves(history, count - 1) }
 }

@@ -4,7 +4,7 @@ import ./history { History }
 import ./nations { Nation }
 import ./poles { Day, Move }
 import ./policy { Article }
-import ./promises { article_due, move_due }
+import ./promises { after_move }
 import ./temper { Sign, Temper, sign_of }
 import ./theory { Theory, Verdict }
 
@@ -83,9 +83,7 @@ pub spec fn Posting.leads_to(self, later: Posting) -> Bool {
 // were made and the neighbor kept to its articles. After peace there are no more days.
 pub spec fn Posting.plays_to(self, later: Posting, move: Move, prediction: Move?) -> Bool {
   if @history.is_at_peace() { return later == self }
-  (secret, days) = (@history.policy, @history.days[..])
-  response = move_due(secret, article_due(secret, days), days)
-  later.history.days == days + [poles.latest(days).followed_by(move, response)]
+  later.history.days == after_move(@history.policy, @history.days, move)
     and later.history.predictions == @history.predictions + [prediction]
     and (later.nation, later.temper) == (@nation, @temper)
     and later.solution == @solution
