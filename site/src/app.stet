@@ -46,14 +46,14 @@ view Page() {
     </header>
     <main>
       <section class="border sheet" aria-label="The border">
-        <Scene posting={game.posting}/>
-        <Gazette posting={game.posting}/>
+        <Scene briefing={game.briefing}/>
+        <Gazette briefing={game.briefing}/>
       </section>
-      if game.is_at_peace { <Treaty/> } else { <Desk/> }
-      <Chronicle id="chronicle" posting={game.posting} prospects={game.prospects}>
+      if game.treaty is some(posting) { <Treaty posting={posting}/> } else { <Desk/> }
+      <Chronicle id="chronicle" briefing={game.briefing} prospects={game.prospects}>
         if not game.is_at_peace { <Planner/> }
       </Chronicle>
-      if game.is_at_peace { <Declassified posting={game.posting}/> } else { <Notebook/> }
+      if game.treaty is some(posting) { <Declassified posting={posting}/> } else { <Notebook/> }
     </main>
     if @shows_archive {
       <Archive treaties={game.treaties} on.close={@shows_archive = false}/>

@@ -1,7 +1,7 @@
 // The wording of a policy's articles. The notebook offers these clauses, and the treaty quotes
 // them.
 import ./rules/poles { Move }
-import ./rules/policy { Article, Habit, Offense, Policy, Reprisal }
+import ./rules/policy { Article, Extract, Habit, Offense, Reprisal }
 
 pub table heading(article: Article) -> Text {
   :anniversary => "I. The anniversary"
@@ -46,11 +46,10 @@ pub table habit(kept: Habit) -> Text {
   :flattered => "lower if we just matched their move, else raise"
 }
 
-pub fn sentence(secret: Policy, article: Article) -> Text {
-  Policy { anniversary, grudge, .. } = secret
-  match article {
-    :anniversary => "Every {anniversary.year} days, including day {anniversary.date}, they {anniversary.move.name}."
-    :grudge => "After we {offense(grudge.offense)}, they {reprisal(grudge.reprisal)} for the next {grudge.length} days."
-    :habit => "Otherwise they {habit(secret.habit)}."
+pub fn sentence(extract: Extract) -> Text {
+  match extract {
+    :anniversary(anniversary) => "Every {anniversary.year} days, including day {anniversary.date}, they {anniversary.move.name}."
+    :grudge(grudge) => "After we {offense(grudge.offense)}, they {reprisal(grudge.reprisal)} for the next {grudge.length} days."
+    :habit(kept) => "Otherwise they {habit(kept)}."
   }
 }

@@ -1,4 +1,4 @@
-import ./rules/policy { Anniversary, Grudge }
+import ./rules/policy { Anniversary, Grudge, Policy }
 
 // The tests of the policy say what each case does, and these tie each case to its words.
 test "each offense and habit has its own wording" {
@@ -33,7 +33,7 @@ test "a policy reads as three sentences" {
     habit: :level,
   }
 
-  expect Article.all.map(article => sentence(secret, article)) == [
+  expect Article.all.map(article => sentence(secret.extract(article))) == [
     "Every 5 days, including day 2, they hold.",
     "After we end a day taller than them, they reverse our last move for the next 4 days.",
     "Otherwise they step toward our height.",

@@ -1,10 +1,12 @@
 // The game in progress, which is saved after every change.
 import storage
 import widgets/dialog
+import ./rules/briefing { Briefing }
 import ./rules/career
 import ./rules/plan
 import ./rules/poles { Move }
 import ./rules/policy { Article }
+import ./rules/posting { Posting }
 import ./rules/survey { Survey }
 import ./rules/temper { Temper }
 import ./rules/theory { Theory }
@@ -15,12 +17,16 @@ var fresh_career = career.begin(new_seed())
 // A prediction and a plan start from one morning, so they're dropped if another tab changes things.
 live saved = storage.slot("career", @fresh_career, on.outside_change: clear_desk())
 
+// A posting holds its policy, so the views get one only once it's at peace. Until then they get its
+// briefing.
+live posting = @saved.value.current
+pub live briefing = Briefing(@posting)
+pub live treaty: Posting? = if @is_at_peace { @posting } else { none }
 pub live treaties = @saved.value.treaties
-pub live posting = @saved.value.current
-pub live history = @posting.history
-pub live today = @history.days.size + 1
-pub live are_talks_open = @history.are_talks_open()
-pub live is_at_peace = @history.is_at_peace()
+
+pub live today = @briefing.days.size + 1
+pub live are_talks_open = @briefing.are_talks_open
+pub live is_at_peace = @briefing.is_at_peace
 
 pub var prediction: Move? = none
 
@@ -28,10 +34,10 @@ pub var prediction: Move? = none
 pub var was_reminded = false
 
 var pencilled: List<Move> = []
-pub live prospects = plan.rehearse(@pencilled, @posting.theory, @history.days)
+pub live prospects = plan.rehearse(@pencilled, @briefing.theory, @briefing.days)
 
 // The last resort is open only to a player who has nothing left to find out.
-pub live can_ask_for_route = @are_talks_open and @posting.stolen.size == Article.all.size
+pub live can_ask_for_route = @are_talks_open and @briefing.stolen.size == Article.all.size
 
 fn clear_desk() {
   @prediction = none
@@ -67,7 +73,8 @@ pub fn pencil_in(move: Move) { @pencilled.push(move) }
 pub fn erase() { _ = @pencilled.pop() }
 
 pub fn ask_for_route() {
-  route = Survey(@history.policy, @history.days).route()
+  if not @can_ask_for_route { return }
+  route = Survey(@posting.history.policy, @briefing.days).route()
   @pencilled = route else panic("a policy was dealt that leaves no way down")
 }
 

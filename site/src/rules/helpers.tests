@@ -1,8 +1,9 @@
 // Tests write moves as letters: "r" raises, "h" holds and "l" lowers.
 import ./history { History }
 import ./poles { Day, Move }
-import ./policy { Anniversary, Grudge, Offense, Policy, Reprisal }
+import ./policy { Anniversary, Grudge, Habit, Offense, Policy, Reprisal }
 import ./posting { Posting }
+import ./survey { Survey }
 import ./temper { Temper }
 
 // Every fourth day they hold, two lowerings running make them raise for two days, and otherwise
@@ -89,4 +90,47 @@ fn played_out(ours: Str) -> History {
   var game = History(touchy)
   for move in moves(ours) { game.play(move, touchy.answer(game.days).move) }
   game
+}
+
+// A posting under any policy, in which these moves have been made and "hold" was always predicted.
+// It's none if the policy allows no peace.
+pub fn posting_under(secret: Policy, ours: Str, temper: Temper) -> Posting? {
+  var solution = History(secret)
+  for move in try Survey(secret, []).route() {
+    solution.play(move, secret.answer(solution.days).move)
+  }
+
+  if not solution.is_at_peace() { return none }
+  var made = Posting(:grumbold, temper, solution)
+  for move in moves(ours) { made.play(move, :hold) }
+  made
+}
+
+// Every policy that would have shown just what `touchy` showed, in answer to these moves.
+pub fn lookalikes(ours: Str, temper: Temper) -> List<Policy> {
+  days = days_under(touchy, moves(ours))
+  var found = List<Policy>()
+  for anniversary in every_anniversary() {
+    for grudge in every_grudge() {
+      for habit in Habit.all {
+        other = Policy { anniversary, grudge, habit }
+        if looks_like_touchy(other, days, temper) { found.push(other) }
+      }
+    }
+  }
+
+  found
+}
+
+fn looks_like_touchy(other: Policy, days: [Day], temper: Temper) -> Bool {
+  for i in 0..days.size {
+    (real, answer) = (touchy.answer(days[..i]), other.answer(days[..i]))
+    if answer.move != real.move { return false }
+    if temper == :candid and answer.reason != real.reason { return false }
+    if temper == :guarded and (answer.reason == :anniversary) != (real.reason == :anniversary) {
+      return false
+    }
+  }
+
+  true
 }

@@ -51,6 +51,23 @@ pub Policy is Json
 pub type Article = anniversary | grudge | habit
 pub Article is Json
 
+// What one article says.
+pub type Extract = anniversary(Anniversary) | grudge(Grudge) | habit(Habit)
+
+pub fn Policy.extract(self, article: Article) -> Extract {
+  match article {
+    :anniversary => :anniversary(@anniversary)
+    :grudge => :grudge(@grudge)
+    :habit => :habit(@habit)
+  }
+}
+
+pub table Extract.article(self) -> Article {
+  :anniversary(_) => :anniversary
+  :grudge(_)      => :grudge
+  :habit(_)       => :habit
+}
+
 pub data Answer { move: Move, reason: Article }
 
 // Days are numbered from 1.

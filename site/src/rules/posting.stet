@@ -4,7 +4,7 @@ import ./history { History }
 import ./nations { Nation }
 import ./poles { Day, Move }
 import ./policy { Article }
-import ./promises { after_move }
+import ./promises { after_move, article_due, day_at, gave_offense }
 import ./temper { Sign, Temper, sign_of }
 import ./theory { Theory, Verdict }
 
@@ -56,7 +56,25 @@ pub data Entry {
   is_known_offense: Bool,
 }
 
+// An entry is about its own day, and its verdict comes from just the sign that it shows.
+spec fn Posting.is_recorded_as(self, index: Int, entry: Entry) -> Bool {
+  require 0 <= index < @history.days.size
+
+  (secret, days, is_over) = (@history.policy, @history.days[..], @history.is_at_peace())
+  temper = if is_over { Temper.candid } else { @temper }
+  entry.number == index + 1
+    and entry.day == days[index]
+    and entry.our_last == day_at(days, index).ours
+    and entry.prediction == @history.predictions[index]
+    and entry.sign == sign_of(temper, article_due(secret, days[..index]))
+    and entry.verdict == @theory.verdict(days[..index], entry.day.theirs, entry.sign, temper)
+    and entry.is_known_offense == (is_over and gave_offense(secret, days, index + 1))
+}
+
 pub fn Posting.entries(self) -> List<Entry> {
+  claim result.size == @history.days.size
+  claim every i, entry in result { @is_recorded_as(i, entry) }
+
   (days, signs, temper) = (@history.days[..], @signs(), @openness())
   is_over = @history.is_at_peace()
   List.filled_by(days.size, i => Entry {

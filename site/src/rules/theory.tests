@@ -38,6 +38,14 @@ test "a hidden grudge excuses a habit until the grudge is filled in" {
   expect verdicts(Theory { ..right_grudge, habit: :echo }, temper: :guarded) == "+x.+xx."
 }
 
+test "an inscrutable neighbor's hidden reasons play no part in a verdict" {
+  // Only a sign could show that day 3's lowering wasn't a copy, or that day 2's was no anniversary.
+  expect verdicts(Theory { habit: :copycat }, temper: :inscrutable) == "+++.++."
+  wrong = Theory { year: 5, date: 2, celebration: :lower }
+  expect verdicts(wrong, temper: :inscrutable) == ".+....+"
+  expect verdicts(wrong, temper: :candid) == ".xx...+"
+}
+
 test "a grudge about anniversaries waits for the anniversary" {
   theory = Theory { ..right_grudge, offense: :irreverence }
   expect not theory.has(:grudge)

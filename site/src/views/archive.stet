@@ -1,6 +1,7 @@
 // The treaties of earlier postings, each with its whole chronicle.
 import widgets/dialog
 import widgets/tabs
+import ../rules/briefing { Briefing }
 import ../rules/posting { Posting }
 import ./chronicle { Chronicle }
 import ./treaty { Declassified, Terms }
@@ -30,7 +31,7 @@ pub view Archive(treaties: [Posting], on.close) {
             <Terms posting={posting}/>
           </section>
           <Declassified posting={posting}/>
-          <Chronicle id="past-chronicle" posting={posting}/>
+          <Chronicle id="past-chronicle" briefing={Briefing(posting)}/>
         </div>
       }
     </tabs.Panel>

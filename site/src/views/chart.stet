@@ -1,7 +1,8 @@
 // The whole history as one strip, with a column for each day: the two heights, and then the moves.
+import ../rules/briefing { Briefing }
 import ../rules/plan { Prospect }
 import ../rules/poles { Day, Move, highest, sensible_height }
-import ../rules/posting { Entry, Posting }
+import ../rules/posting { Entry }
 import ../rules/temper { Sign, sign_of }
 import ../rules/theory { Verdict }
 import ../words
@@ -34,9 +35,9 @@ fn line_through(first: Int, heights: [Int]) -> Text {
   List.filled_by(heights.size, i => "{x_of(first + i)},{y_of(heights[i])}").join(" ")
 }
 
-pub view Chart(id: HtmlName, posting: Posting, prospects: [Prospect]) {
-  live days = posting.history.days
-  live is_over = posting.history.is_at_peace()
+pub view Chart(id: HtmlName, briefing: Briefing, prospects: [Prospect]) {
+  live days = briefing.days
+  live is_over = briefing.is_at_peace
   live columns = @days.size + if @is_over { 0 } else { max(prospects.size, 1) }
   live width = x_of(@columns) + column_width / 2
 
@@ -59,7 +60,7 @@ pub view Chart(id: HtmlName, posting: Posting, prospects: [Prospect]) {
         if not @is_over {
           <Today number={@days.size + 1} is_blank={prospects.is_empty()}/>
         }
-        for entry in posting.entries() { <Column entry={entry}/> }
+        for entry in briefing.entries { <Column entry={entry}/> }
         for prospect in prospects { <PencilledColumn prospect={prospect}/> }
       </svg>
       if @days.is_empty() and prospects.is_empty() {

@@ -1,7 +1,7 @@
 // The record of every day at one border.
 import widgets/tabs
 import ../rules/plan { Prospect }
-import ../rules/posting { Posting }
+import ../rules/briefing { Briefing }
 import ../rules/temper { Temper }
 import ./chart { Chart }
 import ./ledger { Ledger }
@@ -15,7 +15,7 @@ table Form | title: Str {
 // The children are controls to put under the chart.
 pub view Chronicle(
   id: HtmlName,
-  posting: Posting,
+  briefing: Briefing,
   prospects: [Prospect] = [],
   children: view() = view() {},
 ) {
@@ -37,13 +37,13 @@ pub view Chronicle(
     <tabs.Panel id={id} class="record">
       match @form {
         :chart => {
-          <Chart id="{id}-strip" posting={posting} prospects={prospects}/>
+          <Chart id="{id}-strip" briefing={briefing} prospects={prospects}/>
           <footer>
             children()
-            <Key temper={posting.openness()} shows_offenses={posting.history.is_at_peace()}/>
+            <Key temper={briefing.openness} shows_offenses={briefing.is_at_peace}/>
           </footer>
         }
-        :ledger => <Ledger entries={posting.entries()}/>
+        :ledger => <Ledger entries={briefing.entries}/>
       }
     </tabs.Panel>
   </section>

@@ -15,8 +15,8 @@ pub view Desk() {
 }
 
 view Goals() {
-  live streak = if game.are_talks_open { streak_needed } else { game.history.streak() }
-  live now = poles.latest(game.history.days)
+  live streak = if game.are_talks_open { streak_needed } else { game.briefing.streak }
+  live now = poles.latest(game.briefing.days)
 
   <ol class="goals">
     <li class.done={game.are_talks_open}>
@@ -41,7 +41,7 @@ view Goals() {
 view Prediction() {
   <fieldset class="choices theirs" class.reminded={game.was_reminded}>
     <legend>
-      "Predict {game.posting.nation.title}’s sealed order."
+      "Predict {game.briefing.nation.title}’s sealed order."
       if game.are_talks_open { <small>" Optional"</small> }
     </legend>
     for move in Move.all {
@@ -76,13 +76,14 @@ view Order() {
 view Outcome() {
   if game.was_reminded {
     <span class="wrong">"Make a prediction first. A guess will do."</span>
-  } else if game.history.days.last() is some(day)
-      and game.history.predictions.last() is some(some(predicted)) {
-    if predicted == day.theirs {
-      <span class="right">"Right! They {words.past_tense(day.theirs)}, as you predicted."</span>
+  } else if game.briefing.entries.last() is some(entry) and entry.prediction is some(predicted) {
+    if predicted == entry.day.theirs {
+      <span class="right">
+        "Right! They {words.past_tense(entry.day.theirs)}, as you predicted."
+      </span>
     } else {
       <span class="wrong">
-        "You predicted {predicted.name}, but they {words.past_tense(day.theirs)}."
+        "You predicted {predicted.name}, but they {words.past_tense(entry.day.theirs)}."
       </span>
     }
   }

@@ -1,18 +1,16 @@
 // The line of news under the picture.
 import ../rules/nations
-import ../rules/posting { Posting }
+import ../rules/briefing { Briefing }
 import ../words
 
-pub view Gazette(posting: Posting) {
-  live days = posting.history.days
-
+pub view Gazette(briefing: Briefing) {
   <p class="gazette" role="status">
-    if posting.signs().last() is some(sign) {
-      <b>"Day {@days.size}. "</b>
-      {words.report(@days, sign, posting.nation)}
+    if briefing.entries.last() is some(entry) {
+      <b>"Day {entry.number}. "</b>
+      {words.report(briefing.days, entry.sign, briefing.nation)}
     } else {
       <b>"You are Flagmaster of {nations.home}. "</b>
-      "{posting.nation.ruler}’s pole follows a secret policy. Experiment, and work it out."
+      "{briefing.nation.ruler}’s pole follows a secret policy. Experiment, and work it out."
     }
   </p>
 }

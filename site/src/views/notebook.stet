@@ -10,7 +10,7 @@ const year_lengths: List<YearLength> = [3, 4, 5]
 const dates: List<Date> = [1, 2, 3, 4, 5]
 const grudge_lengths: List<GrudgeLength> = [2, 3, 4]
 
-live theory = game.posting.theory
+live theory = game.briefing.theory
 
 pub view Notebook() {
   <section class="notebook sheet" aria-label="Your theory">
@@ -26,7 +26,7 @@ pub view Notebook() {
 }
 
 view Score() {
-  live verdicts = game.posting.entries().map(entry => entry.verdict)
+  live verdicts = game.briefing.entries.map(entry => entry.verdict)
   live fitting = @verdicts.count(verdict => verdict == :fits)
   live clashing = @verdicts.count(verdict => verdict == :clashes)
 
@@ -114,9 +114,9 @@ view HabitClause() {
 view Clause(article: Article, children: view()) {
   <div class="clause" class.finished={@theory.has(article)}>
     <h3>{clauses.heading(article)}</h3>
-    if game.posting.stolen.has(article) {
+    if game.briefing.stolen.first_where(it => it.article() == article) is some(extract) {
       <span class="spy stolen">"Stolen"</span>
-      <p class="quoted">{clauses.sentence(game.history.policy, article)}</p>
+      <p class="quoted">{clauses.sentence(extract)}</p>
     } else {
       <button
         class="spy link"
@@ -158,7 +158,7 @@ view Blank<T: Equal + Copy + Owned>(
 
 view Forecast() {
   <p class="forecast">
-    if @theory.answer(game.history.days) is some(answer) {
+    if @theory.answer(game.briefing.days) is some(answer) {
       "By its {answer.reason.name}, this theory says they’ll "
       <b>{answer.move.name}</b>
       " today."

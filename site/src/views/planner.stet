@@ -6,7 +6,7 @@ import ./symbols { Arrow }
 
 pub view Planner() {
   <div class="planner ours" role="group" aria-label="Plan ahead">
-    if game.posting.theory.policy() is none {
+    if game.briefing.theory.policy() is none {
       <span class="note">"Finish your theory to pencil in days ahead."</span>
     } else {
       <span>"Pencil in"</span>

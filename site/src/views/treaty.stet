@@ -7,17 +7,17 @@ import ../rules/posting { Posting }
 import ../rules/temper { Temper }
 import ./flagpole { Flag, HomeFlag }
 
-pub view Treaty() {
+pub view Treaty(posting: Posting) {
   var is_choosing = false
 
   <section class="treaty sheet">
     <svg class="flags" viewBox="-84 -8 168 66" aria-hidden="true">
       <g transform="translate(-12 0) scale(-1 1) rotate(10)"><HomeFlag/></g>
-      <g transform="translate(12 0) rotate(10)"><Flag nation={game.posting.nation}/></g>
+      <g transform="translate(12 0) rotate(10)"><Flag nation={posting.nation}/></g>
       <path d="M -13 -4 L 3 58 M 13 -4 L -3 58" stroke="#8d8070" stroke-width="3"/>
     </svg>
-    <h2 tabindex="-1" autofocus>"Peace with {game.posting.nation.title}"</h2>
-    <Terms posting={game.posting}/>
+    <h2 tabindex="-1" autofocus>"Peace with {posting.nation.title}"</h2>
+    <Terms posting={posting}/>
     <button class="primary" on.click={@is_choosing = true}>"On to the next border"</button>
     if @is_choosing { <NextBorder on.close={@is_choosing = false}/> }
   </section>
@@ -51,7 +51,7 @@ pub view Declassified(posting: Posting) {
     for article in Article.all {
       <div>
         <h3>{clauses.heading(article)}</h3>
-        <p>{clauses.sentence(posting.history.policy, article)}</p>
+        <p>{clauses.sentence(posting.history.policy.extract(article))}</p>
       </div>
     }
   </section>
@@ -64,7 +64,7 @@ table describe(temper: Temper) -> (Str, Str) {
 }
 
 view NextBorder(on.close) {
-  live nation = game.posting.nation.next()
+  live nation = game.briefing.nation.next()
 
   <dialog.Dialog aria-label="The next border" on.close={on.close()}>
     <h2>"Trouble with {@nation.title}"</h2>

@@ -1,0 +1,64 @@
+// All that the player may know of a posting. A briefing has no policy in it, so whatever is drawn
+// from one can't give the secret away.
+import ./nations { Nation }
+import ./poles { Day }
+import ./policy { Article, Extract, Policy }
+import ./posting { Entry, Posting }
+import ./promises { article_due }
+import ./temper { Temper }
+import ./theory { Theory }
+
+pub data Briefing {
+  nation: Nation,
+  openness: Temper,
+  days: List<Day>,
+  entries: List<Entry>,
+  streak: Int,
+  are_talks_open: Bool,
+  is_at_peace: Bool,
+  theory: Theory,
+  stolen: List<Extract>,
+}
+
+pub fn Briefing.new(posting: Posting) -> Briefing {
+  Briefing {
+    nation: posting.nation,
+    openness: posting.openness(),
+    days: posting.history.days,
+    entries: posting.entries(),
+    streak: posting.history.streak(),
+    are_talks_open: posting.history.are_talks_open(),
+    is_at_peace: posting.history.is_at_peace(),
+    theory: posting.theory,
+    stolen: posting.stolen.map(article => posting.history.policy.extract(article)),
+  }
+}
+
+// Whether the two policies gave the same signs on the morning after `earlier`.
+spec fn gave_same_signs(one: Policy, other: Policy, earlier: [Day], temper: Temper) -> Bool {
+  (reason, other_reason) = (article_due(one, earlier), article_due(other, earlier))
+  match temper {
+    :candid => reason == other_reason
+    :guarded => (reason == :anniversary) == (other_reason == :anniversary)
+    :inscrutable => true
+  }
+}
+
+// Two neighbors who have made the same moves and given the same signs get the same briefing,
+// however their policies differ in the articles that haven't been stolen.
+pub proof fn keeps_secret(one: Posting, other: Posting) {
+  spec secret = one.history.policy
+  spec other_secret = other.history.policy
+  spec days = one.history.days
+
+  require not one.history.is_at_peace()
+  require one.nation == other.nation and one.temper == other.temper
+  require days == other.history.days and one.history.predictions == other.history.predictions
+  require every i in 0..days.size { gave_same_signs(secret, other_secret, days[..i], one.temper) }
+  require one.theory == other.theory and one.stolen == other.stolen
+  require if one.stolen.has(:anniversary) { secret.anniversary == other_secret.anniversary }
+  require if one.stolen.has(:grudge) { secret.grudge == other_secret.grudge }
+  require if one.stolen.has(:habit) { secret.habit == other_secret.habit }
+
+  claim Briefing(one) == Briefing(other)
+}
