@@ -1,0 +1,139 @@
+// A briefing is proved to keep the secret. These tests check that the page doesn't go round it, by
+// swapping the neighbor for others who have shown just the same, and looking for any difference.
+import json
+import test_tabs { BrowserTab, css, open_blank_tab }
+import ./playing { steal, write_theory }
+import ./rules/career { Career }
+import ./rules/helpers { days_under, lookalikes, moves, posting_under, touchy }
+import ./rules/policy { Article, Policy }
+import ./rules/posting { Posting }
+import ./rules/temper { Temper }
+
+with test_tabs
+
+// Under `touchy`, these draw a habit, a habit, an anniversary and a grudge.
+const opening = "llhr"
+
+// The things about a policy that a page might let slip.
+fn secrets_of(secret: Policy) -> List<Text> {
+  days = days_under(secret, moves(opening))
+  (today, yesterday) = (secret.answer(days), secret.answer(days[..days.size - 1]))
+  Policy { anniversary, grudge, habit } = secret
+  [
+    "today {today.reason.name} {today.move.name}",
+    "yesterday {yesterday.reason.name} {secret.is_offended(days)}",
+    "anniversary {anniversary.year} {anniversary.date}",
+    "celebration {anniversary.move.name}",
+    "offense {grudge.offense.name}",
+    "reprisal {grudge.reprisal.name}",
+    "length {grudge.length}",
+    "habit {habit.name}",
+  ]
+}
+
+// A few of these policies, which among them differ from `touchy` in every way that any does.
+fn stand_ins(policies: [Policy], temper: Temper) -> List<Posting> {
+  var seen = Set.of(secrets_of(touchy)), chosen = List<Posting>()
+  for other in policies {
+    secrets = secrets_of(other)
+    if secrets.all(it => seen.has(it)) { continue }
+    chosen.push(posting_under(other, opening, temper) else continue)
+    for it in secrets { seen.add(it) }
+  }
+
+  if chosen.size < 3 { panic("there are too few lookalikes to show anything") }
+  chosen
+}
+
+fn open_at_touchy(temper: Temper) -> BrowserTab {
+  posting = posting_under(touchy, opening, temper) else panic("touchy allows peace")
+  tab = open_blank_tab()
+  tab.store(:local, "career", json.encode(Career(posting)))
+  tab.visit("/")
+  tab
+}
+
+// Puts the other neighbor in the save, with the notebook and the spies that the player had.
+fn swap_in(tab: BrowserTab, take other: Posting) {
+  played = json.decode<Career>(tab.stored(:local, "career") else "").current
+  for article in played.stolen { other.steal(article) }
+  other.revise(played.theory)
+  tab.store(:local, "career", json.encode(Career(other)))
+}
+
+// A selector for each element from this one down, which pins its place, class, shape and color.
+fn pin_down(tab: BrowserTab, path: Str) -> List<Text> {
+  pins = ["class", "d", "fill"].map(name => match tab.attribute(css(path), name) {
+    some(value) => "[{name}='{value}']"
+    none => ":not([{name}])"
+  })
+
+  var selectors: List<Text> = [path + pins.join("")]
+  for child in 1..=tab.count(css("{path} > *")) {
+    selectors.append(pin_down(tab, "{path} > :nth-child({child})"))
+  }
+
+  selectors
+}
+
+fn pencil_in_a_plan(tab: BrowserTab) {
+  for move in ["lower", "lower", "hold"] { tab.click("Pencil in {move}") }
+}
+
+test "the page's words and drawings are the same for any neighbor who has shown the same" {
+  set_time_limit(120s)
+  temper = each(Temper.all)
+  tab = open_at_touchy(temper)
+  write_theory(tab)
+  pencil_in_a_plan(tab)
+  (screen, pins) = (tab.screen(), pin_down(tab, ".page"))
+
+  for other in stand_ins(lookalikes(opening, temper), temper) {
+    swap_in(tab, other)
+
+    // The plan is dropped, which shows that the page has taken in the new neighbor.
+    expect tab.count(css(".prospect")) == 0
+    pencil_in_a_plan(tab)
+    expect tab.screen() == screen
+    expect tab.count(css(".page, .page *")) == pins.size
+    expect tab.count(css(pins.join(", "))) == pins.size
+  }
+}
+
+test "the ledger and a spy's question give nothing away" {
+  set_time_limit(120s)
+  temper = each(Temper.all)
+  tab = open_at_touchy(temper)
+  tab.type("Habit", "copy our last move")
+  tab.click("Ledger")
+  ledger = tab.screen()
+  tab.click("Spy on their grudge")
+  question = tab.screen()
+  tab.press("escape")
+
+  for other in stand_ins(lookalikes(opening, temper), temper) {
+    swap_in(tab, other)
+    expect tab.screen() == ledger
+    tab.click("Spy on their grudge")
+    expect tab.screen() == question
+    tab.press("escape")
+  }
+}
+
+test "a spy gives away one article, and nothing of the others" {
+  article = each(Article.all)
+  tab = open_at_touchy(:inscrutable)
+  steal(tab, article.name)
+  screen = tab.screen()
+  rivals = lookalikes(opening, :inscrutable)
+  alike = rivals.filter(it => it.extract(article) == touchy.extract(article))
+
+  for other in stand_ins(alike, :inscrutable) {
+    swap_in(tab, other)
+    expect tab.screen() == screen
+  }
+
+  unlike = rivals.filter(it => it.extract(article) != touchy.extract(article))
+  swap_in(tab, stand_ins(unlike, :inscrutable)[0])
+  expect tab.screen() != screen
+}
