@@ -1,6 +1,9 @@
-import test_tabs { css, open_tab, wait }
+import json
+import test_tabs { BrowserTab, css, open_tab, wait }
 import ./playing { open_after, play, text_of, write_theory }
-import ./rules/helpers { winning_moves }
+import ./rules/career { Career }
+import ./rules/helpers { posting_after, winning_moves }
+import ./rules/theory { Theory }
 
 with test_tabs
 
@@ -67,6 +70,42 @@ test "two tabs share one history, and a prediction doesn't carry over to another
   expect other.is_visible("Morning of day 2") and other.count(css("[aria-pressed=true]")) == 0
   play(other, "h", predicted: "r")
   expect one.is_visible("Morning of day 3") and one.count(css(".seal.earned")) == 2
+}
+
+// Another tab saves this, and the tab doesn't hear of it in time.
+fn save_unheard(tab: BrowserTab, career: Career) {
+  tab.store(:local, "career", json.encode(career), is_heard: false)
+}
+
+fn saved_in(tab: BrowserTab) -> Career { json.decode<Career>(tab.stored(:local, "career") else "") }
+
+fn at_next_border() -> Career {
+  var career = Career(posting_after(winning_moves))
+  career.move_on(:candid, 1)
+  career
+}
+
+test "an order from a tab that's behind doesn't spend a morning that it never showed" {
+  tab = open_after("hhhhh")
+  newer = each(Career(posting_after("hhhhhr")), at_next_border())
+  save_unheard(tab, newer)
+  play(tab, "l", predicted: each("", "h"))
+  expect saved_in(tab) == newer
+  expect tab.is_visible("Morning of day {newer.current.history.days.size + 1}")
+}
+
+test "an order for day 1 of an old border doesn't spend day 1 of the next" {
+  tab = open_after("")
+  save_unheard(tab, at_next_border())
+  play(tab, "l", predicted: "h")
+  expect saved_in(tab) == at_next_border()
+}
+
+test "a theory from a tab that's behind isn't written at another border" {
+  tab = open_after("hh")
+  save_unheard(tab, at_next_border())
+  tab.type("Habit", "copy our last move")
+  expect saved_in(tab).current.theory == Theory {}
 }
 
 test "the game goes on when it can't be saved" {

@@ -59,14 +59,22 @@ pub action order(move: Move) {
 
   @was_reminded = @prediction is none and not @are_talks_open
   if @was_reminded { return }
-  predicted = @prediction
-  @saved.change(it => it.play(move, predicted))
+
+  // Another tab may have played this morning already, before this one has heard of it.
+  (predicted, border, days_seen) = (@prediction, @treaties.size, @briefing.days.size)
+  @saved.change(it => if it.treaties.size == border and it.current.history.days.size == days_seen {
+    it.play(move, predicted)
+  })
+
   @prediction = none
   @pencilled = if @is_at_peace { [] } else { plan.rest_after(@pencilled, move) }
   await sleep(400ms)
 }
 
-pub fn revise(theory: Theory) { @saved.change(it => it.revise(theory)) }
+pub fn revise(theory: Theory) {
+  border = @treaties.size
+  @saved.change(it => if it.treaties.size == border { it.revise(theory) })
+}
 
 pub fn pencil_in(move: Move) { @pencilled.push(move) }
 
