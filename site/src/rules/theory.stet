@@ -6,6 +6,7 @@ import ./policy {
   Anniversary, Answer, Article, Date, Grudge, GrudgeLength, Habit, Offense, Policy, Reprisal,
   YearLength,
 }
+import ./promises { article_due, move_due }
 import ./temper { Sign, Temper, sign_of }
 
 // An article counts only once all of its blanks are filled.
@@ -102,6 +103,13 @@ pub fn Theory.verdict(
 ) -> Verdict {
   claim if result == :fits { @answer(earlier)?.move == response }
   claim if @policy() is not none { result != :unexplained }
+
+  // A whole theory fits just the days on which it would have shown what the neighbor did.
+  claim if @policy() is some(whole) {
+    article = article_due(whole, earlier)
+    (result == :fits)
+      == (move_due(whole, article, earlier) == response and sign_of(temper, article) == sign)
+  }
 
   expected = @answer(earlier)
   if expected is some(answer)
