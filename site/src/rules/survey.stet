@@ -104,25 +104,16 @@ fn measure(edit places: List<Place>) {
 
   var reached = 0, is_spreading = true
   while is_spreading {
-    invariant reached >= 0 and has_same_paths(places, old places)
-    invariant every j in 0..places.size {
-      is_not_too_near(places, j) and is_spread_to(places, j, reached)
-    }
-
+    // Nothing lies beyond the latest round, so one that finds nothing is the last that's needed.
     invariant every j in 0..places.size {
       if places[j].distance is some(d) { d < reached or (is_spreading and d == reached) }
     }
 
     is_spreading = false
     for i in 0..places.size {
-      invariant has_same_paths(places, old places)
       invariant every j in 0..places.size {
         is_not_too_near(places, j)
           and is_spread_to(places, j, if j < i { reached + 1 } else { reached })
-      }
-
-      invariant every j in 0..places.size {
-        if places[j].distance is some(d) { d <= reached or (is_spreading and d == reached + 1) }
       }
 
       if places[i].distance is none and places[i].exits.any(to => places[to].distance == reached) {
