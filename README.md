@@ -25,34 +25,49 @@ Peace uncovers the policy and opens the next border, where you choose how much t
 
 - Poles run from 1 to 12, and start at 8. A move past either end counts as that move, and the pole stays put. So a prediction is of the neighbor's order, and not of its height.
 - Five in a row opens the talks for good. Until then each day needs a prediction, and afterward it's optional. If both poles are already low, the fifth right prediction makes peace at once.
+- The policy is secret until peace, apart from any article that a spy has stolen. Until then the page shows nothing of it beyond the neighbor's moves and the signs that its temper allows. A candid neighbor shows which past days were anniversaries and which were grudges, a guarded one shows only the anniversaries, and an inscrutable one shows neither.
 - Each border has one running history, and only peace ends it.
 - An order within 0.4 seconds of the last is ignored, so that a double click doesn't spend two days.
-- The game is saved in the browser, and shared by its tabs. The save includes the policy, so someone who reads it or clears it can cheat. A damaged save gives a new game.
+- The game is saved in the browser, and shared by its tabs. If another tab has already played the morning that this one shows, its order is dropped and it catches up. The save includes the policy, so someone who reads it or clears it can cheat. A damaged save gives a new game.
 
 ## The rules that it keeps
 
-These are **proved**, for every policy and history. The claims are in site/src/rules.
+These are **proved**, for every policy and history. The claims are in site/src/rules. They judge the neighbor by promises.stet, which states the articles a second time and shares none of the policy's code or limits.
 
 | Rule | Where |
 |-|-|
-| A pole moves one whole step in the direction ordered, unless it holds or is at the end of its travel. | `moved`, `moves_in_steps` |
+| A pole moves one whole step in the direction ordered, unless it holds or is at the end of its travel, which is 1 or 12. | `moved`, `Day.followed_by`, `moves_in_steps` |
 | The neighbor's response follows from earlier days alone. No move or prediction changes that morning's response. | `History`, `cannot_peek` |
-| The neighbor acts on a grudge only within 4 days of an offense, and nothing that happened more than 5 days ago affects a response, except through the poles' heights. The fifth day is there because some offenses take two days to give. | `Policy.answer`, `forgets` |
+| The neighbor does just what the first article that applies calls for. A grudge decides a morning exactly when it's no anniversary and there's been an offense within that grudge's own length, which is never more than 4 days. | `Policy.answer` |
+| Nothing that happened more than 5 days ago affects a response, except through the poles' heights. The fifth day is there because some offenses take two days to give. | `forgets` |
 | Every policy in play comes with a legal game that reaches peace from the start. That holds because it's checked on every deal, and a policy that fails is thrown back. | `Posting`, `deal` |
+| For a dealt policy, that game takes at most 14 days, and no shorter one gets both poles low, so "Fewest possible" is the fewest. After any moves at all, both poles can be brought to 3 or lower within 30 days. The dealer checks the two limits on every deal, by a search that's proved right. | `is_fair`, `deal`, `begin`, `Career.move_on`, `Survey`, `follows_from_moves` |
 | There's peace exactly when five predictions in a row have been right, and both poles are at 3 or lower. | `History.is_at_peace` |
-| Playing, theorizing, spying and moving on never remove or change a past day or prediction, and a border can't be left before peace. | `Career`, `History.play` |
-| If each finished article of a theory is right, no day is judged to clash with it. Giving the judge the right day is only tested. | `truth_never_clashes` |
+| Until peace, playing adds exactly one day, with the move and the prediction that were given, and changes nothing else. | `Posting.plays_to`, `Career.play` |
+| Nothing that's done to a career removes or changes a past day, a prediction or a treaty, and a border can't be left before peace. The next neighbor has another habit. | `Career`, `Posting`, `Career.move_on` |
+| A spy copies just the article that was asked for. The notebook keeps what the player writes, except over a stolen article. | `Posting.steals_to`, `Posting.revises_to` |
+| Until peace, the player's briefing keeps the secret. Given the same play and the same theory, two neighbors who have made the same moves and shown the same signs get the same briefing, however their unstolen articles differ. | `keeps_secret` |
+| Each day in the chronicle has its own moves, prediction and sign, and the theory is judged by just those and the days before. | `Posting.entries` |
+| If each finished article of a theory is right, no day is judged to clash with it. A whole theory fits exactly the days whose move and sign it gets right. | `truth_never_clashes`, `Theory.verdict` |
+
+A briefing is the record from which the page draws a border. The proofs stop at site/src/rules, and say nothing of a call that never ends. No claim covers game.stet or what a view draws.
+
+These are **checked at run time**.
+
+- A saved game is read only if its days follow from its policy, its solution reaches peace and its treaties are at peace. The limits of 14 and 30 days aren't checked again.
+- Each deal throws back a policy if one move, made every day for 60 days, brings the poles down or draws one response five times running. It's proved that no deal skips that check, and the check itself is only tested.
 
 These are **only tested**.
 
-- Each offense, reprisal, habit and anniversary does what its words say.
+- The page shows no more than the briefing. game.stet gives the views a policy only at peace, and a way down only once all three articles are stolen. secrecy.tests swaps the neighbor for others who have shown the same, and compares the page's words, and each element's place, class, shape and fill.
+- The words of each offense, reprisal and habit name the right case, and a candid or guarded neighbor does show its signs.
 - The dealer finds a policy, for every habit.
-- A dealt policy can be solved in 14 days, and no blunder leaves low poles more than 30 days off. No single move, made every day, brings the poles down or draws one response five times running. The dealer checks these on every deal. It's proved that its search loses nothing by merging alike histories, but not that the search is right.
-- "Fewest possible" is the fewest, which is compared with trying every list of up to 12 moves.
-- Everything on the page: the figures, the drawings, the keys, saving, and two tabs at once.
+- The check on repeating one move agrees with 200 days of play, for every policy.
+- Pencilled days follow the player's theory.
+- Everything else on the page: that it passes on the move and the prediction that were chosen, that a day needs a prediction until the talks open, the figures, the drawings, the keys, saving, and two tabs at once.
 
 ## The code
 
-site/src/rules has the game, with no vars or views. game.stet has the page's state, views/ draws it, and clauses.stet and words.stet have the wording. saved/ records the layout of a saved game.
+site/src/rules has the game, with no vars or views. Its proofs/ has the lemmas about the dealer's search. game.stet has the page's state, views/ draws it from a briefing, and clauses.stet and words.stet have the wording. saved/ records the layout of a saved game.
 
 The page uses Stet's look, icons, dialogs, tabs, shortcuts and extra/data_table. It leaves three parts that might have fitted. The chart doesn't use extra/zoomable, since it grows in one direction and only has to scroll. News of each day stays in a fixed line and not in widgets/toasts, since it's worth reading until the next move. A chart column's hint is an SVG title and not widgets/tooltips, since the ledger already gives the same facts to the keyboard.
