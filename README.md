@@ -28,7 +28,7 @@ Peace uncovers the policy and opens the next border, where you choose how much t
 - The policy is secret until peace, apart from any article that a spy has stolen. Until then the page shows nothing of it beyond the neighbor's moves and the signs that its temper allows. A candid neighbor shows which past days were anniversaries and which were grudges, a guarded one shows only the anniversaries, and an inscrutable one shows neither.
 - Each border has one running history, and only peace ends it.
 - An order within 0.4 seconds of the last is ignored, so that a double click doesn't spend two days.
-- The game is saved in the browser, and shared by its tabs. If another tab has already played the morning that this one shows, its order is dropped and it catches up. The save includes the policy, so someone who reads it or clears it can cheat. A damaged save gives a new game.
+- The game is saved in the browser, where it outlasts a crash, and is shared by its tabs. If another tab has already played the morning that this one shows, its order is dropped and it catches up. The save includes the policy, so someone who reads it or clears it can cheat. A damaged save gives a new game.
 
 ## The rules that it keeps
 
@@ -64,7 +64,7 @@ These are **only tested**.
 - The dealer finds a policy, for every habit.
 - The check on repeating one move agrees with 200 days of play, for every policy.
 - Pencilled days follow the player's theory.
-- Everything else on the page: that it passes on the move and the prediction that were chosen, that a day needs a prediction until the talks open, the figures, the drawings, the keys, saving, and two tabs at once.
+- Everything else on the page: that it passes on the move and the prediction that were chosen, that a day needs a prediction until the talks open, the figures, the drawings, the keys, saving, and two tabs at once. test/crash.py kills Chromium in the middle of a game, and needs Python 3.
 
 ## The code
 

@@ -1,5 +1,5 @@
 import json
-import test_tabs { BrowserTab, css, open_tab, wait }
+import test_tabs { BrowserTab, css, open_blank_tab, open_tab, wait }
 import ./playing { open_after, play, text_of, write_theory }
 import ./rules/career { Career }
 import ./rules/helpers { posting_after, winning_moves }
@@ -74,10 +74,12 @@ test "two tabs share one history, and a prediction doesn't carry over to another
 
 // Another tab saves this, and the tab doesn't hear of it in time.
 fn save_unheard(tab: BrowserTab, career: Career) {
-  tab.store(:local, "career", json.encode(career), is_heard: false)
+  tab.store(:unsent, "career", json.encode(career), is_heard: false)
 }
 
-fn saved_in(tab: BrowserTab) -> Career { json.decode<Career>(tab.stored(:local, "career") else "") }
+fn saved_in(tab: BrowserTab) -> Career {
+  json.decode<Career>(tab.stored(:unsent, "career") else "")
+}
 
 fn at_next_border() -> Career {
   var career = Career(posting_after(winning_moves))
@@ -115,9 +117,19 @@ test "the game goes on when it can't be saved" {
   expect tab.is_visible("Morning of day 3")
 }
 
+test "a game that an earlier version saved goes on where it left off" {
+  tab = open_blank_tab()
+  tab.store(:local, "career", json.encode(Career(posting_after("hhhhh"))))
+  tab.visit("/")
+  expect tab.is_visible("Morning of day 6")
+  play(tab, "r", predicted: "h")
+  tab.reload()
+  expect tab.is_visible("Morning of day 7") and saved_in(tab) == Career(posting_after("hhhhhr"))
+}
+
 test "a damaged save gives a new game" {
   tab = open_after("rr")
-  tab.store(:local, "career", "oops")
+  tab.store(:unsent, "career", "oops")
   tab.reload()
   expect tab.is_visible("Morning of day 1")
 }

@@ -14,8 +14,13 @@ import ./rules/theory { Theory }
 // This is played only if nothing has been saved yet.
 var fresh_career = career.begin(new_seed())
 
-// A prediction and a plan start from one morning, so they're dropped if another tab changes things.
-live saved = storage.slot("career", @fresh_career, on.outside_change: clear_desk())
+// Earlier versions of the page saved here. It's only read, and the next save carries it over.
+live saved_earlier = storage.slot("career", @fresh_career)
+
+// :unsent is the area that outlasts a killed browser. A prediction and a plan start from one
+// morning, so they're dropped if another tab changes things.
+live saved =
+  storage.slot("career", @saved_earlier.value, area: :unsent, on.outside_change: clear_desk())
 
 // A posting holds its policy, so the views get one only once it's at peace. Until then they get its
 // briefing.

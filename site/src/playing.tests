@@ -1,18 +1,21 @@
 // Helpers for the page's tests. They all play against the policy `touchy`.
 import json
-import test_tabs { BrowserTab, css, open_blank_tab, wait }
+import test_tabs { BrowserTab, css, open_tab, wait }
 import ./rules/career { Career }
 import ./rules/helpers { moves, posting_after }
 import ./rules/temper { Temper }
 import ./words
 
+pub fn open_at(career: Career) -> BrowserTab {
+  tab = open_tab("/")
+  tab.store(:unsent, "career", json.encode(career))
+  tab.reload()
+  tab
+}
+
 // Opens the page on a saved game in which these moves have been made.
 pub fn open_after(ours: Str, misses: Str = "", temper: Temper = :candid) -> BrowserTab {
-  tab = open_blank_tab()
-  career = Career(posting_after(ours, misses: misses, temper: temper))
-  tab.store(:local, "career", json.encode(career))
-  tab.visit("/")
-  tab
+  open_at(Career(posting_after(ours, misses: misses, temper: temper)))
 }
 
 pub fn play(tab: BrowserTab, ours: Str, predicted: Str = "") {

@@ -1,8 +1,8 @@
 // A briefing is proved to keep the secret. These tests check that the page doesn't go round it, by
 // swapping the neighbor for others who have shown just the same, and looking for any difference.
 import json
-import test_tabs { BrowserTab, css, open_blank_tab }
-import ./playing { steal, write_theory }
+import test_tabs { BrowserTab, css }
+import ./playing { open_at, steal, write_theory }
 import ./rules/career { Career }
 import ./rules/helpers { days_under, lookalikes, moves, posting_under, touchy }
 import ./rules/policy { Article, Policy }
@@ -47,18 +47,15 @@ fn stand_ins(policies: [Policy], temper: Temper) -> List<Posting> {
 
 fn open_at_touchy(temper: Temper) -> BrowserTab {
   posting = posting_under(touchy, opening, temper) else panic("touchy allows peace")
-  tab = open_blank_tab()
-  tab.store(:local, "career", json.encode(Career(posting)))
-  tab.visit("/")
-  tab
+  open_at(Career(posting))
 }
 
 // Puts the other neighbor in the save, with the notebook and the spies that the player had.
 fn swap_in(tab: BrowserTab, take other: Posting) {
-  played = json.decode<Career>(tab.stored(:local, "career") else "").current
+  played = json.decode<Career>(tab.stored(:unsent, "career") else "").current
   for article in played.stolen { other.steal(article) }
   other.revise(played.theory)
-  tab.store(:local, "career", json.encode(Career(other)))
+  tab.store(:unsent, "career", json.encode(Career(other)))
 }
 
 // A selector for each element from this one down, which pins its place, class, shape and color.

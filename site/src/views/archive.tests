@@ -13,7 +13,7 @@ test "every finished history can be read again, after any later one" {
   tab.click("Inscrutable")
 
   // This plays the neighbor that was really dealt, by the solution that came with it.
-  career = json.decode<Career>(tab.stored(:local, "career") else "")
+  career = json.decode<Career>(tab.stored(:unsent, "career") else "")
   solution = career.current.solution.days
   (ours, theirs) = (solution.map(day => day.ours), solution.map(day => day.theirs))
   play(tab, spell(ours), predicted: spell(theirs))
