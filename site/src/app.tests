@@ -110,6 +110,16 @@ test "a theory from a tab that's behind isn't written at another border" {
   expect saved_in(tab).current.theory == Theory {}
 }
 
+test "a tab that's behind doesn't rub out what another has written in the notebook" {
+  tab = open_after("hh")
+  var newer = posting_after("hh")
+  newer.revise(Theory { year: 4, date: 3, celebration: :lower })
+  save_unheard(tab, Career(newer))
+  tab.type("Habit", "copy our last move")
+  expect saved_in(tab).current.theory
+    == Theory { year: 4, date: 3, celebration: :lower, habit: :copycat }
+}
+
 test "the game goes on when it can't be saved" {
   tab = open_after("")
   tab.set_storage_full(true)
