@@ -1,6 +1,6 @@
 import json
 import test_tabs { BrowserTab, css, open_blank_tab, open_tab, wait }
-import ./playing { open_after, play, text_of, write_theory }
+import ./playing { open_after, open_at, play, text_of, write_theory }
 import ./rules/career { Career }
 import ./rules/helpers { posting_after, winning_moves }
 import ./rules/theory { Theory }
@@ -118,6 +118,32 @@ test "a tab that's behind doesn't rub out what another has written in the notebo
   tab.type("Habit", "copy our last move")
   expect saved_in(tab).current.theory
     == Theory { year: 4, date: 3, celebration: :lower, habit: :copycat }
+}
+
+fn with_theory(theory: Theory) -> Career {
+  var posting = posting_after("hh")
+  posting.revise(theory)
+  Career(posting)
+}
+
+test "a choice in the notebook changes its own blank, whatever the others hold by then" (
+  newer: Theory,
+) {
+  (blank, choice, expected) = each(
+    ("Days between anniversaries", "4", Theory { ..newer, year: 4 }),
+    ("Day of an anniversary", "3", Theory { ..newer, date: 3 }),
+    ("Move on an anniversary", "lower", Theory { ..newer, celebration: :lower }),
+    ("Offense", "raise", Theory { ..newer, offense: :raising }),
+    ("Move during a grudge", "hold", Theory { ..newer, reprisal: :sulk }),
+    ("Length of a grudge", "2", Theory { ..newer, length: 2 }),
+    ("Habit", "copy our last move", Theory { ..newer, habit: :copycat }),
+    ("Habit", "…", Theory { ..newer, habit: none }),
+  )
+
+  tab = open_at(with_theory(Theory { year: 5, offense: :mimicry, habit: :echo }))
+  save_unheard(tab, with_theory(newer))
+  tab.type(blank, choice)
+  expect saved_in(tab) == with_theory(expected)
 }
 
 test "the game goes on when it can't be saved" {
