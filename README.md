@@ -45,7 +45,7 @@ These are **proved**, for every policy and history. The claims are in site/src/r
 | There's peace exactly when five predictions in a row have been right, and both poles are at 3 or lower. | `History.is_at_peace` |
 | Until peace, playing adds exactly one day, with the move and the prediction that were given, and changes nothing else. | `Posting.plays_to`, `Career.play` |
 | Nothing that's done to a career removes or changes a past day, a prediction or a treaty, and a border can't be left before peace. The next neighbor has another habit. | `Career`, `Posting`, `Career.move_on` |
-| A spy copies just the article that was asked for. The notebook keeps what the player writes, except over a stolen article. | `Posting.steals_to`, `Posting.revises_to` |
+| A spy copies just the article that was asked for. The notebook keeps what the player writes, except over a stolen article, and filling in one blank changes no other guess. | `Posting.steals_to`, `Posting.revises_to`, `Theory.filled_in` |
 | Until peace, the player's briefing keeps the secret. Given the same play and the same theory, two neighbors who have made the same moves and shown the same signs get the same briefing, however their unstolen articles differ. | `keeps_secret` |
 | Each day in the chronicle has its own moves, prediction and sign, and the theory is judged by just those and the days before. | `Posting.entries` |
 | If each finished article of a theory is right, no day is judged to clash with it. A whole theory fits exactly the days whose move and sign it gets right. | `truth_never_clashes`, `Theory.verdict` |

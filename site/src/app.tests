@@ -126,9 +126,18 @@ fn with_theory(theory: Theory) -> Career {
   Career(posting)
 }
 
-test "a choice in the notebook changes its own blank, whatever the others hold by then" (
-  newer: Theory,
-) {
+test "a choice in the notebook changes its own blank, whatever the others hold by then" {
+  rewritten = Theory {
+    year: 3,
+    date: 1,
+    celebration: :raise,
+    offense: :looming,
+    reprisal: :spite,
+    length: 4,
+    habit: :trend,
+  }
+
+  newer = each(Theory {}, rewritten)
   (blank, choice, expected) = each(
     ("Days between anniversaries", "4", Theory { ..newer, year: 4 }),
     ("Day of an anniversary", "3", Theory { ..newer, date: 3 }),

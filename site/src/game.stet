@@ -9,7 +9,7 @@ import ./rules/policy { Article }
 import ./rules/posting { Posting }
 import ./rules/survey { Survey }
 import ./rules/temper { Temper }
-import ./rules/theory { Theory }
+import ./rules/theory { Filling }
 
 // This is played only if nothing has been saved yet.
 var fresh_career = career.begin(new_seed())
@@ -76,9 +76,9 @@ pub action order(move: Move) {
   await sleep(400ms)
 }
 
-pub fn revise(theory: Theory) {
+pub fn fill_in(filling: Filling) {
   border = @treaties.size
-  @saved.change(it => if it.treaties.size == border { it.revise(theory) })
+  @saved.change(it => if it.treaties.size == border { it.fill_in(filling) })
 }
 
 pub fn pencil_in(move: Move) { @pencilled.push(move) }

@@ -5,7 +5,7 @@ import ./poles { Move }
 import ./policy { Article, Habit }
 import ./posting { Posting }
 import ./temper { Temper }
-import ./theory { Theory }
+import ./theory { Filling, Theory }
 
 pub type Career { pub readonly treaties: List<Posting>, pub readonly current: Posting }
   claim every past in @treaties { past.history.is_at_peace() }
@@ -38,10 +38,12 @@ pub fn Career.play(edit self, move: Move, prediction: Move?) {
   @current.play(move, prediction)
 }
 
-pub fn Career.revise(edit self, theory: Theory) {
-  claim @treaties == old @treaties and (old @current).revises_to(@current, theory)
+// This takes one blank and not a whole theory, so a tab that's behind can't undo another's writing.
+pub fn Career.fill_in(edit self, filling: Filling) {
+  claim @treaties == old @treaties
+  claim (old @current).revises_to(@current, (old @current.theory).filled_in(filling))
 
-  @current.revise(theory)
+  @current.revise(@current.theory.filled_in(filling))
 }
 
 pub fn Career.steal(edit self, article: Article) {

@@ -33,7 +33,8 @@ test "an article is stolen once, can't be overwritten, and can't be stolen after
   var career = Career(posting_after("r"))
   career.steal(:habit)
   career.steal(:habit)
-  career.revise(Theory { habit: :echo, year: 5 })
+  career.fill_in(:habit(:echo))
+  career.fill_in(:year(5))
   expect career.current.stolen == [:habit]
   expect career.current.theory == Theory { habit: :copycat, year: 5 }
 

@@ -22,6 +22,37 @@ pub data Theory {
 
 pub Theory is Json
 
+// What's written in one blank, where none rubs it out.
+pub type Filling =
+  | year(YearLength?)
+  | date(Date?)
+  | celebration(Move?)
+  | offense(Offense?)
+  | reprisal(Reprisal?)
+  | length(GrudgeLength?)
+  | habit(Habit?)
+
+pub fn Theory.filled_in(self, filling: Filling) -> Theory {
+  // A blank changes only if it's the one that's being filled.
+  claim result.year == if filling is :year(it) { it } else { @year }
+  claim result.date == if filling is :date(it) { it } else { @date }
+  claim result.celebration == if filling is :celebration(it) { it } else { @celebration }
+  claim result.offense == if filling is :offense(it) { it } else { @offense }
+  claim result.reprisal == if filling is :reprisal(it) { it } else { @reprisal }
+  claim result.length == if filling is :length(it) { it } else { @length }
+  claim result.habit == if filling is :habit(it) { it } else { @habit }
+
+  match filling {
+    :year(year) => Theory { ..self, year }
+    :date(date) => Theory { ..self, date }
+    :celebration(celebration) => Theory { ..self, celebration }
+    :offense(offense) => Theory { ..self, offense }
+    :reprisal(reprisal) => Theory { ..self, reprisal }
+    :length(length) => Theory { ..self, length }
+    :habit(habit) => Theory { ..self, habit }
+  }
+}
+
 // A day is unexplained if the theory misses it, but an unfinished article might be the reason.
 pub type Verdict = fits | clashes | unexplained
 

@@ -4,7 +4,6 @@ import ../clauses
 import ../game
 import ../rules/poles { Move }
 import ../rules/policy { Article, Date, GrudgeLength, Habit, Offense, Reprisal, YearLength }
-import ../rules/theory { Theory }
 
 const year_lengths: List<YearLength> = [3, 4, 5]
 const dates: List<Date> = [1, 2, 3, 4, 5]
@@ -46,7 +45,7 @@ view AnniversaryClause() {
       choices={year_lengths}
       wording={clauses.number}
       chosen={@theory.year}
-      on.choose={game.revise(Theory { ..@theory, year: value })}
+      on.choose={game.fill_in(:year(value))}
     />
     " days, including day "
     <Blank
@@ -54,7 +53,7 @@ view AnniversaryClause() {
       choices={dates}
       wording={clauses.number}
       chosen={@theory.date}
-      on.choose={game.revise(Theory { ..@theory, date: value })}
+      on.choose={game.fill_in(:date(value))}
     />
     ", they "
     <Blank
@@ -62,7 +61,7 @@ view AnniversaryClause() {
       choices={Move.all}
       wording={clauses.celebration}
       chosen={@theory.celebration}
-      on.choose={game.revise(Theory { ..@theory, celebration: value })}
+      on.choose={game.fill_in(:celebration(value))}
     />
   </Clause>
 }
@@ -75,7 +74,7 @@ view GrudgeClause() {
       choices={Offense.all}
       wording={clauses.offense}
       chosen={@theory.offense}
-      on.choose={game.revise(Theory { ..@theory, offense: value })}
+      on.choose={game.fill_in(:offense(value))}
     />
     <br/>
     "they "
@@ -84,7 +83,7 @@ view GrudgeClause() {
       choices={Reprisal.all}
       wording={clauses.reprisal}
       chosen={@theory.reprisal}
-      on.choose={game.revise(Theory { ..@theory, reprisal: value })}
+      on.choose={game.fill_in(:reprisal(value))}
     />
     " for the next "
     <Blank
@@ -92,7 +91,7 @@ view GrudgeClause() {
       choices={grudge_lengths}
       wording={clauses.number}
       chosen={@theory.length}
-      on.choose={game.revise(Theory { ..@theory, length: value })}
+      on.choose={game.fill_in(:length(value))}
     />
     " days"
   </Clause>
@@ -106,7 +105,7 @@ view HabitClause() {
       choices={Habit.all}
       wording={clauses.habit}
       chosen={@theory.habit}
-      on.choose={game.revise(Theory { ..@theory, habit: value })}
+      on.choose={game.fill_in(:habit(value))}
     />
   </Clause>
 }
