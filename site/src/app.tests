@@ -110,6 +110,23 @@ test "a theory from a tab that's behind isn't written at another border" {
   expect saved_in(tab).current.theory == Theory {}
 }
 
+// The next border, played to peace by the solution that was dealt with it.
+fn at_next_treaty() -> Career {
+  var career = at_next_border()
+  for day in copy career.current.solution.days { career.play(day.ours, day.theirs) }
+  career
+}
+
+test "a tab that's behind doesn't choose the temper of a neighbor that it never named" {
+  tab = open_after(winning_moves)
+  tab.click("On to the next border")
+  expect tab.is_visible("Trouble with Upper Snood")
+  save_unheard(tab, at_next_treaty())
+  tab.click("Inscrutable")
+  expect saved_in(tab).treaties.size == 1 and saved_in(tab) == at_next_treaty()
+  expect tab.is_visible("Peace with Upper Snood") and tab.count(css("dialog")) == 0
+}
+
 test "a tab that's behind doesn't rub out what another has written in the notebook" {
   tab = open_after("hh")
   var newer = posting_after("hh")
