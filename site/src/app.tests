@@ -83,7 +83,7 @@ fn saved_in(tab: BrowserTab) -> Career {
 
 fn at_next_border() -> Career {
   var career = Career(posting_after(winning_moves))
-  career.move_on(:candid, 1)
+  career.carry_out(:move_on(:candid, 1), career.progress())
   career
 }
 
@@ -113,7 +113,10 @@ test "a theory from a tab that's behind isn't written at another border" {
 // The next border, played to peace by the solution that was dealt with it.
 fn at_next_treaty() -> Career {
   var career = at_next_border()
-  for day in copy career.current.solution.days { career.play(day.ours, day.theirs) }
+  for day in copy career.current.solution.days {
+    career.carry_out(:order(day.ours, day.theirs), career.progress())
+  }
+
   career
 }
 

@@ -2,7 +2,7 @@
 import storage
 import widgets/dialog
 import ./rules/briefing { Briefing }
-import ./rules/career
+import ./rules/career { Deed, Progress }
 import ./rules/plan
 import ./rules/poles { Move }
 import ./rules/policy { Article }
@@ -29,6 +29,8 @@ pub live briefing = Briefing(@posting)
 pub live treaty: Posting? = if @is_at_peace { @posting } else { none }
 pub live treaties = @saved.value.treaties
 
+live progress = @saved.value.progress()
+
 pub live today = @briefing.days.size + 1
 pub live are_talks_open = @briefing.are_talks_open
 pub live is_at_peace = @briefing.is_at_peace
@@ -52,6 +54,9 @@ fn clear_desk() {
 
 fn new_seed() -> Size { Random.below(1_000_000_000) }
 
+// This goes to the newest save, which another tab may have changed since this one showed `shown`.
+fn carry_out(deed: Deed, shown: Progress) { @saved.change(it => it.carry_out(deed, shown)) }
+
 pub fn predict(move: Move) {
   @prediction = move
   @was_reminded = false
@@ -65,21 +70,13 @@ pub action order(move: Move) {
   @was_reminded = @prediction is none and not @are_talks_open
   if @was_reminded { return }
 
-  // Another tab may have played this morning already, before this one has heard of it.
-  (predicted, border, days_seen) = (@prediction, @treaties.size, @briefing.days.size)
-  @saved.change(it => if it.treaties.size == border and it.current.history.days.size == days_seen {
-    it.play(move, predicted)
-  })
-
+  carry_out(:order(move, @prediction), @progress)
   @prediction = none
   @pencilled = if @is_at_peace { [] } else { plan.rest_after(@pencilled, move) }
   await sleep(400ms)
 }
 
-pub fn fill_in(filling: Filling) {
-  border = @treaties.size
-  @saved.change(it => if it.treaties.size == border { it.fill_in(filling) })
-}
+pub fn fill_in(filling: Filling) { carry_out(:fill_in(filling), @progress) }
 
 pub fn pencil_in(move: Move) { @pencilled.push(move) }
 
@@ -94,24 +91,21 @@ pub fn ask_for_route() {
 pub action send_spy(article: Article) {
   skip if running
 
-  border = @treaties.size
+  // Another tab may move on to the next border while the question is open.
+  shown = @progress
   is_sure = await dialog.confirm(
     "Send a spy for their {article.name}?",
     detail: "You’ll learn that article exactly, but the treaty will record that you stole it.",
     accept: "Send the spy",
   )
 
-  // Another tab may have moved on to the next border while the question was open.
-  if is_sure {
-    @saved.change(it => if it.treaties.size == border { it.steal(article) })
-  }
+  if is_sure { carry_out(:steal(article), shown) }
 }
 
 pub action move_on(temper: Temper) {
   skip if running
 
-  seed = new_seed()
-  @saved.change(it => it.move_on(temper, seed))
+  carry_out(:move_on(temper, new_seed()), @progress)
   clear_desk()
   await next_draw()
   Window.focus("morning")

@@ -32,43 +32,74 @@ pub fn begin(seed: Size) -> Career {
   Career(Posting(:grumbold, :candid, dealer.deal(seed, habit)))
 }
 
-pub fn Career.play(edit self, move: Move, prediction: Move?) {
-  claim @treaties == old @treaties and (old @current).plays_to(@current, move, prediction)
+// All that a player can do to a career. The notebook is written a blank at a time, so that a tab
+// that's behind can't undo another's writing.
+pub type Deed =
+  | order(move: Move, prediction: Move?)
+  | fill_in(Filling)
+  | steal(Article)
+  | move_on(temper: Temper, seed: Size)
 
-  @current.play(move, prediction)
+// How far a career has got. A tab may show less than has been saved, until it hears from the
+// others.
+pub data Progress { treaties: Int, days: Int }
+
+pub fn Career.progress(self) -> Progress {
+  claim result.treaties == @treaties.size and result.days == @current.history.days.size
+
+  Progress { treaties: @treaties.size, days: @current.history.days.size }
 }
 
-// This takes one blank and not a whole theory, so a tab that's behind can't undo another's writing.
-pub fn Career.fill_in(edit self, filling: Filling) {
-  claim @treaties == old @treaties
-  claim (old @current).revises_to(@current, (old @current.theory).filled_in(filling))
-
-  @current.revise(@current.theory.filled_in(filling))
+// Whether `later` is this career with just that deed done.
+spec fn Career.changes_to(self, later: Career, deed: Deed) -> Bool {
+  (before, after) = (@current, later.current)
+  keeps_treaties = later.treaties == @treaties
+  match deed {
+    :order(move, prediction) => keeps_treaties and before.plays_to(after, move, prediction)
+    :fill_in(filling) =>
+      keeps_treaties and before.revises_to(after, before.theory.filled_in(filling))
+    :steal(article) => keeps_treaties and before.steals_to(after, article)
+    :move_on(temper, _) => @moves_on_to(later, temper)
+  }
 }
 
-pub fn Career.steal(edit self, article: Article) {
-  claim @treaties == old @treaties and (old @current).steals_to(@current, article)
-
-  @current.steal(article)
-}
-
-// Moves on to the next border, whose habit is never that of the last.
-pub fn Career.move_on(edit self, temper: Temper, seed: Size) {
-  claim if old @current.history.is_at_peace() {
-    @treaties == old @treaties + [old @current] and @current.history.days.is_empty()
+// The only way to change a career. `shown` is what the player saw when they chose the deed.
+pub fn Career.carry_out(edit self, deed: Deed, shown: Progress) {
+  // Nothing is done at a border that the player wasn't looking at, and no unseen morning is spent.
+  // Anything else is done just as it was asked.
+  claim if shown.treaties != old @treaties.size {
+    self == old self
+  } else if deed is :order(_, _) and shown.days != old @current.history.days.size {
+    self == old self
   } else {
-    identical(self, old self)
+    (old self).changes_to(self, deed)
   }
 
-  // The new border has the temper that was chosen, and nothing is known of it.
-  claim if old @current.history.is_at_peace() {
-    @current.temper == temper and @current.theory == Theory {} and @current.stolen.is_empty()
+  is_same_border = shown.treaties == @treaties.size
+  match deed {
+    :order(move, prediction) => if shown == @progress() { @current.play(move, prediction) }
+    :fill_in(filling) => if is_same_border { @current.revise(@current.theory.filled_in(filling)) }
+    :steal(article) => if is_same_border { @current.steal(article) }
+    :move_on(temper, seed) => @move_on(temper, seed)
   }
+}
 
-  claim if old @current.history.is_at_peace() {
-    dealer.is_fair(@current.solution)
-      and @current.history.policy.habit != old @current.history.policy.habit
-  }
+// Whether `later` has filed this border's treaty, and is at a fair new one that has the chosen
+// temper and another habit, and of which nothing is known. Before peace there's no moving on.
+spec fn Career.moves_on_to(self, later: Career, temper: Temper) -> Bool {
+  if not @current.history.is_at_peace() { return later == self }
+  next = later.current
+  later.treaties == @treaties + [@current]
+    and next.history.days.is_empty()
+    and next.temper == temper
+    and next.theory == Theory {}
+    and next.stolen.is_empty()
+    and dealer.is_fair(next.solution)
+    and next.history.policy.habit != @current.history.policy.habit
+}
+
+fn Career.move_on(edit self, temper: Temper, seed: Size) {
+  claim (old self).moves_on_to(self, temper)
 
   if not @current.history.is_at_peace() { return }
   habits = Habit.all.filter(habit => habit != @current.history.policy.habit)

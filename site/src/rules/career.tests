@@ -31,14 +31,14 @@ test "after peace comes a new neighbor with a new habit, and the old history is 
 
 test "an article is stolen once, can't be overwritten, and can't be stolen after peace" {
   var career = Career(posting_after("r"))
-  career.steal(:habit)
-  career.steal(:habit)
-  career.fill_in(:habit(:echo))
-  career.fill_in(:year(5))
+  career.carry_out(:steal(:habit), career.progress())
+  career.carry_out(:steal(:habit), career.progress())
+  career.carry_out(:fill_in(:habit(:echo)), career.progress())
+  career.carry_out(:fill_in(:year(5)), career.progress())
   expect career.current.stolen == [:habit]
   expect career.current.theory == Theory { habit: :copycat, year: 5 }
 
   var finished = Career(posting_after(winning_moves))
-  finished.steal(:grudge)
+  finished.carry_out(:steal(:grudge), finished.progress())
   expect finished.current.stolen.is_empty()
 }
