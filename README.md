@@ -28,7 +28,7 @@ Peace uncovers the policy and opens the next border, where you choose how much t
 - The policy is secret until peace, apart from any article that a spy has stolen. Until then the page shows nothing of it beyond the neighbor's moves and the signs that its temper allows. A candid neighbor shows which past days were anniversaries and which were grudges, a guarded one shows only the anniversaries, and an inscrutable one shows neither.
 - Each border has one running history, and only peace ends it.
 - An order within 0.4 seconds of the last is ignored, so that a double click doesn't spend two days.
-- The game is saved in the browser, where it outlasts a crash, and is shared by its tabs. If another tab has already played the morning that this one shows, its order is dropped and it catches up. The save includes the policy, so someone who reads it or clears it can cheat. A damaged save gives a new game.
+- The game is saved in the browser, where it outlasts a crash, and is shared by its tabs. If another tab has already played the morning that this one shows, its order is dropped and it catches up. So is anything that it does at a border that another tab has left. The save includes the policy, so someone who reads it or clears it can cheat. A damaged save gives a new game.
 
 ## The rules that it keeps
 
@@ -41,10 +41,11 @@ These are **proved**, for every policy and history. The claims are in site/src/r
 | The neighbor does just what the first article that applies calls for. A grudge decides a morning exactly when it's no anniversary and there's been an offense within that grudge's own length, which is never more than 4 days. | `Policy.answer` |
 | Nothing that happened more than 5 days ago affects a response, except through the poles' heights. The fifth day is there because some offenses take two days to give. | `forgets` |
 | Every policy in play comes with a legal game that reaches peace from the start. That holds because it's checked on every deal, and a policy that fails is thrown back. | `Posting`, `deal` |
-| For a dealt policy, that game takes at most 14 days, and no shorter one gets both poles low, so "Fewest possible" is the fewest. After any moves at all, both poles can be brought to 3 or lower within 30 days. The dealer checks the two limits on every deal, by a search that's proved right. | `is_fair`, `deal`, `begin`, `Career.move_on`, `Survey`, `follows_from_moves` |
+| For a dealt policy, that game takes at most 14 days, and no shorter one gets both poles low, so "Fewest possible" is the fewest. After any moves at all, both poles can be brought to 3 or lower within 30 days. The dealer checks the two limits on every deal, by a search that's proved right. | `is_fair`, `deal`, `begin`, `Career.moves_on_to`, `Survey`, `follows_from_moves` |
 | There's peace exactly when five predictions in a row have been right, and both poles are at 3 or lower. | `History.is_at_peace` |
-| Until peace, playing adds exactly one day, with the move and the prediction that were given, and changes nothing else. | `Posting.plays_to`, `Career.play` |
-| Nothing that's done to a career removes or changes a past day, a prediction or a treaty, and a border can't be left before peace. The next neighbor has another habit. | `Career`, `Posting`, `Career.move_on` |
+| Until peace, playing adds exactly one day, with the move and the prediction that were given, and changes nothing else. | `Posting.plays_to`, `Career.carry_out` |
+| Told how many treaties and days a tab showed, a career spends no other morning, and does nothing at any other border. | `Career.carry_out` |
+| Nothing that's done to a career removes or changes a past day, a prediction or a treaty, and a border can't be left before peace. The next neighbor has another habit. | `Career`, `Posting`, `Career.moves_on_to` |
 | A spy copies just the article that was asked for. The notebook keeps what the player writes, except over a stolen article, and filling in one blank changes no other guess. | `Posting.steals_to`, `Posting.revises_to`, `Theory.filled_in` |
 | Until peace, the player's briefing keeps the secret. Given the same play and the same theory, two neighbors who have made the same moves and shown the same signs get the same briefing, however their unstolen articles differ. | `keeps_secret` |
 | Each day in the chronicle has its own moves, prediction and sign, and the theory is judged by just those and the days before. | `Posting.entries` |
@@ -64,7 +65,7 @@ These are **only tested**.
 - The dealer finds a policy, for every habit.
 - The check on repeating one move agrees with 200 days of play, for every policy.
 - Pencilled days follow the player's theory.
-- Everything else on the page: that it passes on the move and the prediction that were chosen, that a day needs a prediction until the talks open, the figures, the drawings, the keys, saving, and two tabs at once. test/crash.py kills Chromium in the middle of a game, and needs Python 3.
+- Everything else on the page: that it passes on the move and the prediction that were chosen and the morning that it showed, that a day needs a prediction until the talks open, the figures, the drawings, the keys, saving, and two tabs at once. test/crash.py kills Chromium in the middle of a game, and needs Python 3.
 
 ## The code
 

@@ -49,7 +49,11 @@ view Page() {
         <Scene briefing={game.briefing}/>
         <Gazette briefing={game.briefing}/>
       </section>
-      if game.treaty is some(posting) { <Treaty posting={posting}/> } else { <Desk/> }
+      if game.treaty is some(posting) {
+        <Treaty key={game.treaties.size} posting={posting}/>
+      } else {
+        <Desk/>
+      }
       <Chronicle id="chronicle" briefing={game.briefing} prospects={game.prospects}>
         if not game.is_at_peace { <Planner/> }
       </Chronicle>

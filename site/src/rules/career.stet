@@ -75,11 +75,11 @@ pub fn Career.carry_out(edit self, deed: Deed, shown: Progress) {
     (old self).changes_to(self, deed)
   }
 
-  is_same_border = shown.treaties == @treaties.size
+  if shown.treaties != @treaties.size { return }
   match deed {
     :order(move, prediction) => if shown == @progress() { @current.play(move, prediction) }
-    :fill_in(filling) => if is_same_border { @current.revise(@current.theory.filled_in(filling)) }
-    :steal(article) => if is_same_border { @current.steal(article) }
+    :fill_in(filling) => @current.revise(@current.theory.filled_in(filling))
+    :steal(article) => @current.steal(article)
     :move_on(temper, seed) => @move_on(temper, seed)
   }
 }
