@@ -192,11 +192,18 @@ test "a game that an earlier version saved goes on where it left off" {
   expect tab.is_visible("Morning of day 7") and saved_in(tab) == Career(posting_after("hhhhhr"))
 }
 
-test "a damaged save gives a new game" {
+const warning =
+  "Your saved game couldn’t be read, so this isn’t where you left off. Playing on will replace it."
+
+test "a damaged save gives a new game, and says so until that's been played" {
   tab = open_after("rr")
+  expect not tab.is_visible(warning)
   tab.store(:unsent, "career", "oops")
   tab.reload()
-  expect tab.is_visible("Morning of day 1")
+  expect tab.is_visible("Morning of day 1") and tab.is_visible(warning)
+  play(tab, "r", predicted: "h")
+  expect tab.is_visible("Morning of day 2") and not tab.is_visible(warning)
+  expect tab.stored(:unsent, "career.unread") == "oops"
 }
 
 test "the help states how long a grudge can last" {
