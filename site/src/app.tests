@@ -1,5 +1,5 @@
 import json
-import test_tabs { BrowserTab, css, open_blank_tab, open_tab, wait }
+import test_tabs { BrowserTab, TabStorageArea, css, open_blank_tab, open_tab, wait }
 import ./playing { open_after, open_at, play, text_of, write_theory }
 import ./rules/career { Career }
 import ./rules/helpers { posting_after, winning_moves }
@@ -204,6 +204,29 @@ test "a damaged save gives a new game, and says so until that's been played" {
   play(tab, "r", predicted: "h")
   expect tab.is_visible("Morning of day 2") and not tab.is_visible(warning)
   expect tab.stored(:unsent, "career.unread") == "oops"
+}
+
+test "whatever is wrong with a save, and wherever it's kept, the player is told" {
+  whole = json.encode(at_next_treaty())
+  text = each(
+    whole,
+    "",
+    whole.first_bytes(whole.size / 2),
+    whole.replace(`"our_height":7`, `"our_height":6`),
+    whole.replace("copycat", "from_a_later_version"),
+    whole.replace(`"predictions":[`, `"predictions":[null,`),
+  )
+
+  tab = open_tab("/")
+  tab.store(each(TabStorageArea.unsent, TabStorageArea.local), "career", text)
+  tab.reload()
+  expect tab.is_visible("Peace with Upper Snood") == (text == whole)
+  expect tab.is_visible(warning) == (text != whole)
+
+  // Whichever game is showing can be saved, and then there's nothing more to warn of.
+  if text != whole { play(tab, "r", predicted: "h") }
+  tab.reload()
+  expect not tab.is_visible(warning)
 }
 
 test "the help states how long a grudge can last" {
