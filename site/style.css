@@ -34,6 +34,8 @@ html, body { background: var(--parchment); color: var(--ink) }
   padding: 0.4rem 0.25rem;
 }
 
+.page > .alert { margin: 0 0 0.9rem }
+
 h1 { margin: 0 auto 0 0; font-size: 1.7rem }
 h2 { margin: 0; font-family: var(--font-heading); font-size: 1.35rem }
 h2:focus { outline: none }

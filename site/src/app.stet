@@ -44,6 +44,12 @@ view Page() {
         <span class="wide-only">"How to play"</span>
       </button>
     </header>
+    if game.is_save_unreadable {
+      <p class="alert warning" role="alert">
+        "Your saved game couldn’t be read, so this isn’t where you left off. Playing on will "
+        "replace it."
+      </p>
+    }
     <main>
       <section class="border sheet" aria-label="The border">
         <Scene briefing={game.briefing}/>

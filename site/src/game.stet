@@ -22,6 +22,9 @@ live saved_earlier = storage.slot("career", @fresh_career)
 live saved =
   storage.slot("career", @saved_earlier.value, area: :unsent, on.outside_change: clear_desk())
 
+pub live is_save_unreadable =
+  @saved.is_unreadable or (@saved.found is none and @saved_earlier.is_unreadable)
+
 // A posting holds its policy, so the views get one only once it's at peace. Until then they get its
 // briefing.
 live posting = @saved.value.current
