@@ -30,3 +30,12 @@ test "a filter shows what they did after each of our lowerings" {
   tab.click(role(:checkbox, "lowered"))
   expect text_of(tab, "tbody td:first-child") == "6 | 3 | 2"
 }
+
+test "typing the first letter of a filter's choice doesn't spend a day" {
+  tab = open_after("hhhhl")
+  tab.click("Ledger")
+  tab.click("Filter by They")
+  expect tab.is_visible(role(:checkbox, "lowered"))
+  tab.press("l")
+  expect tab.is_visible("Morning of day 6")
+}
