@@ -286,3 +286,27 @@ test "a key that's held down spends one day" {
   tab.key_up("r")
   expect tab.is_visible("Morning of day 7")
 }
+
+test "no key plays a morning from anything that's open over the page, and each does once it's shut" {
+  set_time_limit(120s)
+  var career = at_next_border()
+  career.carry_out(:order(:hold, :hold), career.progress())
+  tab = open_at(career)
+  tab.click("Ledger")
+  opener = each(
+    "How to play",
+    "Treaties",
+    "Spy on their habit",
+    "Filter by Seen",
+    "Filter by Our last move",
+    "Filter by They",
+  )
+
+  tab.click("Predict hold")
+  tab.click(opener)
+  for key in ["1", "2", "3", "r", "h", "l"] { tab.press(key) }
+  tab.press("escape")
+  expect saved_in(tab) == career and text_of(tab, "[aria-pressed=true]") == "Hold"
+  tab.press("r")
+  expect tab.is_visible("Morning of day 3")
+}
