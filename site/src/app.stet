@@ -22,6 +22,10 @@ view Page() {
   fn hear(key: KeyEvent) {
     // A key that's held down mustn't spend day after day.
     if key.repeat { return }
+
+    // Nor must one that's meant for an open list, such as a filter's. Dialogs keep their own keys.
+    // The :is() keeps a browser that has no popovers from rejecting the selector.
+    if not Window.find("main :is(:popover-open)", "id").is_empty() { return }
     request = @listener.press(key, commands) else return
     match request {
       :predict(move) => game.predict(move)
