@@ -57,16 +57,36 @@ pub fn Theory.filled_in(self, filling: Filling) -> Theory {
 pub type Verdict = fits | clashes | unexplained
 
 pub fn Theory.anniversary(self) -> Anniversary? {
+  claim if result is some(it) {
+    @year == it.year and @date == it.date and @celebration == it.move
+  } else {
+    @year is none or @date is none or @celebration is none
+  }
+
   Anniversary { year: try @year, date: try @date, move: try @celebration }
 }
 
 pub fn Theory.grudge(self) -> Grudge? {
+  claim if result is some(it) {
+    @offense == it.offense and @length == it.length and @reprisal == it.reprisal
+  } else {
+    @offense is none
+      or @length is none
+      or @reprisal is none
+      or (@offense == Offense.irreverence and @anniversary() is none)
+  }
+
   // Nobody can tell who moved on an anniversary without knowing when those are.
   if @offense == Offense.irreverence and @anniversary() is none { return none }
   Grudge { offense: try @offense, length: try @length, reprisal: try @reprisal }
 }
 
 pub fn Theory.policy(self) -> Policy? {
+  // A theory stands for a policy exactly when all seven blanks say what that policy does.
+  claim every secret: Policy {
+    (result == secret) == @is_corrected(self, secret, [:anniversary, :grudge, :habit])
+  }
+
   Policy { anniversary: try @anniversary(), grudge: try @grudge(), habit: try @habit }
 }
 
