@@ -49,6 +49,7 @@ These are **proved**, for every policy and history. The claims are in site/src/r
 | Nothing that's done to a career removes or changes a past day, a prediction or a treaty, and a border can't be left before peace. The next neighbor has another habit. | `Career`, `Posting`, `Career.moves_on_to` |
 | A spy copies just the article that was asked for. The notebook keeps what the player writes, except over a stolen article, and filling in one blank changes no other guess. | `Posting.steals_to`, `Posting.revises_to`, `Theory.filled_in` |
 | Until peace, the player's briefing keeps the secret. Given the same play and the same theory, two neighbors who have made the same moves and shown the same signs get the same briefing, however their unstolen articles differ. | `keeps_secret` |
+| A briefing has the border's real days, streak, talks, peace and theory, and quotes each stolen article exactly. | `Briefing.new` |
 | Each day in the chronicle has its own moves, prediction and sign, and the theory is judged by just those and the days before. | `Posting.entries` |
 | A theory's articles say just what's in their blanks, and one with all seven filled is whole. | `Theory.anniversary`, `Theory.grudge`, `Theory.policy` |
 | If each finished article of a theory is right, no day is judged to clash with it. A whole theory fits exactly the days whose move and sign it gets right. | `truth_never_clashes`, `Theory.verdict` |

@@ -20,7 +20,26 @@ pub data Briefing {
   stolen: List<Extract>,
 }
 
+// Whether the extract is that article of the policy, unaltered.
+spec fn quotes(extract: Extract, secret: Policy, article: Article) -> Bool {
+  match extract {
+    :anniversary(quoted) => article == :anniversary and quoted == secret.anniversary
+    :grudge(quoted) => article == :grudge and quoted == secret.grudge
+    :habit(quoted) => article == :habit and quoted == secret.habit
+  }
+}
+
 pub fn Briefing.new(posting: Posting) -> Briefing {
+  // An empty briefing would keep the secret too, so these say that it tells the truth.
+  claim result.days == posting.history.days and result.entries == posting.entries()
+  claim result.streak == posting.history.streak()
+    and result.are_talks_open == posting.history.are_talks_open()
+    and result.is_at_peace == posting.history.is_at_peace()
+  claim result.theory == posting.theory and result.stolen.size == posting.stolen.size
+  claim every i, extract in result.stolen {
+    quotes(extract, posting.history.policy, posting.stolen[i])
+  }
+
   Briefing {
     nation: posting.nation,
     openness: posting.openness(),
