@@ -52,6 +52,7 @@ These are **proved**, for every policy and history. The claims are in site/src/r
 | A briefing has the border's real days, streak, talks, peace and theory, and quotes each stolen article exactly. | `Briefing.new` |
 | Each day in the chronicle has its own moves, prediction and sign, and the theory is judged by just those and the days before. | `Posting.entries` |
 | A theory's articles say just what's in their blanks, and one with all seven filled is whole. | `Theory.anniversary`, `Theory.grudge`, `Theory.policy` |
+| The moves and heights of pencilled days are just those that the player's theory leads to. | `rehearse` |
 | If each finished article of a theory is right, no day is judged to clash with it. A whole theory fits exactly the days whose move and sign it gets right. | `truth_never_clashes`, `Theory.verdict` |
 
 A briefing is the record from which the page draws a border. The proofs stop at site/src/rules, and say nothing of a call that never ends. No claim covers game.stet or what a view draws.
@@ -67,7 +68,7 @@ These are **only tested**.
 - The words of each offense, reprisal and habit name the right case, and a candid or guarded neighbor does show its signs.
 - The dealer finds a policy, for every habit.
 - The check on repeating one move agrees with 200 days of play, for every policy.
-- Pencilled days follow the player's theory.
+- The numbers and signs of pencilled days, and that a plan is used up as it's followed.
 - Everything else on the page: that it passes on the move and the prediction that were chosen and the morning that it showed, that a day needs a prediction until the talks open, the figures, the drawings, the keys, saving, and two tabs at once. test/crash.py kills Chromium in the middle of a game, and needs Python 3.
 
 ## The code

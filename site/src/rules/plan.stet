@@ -2,15 +2,25 @@
 // plan tells nothing about the secret, and leaves the history as it is.
 import ./poles { Day, Move }
 import ./policy { Article }
+import ./promises { after_moves }
 import ./theory { Theory }
 
 pub data Prospect { key number: Int, day: Day, reason: Article }
 
 // The days that would follow if the theory were true. There are none until it's finished.
 pub fn rehearse(plan: [Move], theory: Theory, earlier: [Day]) -> List<Prospect> {
+  claim if theory.policy() is some(whole) {
+    earlier + result.map(it => it.day) == after_moves(whole, earlier, plan)
+  } else {
+    result.is_empty()
+  }
+
   supposed = theory.policy() else return []
   var days = earlier.list(), prospects = List<Prospect>()
-  for move in plan {
+  for i, move in plan {
+    invariant days == earlier + prospects.map(it => it.day)
+    invariant days == after_moves(supposed, earlier, plan[..i])
+
     day = supposed.next_day(days, move)
     prospects.push(Prospect { number: days.size + 1, day, reason: supposed.answer(days).reason })
     days.push(day)
