@@ -64,7 +64,7 @@ These are **checked at run time**.
 
 These are **only tested**.
 
-- The page shows no more than the briefing. game.stet gives the views a policy only at peace, and a way down only once all three articles are stolen. secrecy.tests swaps the neighbor for others who have shown the same, and compares the page's words, and each element's place, class, shape and fill.
+- The page shows no more than the briefing. game.stet gives the views a policy only at peace, and a way down only once all three articles are stolen. secrecy.tests swaps the neighbor for others who have shown the same, and compares the page's words, and each element's place, class, style, shape, position, color and title. It uses one four-day opening at each temper, so it never sees the talks open.
 - The words of each offense, reprisal and habit name the right case, and a candid or guarded neighbor does show its signs.
 - The dealer finds a policy, for every habit.
 - The check on repeating one move agrees with 200 days of play, for every policy.

@@ -58,9 +58,15 @@ fn swap_in(tab: BrowserTab, take other: Posting) {
   tab.store(:unsent, "career", json.encode(Career(other)))
 }
 
-// A selector for each element from this one down, which pins its place, class, shape and color.
+// The attributes that can change how an element looks, or what it says when it's pointed at.
+const pinned: List<Text> = [
+  "class", "style", "d", "points", "transform", "x", "y", "cx", "cy", "r", "width", "height",
+  "fill", "stroke", "opacity", "title", "data-sign", "data-move", "aria-pressed",
+]
+
+// A selector for each element from this one down, which pins its place and those attributes.
 fn pin_down(tab: BrowserTab, path: Str) -> List<Text> {
-  pins = ["class", "d", "fill"].map(name => match tab.attribute(css(path), name) {
+  pins = pinned.map(name => match tab.attribute(css(path), name) {
     some(value) => "[{name}='{value}']"
     none => ":not([{name}])"
   })
