@@ -9,6 +9,14 @@ It's a web page of HTML and SVG, written in Stet. Stet's pages are experimental,
     stet prove          # proves the claims
     stet release        # writes the site to site/dist
 
+## Open questions for the owner
+
+- **Does "every grudge expires" mean each offense's grudge?** Each lasts 4 days at most, but a new offense starts another, and two offenses are a matter of height, which can take days to mend. So a neighbor can stay cross for as long as it's offended. The alternative is a limit on the whole spell.
+- **Is it acceptable that the save can be read and edited?** It holds the policy, and one that's been edited can give a wrong "Fewest possible". Only a server could stop cheating. Checking the limits on every load would cost a search for each border, and would lose a career if they were ever tightened.
+- **Should a pencilled plan be saved?** It and the morning's prediction are dropped by a reload, or when another tab saves anything.
+- **Is 0.4 seconds enough for a double click?** Once the talks are open, a slower one spends two days. A longer wait would drop more of a quick player's orders.
+- **Should the ledger have all that the chart does?** It lacks the pencilled days, and which days gave offense. So a screen reader gets neither, nor the spy's way down.
+
 ## How to play
 
 Pick a prediction (keys 1, 2, 3), and then your own move (R, H, L). A policy has three articles, and the first that applies decides the day:
@@ -75,4 +83,4 @@ These are **only tested**.
 
 site/src/rules has the game, with no vars or views. Its proofs/ has the lemmas about the dealer's search. game.stet has the page's state, views/ draws it from a briefing, and clauses.stet and words.stet have the wording. saved/ records the layout of a saved game.
 
-The page uses Stet's look, icons, dialogs, tabs, shortcuts and extra/data_table. It leaves three parts that might have fitted. The chart doesn't use extra/zoomable, since it grows in one direction and only has to scroll. News of each day stays in a fixed line and not in widgets/toasts, since it's worth reading until the next move. A chart column's hint is an SVG title and not widgets/tooltips, since the ledger already gives the same facts to the keyboard.
+The page uses Stet's look, icons, dialogs, tabs, shortcuts and extra/data_table. It leaves three parts that might have fitted. The chart doesn't use extra/zoomable, since it grows in one direction and only has to scroll. News of each day stays in a fixed line and not in widgets/toasts, since it's worth reading until the next move. A chart column's hint is an SVG title and not widgets/tooltips, since the ledger gives the keyboard the same facts about a past day, and the planner gives the heights on the last pencilled one.
