@@ -9,14 +9,6 @@ It's a web page of HTML and SVG, written in Stet. Stet's pages are experimental,
     stet prove          # proves the claims
     stet release        # writes the site to site/dist
 
-## Open questions for the owner
-
-- **Does "every grudge expires" mean each offense's grudge?** Each lasts 4 days at most, but a new offense starts another, and two offenses are a matter of height, which can take days to mend. So a neighbor can stay cross for as long as it's offended. The alternative is a limit on the whole spell.
-- **Is it acceptable that the save can be read and edited?** It holds the policy, and one that's been edited can give a wrong "Fewest possible". Only a server could stop cheating. Checking the limits on every load would cost a search for each border, and would lose a career if they were ever tightened.
-- **Should a pencilled plan be saved?** It and the morning's prediction are dropped by a reload, or when another tab saves anything.
-- **Is 0.4 seconds enough for a double click?** Once the talks are open, a slower one spends two days. A longer wait would drop more of a quick player's orders.
-- **Should the ledger have all that the chart does?** It lacks the pencilled days, and which days gave offense. So a screen reader gets neither, nor the spy's way down.
-
 ## How to play
 
 Pick a prediction (keys 1, 2, 3), and then your own move (R, H, L). A policy has three articles, and the first that applies decides the day:
@@ -34,9 +26,11 @@ Peace uncovers the policy and opens the next border, where you choose how much t
 - Poles run from 1 to 12, and start at 8. A move past either end counts as that move, and the pole stays put. So a prediction is of the neighbor's order, and not of its height.
 - Five in a row opens the talks for good. Until then each day needs a prediction, and afterward it's optional. If both poles are already low, the fifth right prediction makes peace at once.
 - The policy is secret until peace, apart from any article that a spy has stolen. Until then the page shows nothing of it beyond the neighbor's moves and the signs that its temper allows. A candid neighbor shows which past days were anniversaries and which were grudges, a guarded one shows only the anniversaries, and an inscrutable one shows neither.
+- Each offense's grudge expires, within 4 days. A neighbor may stay cross for longer, for as long as it's offended afresh.
 - Each border has one running history, and only peace ends it.
 - An order within 0.4 seconds of the last is ignored, so that a double click doesn't spend two days. The keys don't play from a blank, or while a dialog or a filter is open.
-- The game is saved in the browser, where it outlasts a crash, and is shared by its tabs. If another tab has already played the morning that this one shows, its order is dropped and it catches up. Anything that it does at a border that another tab has left is dropped too. The save includes the policy, so someone who reads it or clears it can cheat.
+- The game is saved in the browser, where it outlasts a crash, and is shared by its tabs. If another tab has already played the morning that this one shows, its order is dropped and it catches up. Anything that it does at a border that another tab has left is dropped too.
+- The save can be read and edited, which is acceptable in a game for one. It includes the policy, so someone who reads it or clears it can cheat, and one that's been edited can give a wrong "Fewest possible".
 - If the save can't be read, the page says so and offers a new game, or the one that an earlier version left. Playing on replaces the save, though its text stays in the browser's storage.
 
 ## The rules that it keeps
