@@ -62,6 +62,16 @@ test "a double click spends one day" {
   expect tab.is_visible("Morning of day 7")
 }
 
+test "a slow double click spends one day, and two separate clicks spend two" {
+  (gap, morning, heights) = each((450ms, 7, "9 and 7"), (600ms, 8, "10 and 6"))
+  tab = open_after("hhhhh")
+  tab.click("Raise our pole")
+  wait(gap)
+  tab.click("Raise our pole")
+  wait(1s)
+  expect tab.is_visible("Morning of day {morning}") and text_of(tab, ".heights") == heights
+}
+
 test "two tabs share one history, and a prediction doesn't carry over to another morning" {
   one = open_after("")
   other = open_tab("/")
