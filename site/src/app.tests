@@ -1,9 +1,12 @@
 import json
+import random
 import test_tabs { BrowserTab, TabStorageArea, css, open_blank_tab, open_tab, wait }
 import ./playing { open_after, open_at, play, text_of, write_theory }
 import ./rules/career { Career }
-import ./rules/helpers { posting_after, winning_moves }
+import ./rules/helpers { moves, posting_after, spell, winning_moves }
+import ./rules/poles { Move }
 import ./rules/theory { Theory }
+import ./words
 
 with test_tabs
 
@@ -70,6 +73,68 @@ test "a slow double click spends one day, and two separate clicks spend two" {
   tab.click("Raise our pole")
   wait(1s)
   expect tab.is_visible("Morning of day {morning}") and text_of(tab, ".heights") == heights
+}
+
+data Attempt { pause_ms: Int, move: Move, is_by_key: Bool }
+
+// Tries these orders once the talks are open, and checks which of them became days.
+fn check_pace(attempts: [Attempt]) {
+  tab = open_after("hhhhh")
+  var taken = moves("hhhhh"), since_taken_ms = 1000
+  for attempt in attempts {
+    wait(Duration.from_ms(attempt.pause_ms))
+    if attempt.is_by_key {
+      tab.press(spell([attempt.move]))
+    } else {
+      tab.click("{words.order_name(attempt.move)} our pole")
+    }
+
+    since_taken_ms += attempt.pause_ms
+    if since_taken_ms >= 500 {
+      taken.push(attempt.move)
+      since_taken_ms = 0
+    }
+  }
+
+  // An order that was ignored isn't carried out later.
+  wait(3s)
+  expect saved_in(tab).current.history.days.map(day => day.ours) == taken
+}
+
+// Opening a page takes far longer than an order does, so this draws one long run of them. None
+// lowers, which keeps peace from ending it.
+test "an order is ignored just when it's within half a second of the last that was taken" {
+  var rng = random.new(1)
+  check_pace(List.filled_by(80, _ => Attempt {
+    pause_ms: rng.below(700),
+    move: if rng.below(2) == 0 { :raise } else { :hold },
+    is_by_key: rng.below(2) == 0,
+  }))
+}
+
+test "the half second is exact, for clicks and keys, and an ignored order doesn't prolong it" {
+  (first_by_key, rest_by_key) = (each(false, true), each(false, true))
+  check_pace([
+    Attempt { pause_ms: 0, move: :raise, is_by_key: first_by_key },
+    Attempt { pause_ms: 499, move: :lower, is_by_key: rest_by_key },
+    Attempt { pause_ms: 2, move: :hold, is_by_key: rest_by_key },
+  ])
+}
+
+test "an order that lacked its prediction wasn't taken, so the next needn't wait" {
+  tab = open_after("hh")
+  tab.click("Raise our pole")
+  play(tab, "r", predicted: "l")
+  expect tab.is_visible("Morning of day 4")
+}
+
+test "a slow double click in a tab that's behind doesn't spend the morning that it catches up to" {
+  tab = open_after("hhhhh")
+  save_unheard(tab, Career(posting_after("hhhhhr")))
+  tab.click("Lower our pole")
+  wait(499ms)
+  tab.click("Lower our pole")
+  expect saved_in(tab) == Career(posting_after("hhhhhr"))
 }
 
 test "two tabs share one history, and a prediction doesn't carry over to another morning" {
