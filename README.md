@@ -28,7 +28,7 @@ Peace uncovers the policy and opens the next border, where you choose how much t
 - The policy is secret until peace, apart from any article that a spy has stolen. Until then the page shows nothing of it beyond the neighbor's moves and the signs that its temper allows. A candid neighbor shows which past days were anniversaries and which were grudges, a guarded one shows only the anniversaries, and an inscrutable one shows neither.
 - Each offense's grudge expires, within 4 days. A neighbor may stay cross for longer, for as long as it's offended afresh.
 - Each border has one running history, and only peace ends it.
-- An order within 0.4 seconds of the last is ignored, so that a double click doesn't spend two days. The keys don't play from a blank, or while a dialog or a filter is open.
+- A tab ignores any order within half a second of the last that it took, so that a double click doesn't spend two days. The keys don't play from a blank, or while a dialog or a filter is open.
 - The game is saved in the browser, where it outlasts a crash, and is shared by its tabs. If another tab has already played the morning that this one shows, its order is dropped and it catches up. Anything that it does at a border that another tab has left is dropped too.
 - The save can be read and edited, which is acceptable in a game for one. It includes the policy, so someone who reads it or clears it can cheat, and one that's been edited can give a wrong "Fewest possible".
 - If the save can't be read, the page says so and offers a new game, or the one that an earlier version left. Playing on replaces the save, though its text stays in the browser's storage.

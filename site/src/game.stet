@@ -11,6 +11,8 @@ import ./rules/survey { Survey }
 import ./rules/temper { Temper }
 import ./rules/theory { Filling }
 
+const longest_double_click = 500ms
+
 // This is played only if nothing has been saved yet.
 var fresh_career = career.begin(new_seed())
 
@@ -76,7 +78,7 @@ pub action order(move: Move) {
   carry_out(:order(move, @prediction), @progress)
   @prediction = none
   @pencilled = if @is_at_peace { [] } else { plan.rest_after(@pencilled, move) }
-  await sleep(400ms)
+  await sleep(longest_double_click)
 }
 
 pub fn fill_in(filling: Filling) { carry_out(:fill_in(filling), @progress) }
