@@ -1,4 +1,4 @@
-import test_tabs { BrowserTab, css }
+import test_tabs { BrowserTab, css, open_tab }
 import ../playing { open_after, play, steal, text_of, write_theory }
 import ../rules/helpers { moves }
 
@@ -39,6 +39,30 @@ test "a plan is used up as it's followed, and dropped when it isn't" {
   expect tab.count(css("[aria-label='Raise our pole'] .planned")) == 1
   play(tab, "l")
   expect tab.count(css(".prospect")) == 0 and tab.is_disabled("Erase the last pencilled day")
+}
+
+test "a plan outlasts a reload, is the same in every tab, and ends in all of them" {
+  one = open_after("hhhhh")
+  write_theory(one)
+  pencil_in(one, "llh")
+  one.reload()
+  expect text_of(one, ".prospect .date") == "6 | 7 | 8"
+  expect text_of(one, ".planner .note") == "In theory, 6 and 7 on day 8."
+
+  other = open_tab("/")
+  other.type("Length of a grudge", "3")
+  for tab in [one, other] { expect text_of(tab, ".prospect .date") == "6 | 7 | 8" }
+  play(other, "l")
+  for tab in [one, other] {
+    expect tab.is_visible("Morning of day 7") and text_of(tab, ".prospect .date") == "7 | 8"
+  }
+
+  play(one, "h")
+  for tab in [one, other] {
+    expect tab.count(css(".prospect")) == 0
+    tab.reload()
+    expect tab.is_visible("Morning of day 8") and tab.count(css(".prospect")) == 0
+  }
 }
 
 test "a player who has stolen everything is shown a way down, and it works" {
