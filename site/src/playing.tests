@@ -2,7 +2,8 @@
 import json
 import test_tabs { BrowserTab, css, open_tab, wait }
 import ./rules/career { Career }
-import ./rules/helpers { moves, posting_after }
+import ./rules/helpers { moves, posting_after, winning_moves }
+import ./rules/posting { Posting }
 import ./rules/temper { Temper }
 import ./words
 
@@ -11,6 +12,12 @@ pub fn open_at(career: Career) -> BrowserTab {
   tab.store(:unsent, "career", json.encode(career))
   tab.reload()
   tab
+}
+
+// A career that has made this many treaties, and is now at this posting.
+pub fn career_at(current: Posting, treaties: Size) -> Career {
+  earlier = json.encode(List.filled(treaties, posting_after(winning_moves)))
+  json.decode<Career>("\{\"treaties\":{earlier},\"current\":{json.encode(current)}}")
 }
 
 // Opens the page on a saved game in which these moves have been made.
@@ -38,6 +45,10 @@ pub fn write_theory(tab: BrowserTab) {
   tab.type("Move during a grudge", "raise")
   tab.type("Length of a grudge", "2")
   tab.type("Habit", "copy our last move")
+}
+
+pub fn pencil_in(tab: BrowserTab, letters: Str) {
+  for move in moves(letters) { tab.click("Pencil in {move.name}") }
 }
 
 pub fn steal(tab: BrowserTab, article: Str) {

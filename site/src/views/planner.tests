@@ -1,16 +1,22 @@
+import json
+import random
 import test_tabs { BrowserTab, css, open_tab }
-import ../playing { open_after, play, steal, text_of, write_theory }
-import ../rules/helpers { moves }
+import ../playing { career_at, open_after, open_at, pencil_in, play, steal, text_of, write_theory }
+import ../rules/career { Career }
+import ../rules/helpers { moves, posting_after, spell }
+import ../rules/policy { Article }
 
 with test_tabs
 
-fn pencil_in(tab: BrowserTab, letters: Str) {
-  for move in moves(letters) { tab.click("Pencil in {move.name}") }
-}
+// The plan that the chart shows, as letters.
+fn plan_in(tab: BrowserTab) -> Text {
+  var letters = ""
+  for number in tab.texts(css(".prospect .date")) {
+    move = tab.attribute(css(".prospect[data-day='{number}'] .mark.ours"), "data-move")
+    letters.add((move else "-").first_bytes(1))
+  }
 
-fn first_pencilled(tab: BrowserTab) -> Text {
-  number = tab.texts(css(".prospect .date")).first() else ""
-  tab.attribute(css(".prospect[data-day='{number}'] .mark.ours"), "data-move") else ""
+  letters
 }
 
 test "a plan needs a finished theory, and follows that theory and not the secret" {
@@ -35,7 +41,7 @@ test "a plan is used up as it's followed, and dropped when it isn't" {
   write_theory(tab)
   pencil_in(tab, "lrh")
   play(tab, "l")
-  expect text_of(tab, ".prospect .date") == "7 | 8" and first_pencilled(tab) == "raise"
+  expect text_of(tab, ".prospect .date") == "7 | 8" and plan_in(tab) == "rh"
   expect tab.count(css("[aria-label='Raise our pole'] .planned")) == 1
   play(tab, "l")
   expect tab.count(css(".prospect")) == 0 and tab.is_disabled("Erase the last pencilled day")
@@ -65,6 +71,123 @@ test "a plan outlasts a reload, is the same in every tab, and ends in all of the
   }
 }
 
+// Pencilling comes up most often, so that plans get long.
+type Step = pencil | erase | follow | order | fill_in | rewrite | reload
+
+const steps: List<Step> = [
+  :pencil, :pencil, :pencil, :pencil, :erase, :follow, :order, :fill_in, :rewrite, :reload,
+]
+
+test "whatever two tabs do in turn, both show the plan that was left, and only orders make days" {
+  set_time_limit(120s)
+  var rng = random.new(each(0..3))
+  tabs = [open_after("rrrrr"), open_tab("/")]
+  write_theory(tabs[0])
+  var played = "rrrrr", planned = ""
+  for _ in 0..40 {
+    (tab, letter) = (tabs[rng.below(2)], spell([Move.all[rng.below(3)]]))
+    step = steps[rng.below(steps.size)]
+    match step {
+      :pencil => {
+        pencil_in(tab, letter)
+        planned.add(letter)
+      }
+      :erase => if not planned.is_empty() {
+        tab.click("Erase the last pencilled day")
+        planned.truncate(planned.size - 1)
+      }
+      :follow | :order => {
+        given = if step == :follow and planned != "" { planned.first_bytes(1) } else { letter }
+        play(tab, given)
+        played.add(given)
+        planned = "{planned.strip_prefix(given) else ""}"
+      }
+      :fill_in => tab.type("Length of a grudge", "{rng.between(2, 4)}")
+      :rewrite => {
+        tab.type("Habit", "…")
+        tab.type("Habit", "reverse our last move")
+      }
+      :reload => tab.reload()
+    }
+
+    for shown in tabs {
+      expect plan_in(shown) == planned and shown.is_visible("Morning of day {played.size + 1}")
+    }
+
+    saved = json.decode<Career>(tab.stored(:unsent, "career") else "")
+    expect saved.current.history.days.map(day => day.ours) == moves(played)
+  }
+}
+
+// Opens a border at which the spy has brought everything, and pencils in this plan.
+fn open_with_plan(plan: Str, after: Str = "hhhhh", treaties: Size = 0) -> BrowserTab {
+  var posting = posting_after(after)
+  for article in Article.all { posting.steal(article) }
+  tab = open_at(career_at(posting, treaties))
+  pencil_in(tab, plan)
+  tab
+}
+
+// A tab that shows "ll" pencilled in after five holds, and hasn't heard what `ahead` has saved.
+fn open_behind(ahead: BrowserTab) -> BrowserTab {
+  newer = ahead.stored(:unsent, "career")
+  ahead.close()
+  tab = open_with_plan("ll")
+  tab.store(:unsent, "career", newer, is_heard: false)
+  tab
+}
+
+test "pencilling in a tab that's a morning or a border behind is dropped, and it catches up" {
+  (after, treaties) = each(("hhhhhl", 0), ("hhhhh", 1))
+  tab = open_behind(open_with_plan("hr", after: after, treaties: Size(treaties)))
+  newer = tab.stored(:unsent, "career")
+  tab.click("Predict raise")
+  tab.click(each("Pencil in lower", "Erase the last pencilled day", "Ask the spy"))
+  expect plan_in(tab) == "hr" and tab.stored(:unsent, "career") == newer
+  expect tab.is_visible("Morning of day {after.size + 1}")
+  expect tab.count(css("[aria-pressed=true]")) == 0
+}
+
+test "a tab that has missed only some pencilling works on the newest plan" {
+  tab = open_behind(open_with_plan("hrh"))
+  (control, left) = each(
+    ("Pencil in lower", "hrhl"),
+    ("Erase the last pencilled day", "hr"),
+    ("Hold our pole", "rh"),
+    ("Lower our pole", ""),
+  )
+
+  tab.click(control)
+  expect plan_in(tab) == left
+}
+
+test "peace ends a plan that went further, and the next border starts without one" {
+  one = open_with_plan("lhh", after: "lhlhll")
+  other = open_tab("/")
+  expect plan_in(other) == "lhh"
+  play(other, "l")
+  one.reload()
+  for tab in [one, other] {
+    expect tab.is_visible("Peace with Grumbold") and plan_in(tab) == ""
+  }
+
+  one.click("On to the next border")
+  one.click("Candid")
+  write_theory(one)
+  for tab in [one, other] {
+    expect tab.is_visible("Morning of day 1") and plan_in(tab) == ""
+  }
+}
+
+test "the spy's way down replaces the plan, and is kept like any other" {
+  tab = open_with_plan("rr")
+  tab.click("Ask the spy")
+  route = plan_in(tab)
+  tab.reload()
+  expect plan_in(tab) == route and not route.starts_with("rr")
+  expect text_of(tab, ".planner .note b") == "Sensible!"
+}
+
 test "a player who has stolen everything is shown a way down, and it works" {
   tab = open_after("rrrrrrrr")
   write_theory(tab)
@@ -74,7 +197,7 @@ test "a player who has stolen everything is shown a way down, and it works" {
   steal(tab, "habit")
   tab.click("Ask the spy")
   expect text_of(tab, ".planner .note b") == "Sensible!"
-  for _ in 0..tab.count(css(".prospect")) { play(tab, first_pencilled(tab).first_bytes(1)) }
+  for _ in 0..tab.count(css(".prospect")) { play(tab, plan_in(tab).first_bytes(1)) }
   expect tab.is_visible("Peace with Grumbold") and tab.count(css(".prospect")) == 0
 }
 
