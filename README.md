@@ -29,7 +29,9 @@ Peace uncovers the policy and opens the next border, where you choose how much t
 - Each offense's grudge expires, within 4 days. A neighbor may stay cross for longer, for as long as it's offended afresh.
 - Each border has one running history, and only peace ends it.
 - A tab ignores any order within half a second of the last that it took, so that a double click doesn't spend two days. The keys don't play from a blank, or while a dialog or a filter is open.
-- The game is saved in the browser, where it outlasts a crash, and is shared by its tabs. If another tab has already played the morning that this one shows, its order is dropped and it catches up. Anything that it does at a border that another tab has left is dropped too.
+- A plan is kept with its border, so it outlasts a reload and is the same in every tab. Following it uses it up, and straying from it or making peace ends it, whichever tab gives the order. It's hidden, but kept, while the theory is unfinished.
+- The morning's prediction isn't saved. It's dropped by a reload, or when another tab saves anything, even a pencilled day.
+- The game is saved in the browser, where it outlasts a crash, and is shared by its tabs. If another tab has already played the morning that this one shows, its order, pencilling or erasing is dropped and it catches up. Anything that it does at a border that another tab has left is dropped too.
 - The save can be read and edited, which is acceptable in a game for one. It includes the policy, so someone who reads it or clears it can cheat, and one that's been edited can give a wrong "Fewest possible".
 - If the save can't be read, the page says so and offers a new game, or the one that an earlier version left. Playing on replaces the save, though its text stays in the browser's storage.
 
@@ -46,12 +48,13 @@ These are **proved**, for every policy and history. The claims are in site/src/r
 | Every policy in play comes with a legal game that reaches peace from the start. That holds because it's checked on every deal, and a policy that fails is thrown back. | `Posting`, `deal` |
 | For a dealt policy, that game takes at most 14 days, and no shorter one gets both poles low, so "Fewest possible" is the fewest. After any moves at all, both poles can be brought to 3 or lower within 30 days. The dealer checks the two limits on every deal, by a search that's proved right. | `is_fair`, `deal`, `begin`, `Career.moves_on_to`, `Survey`, `follows_from_moves` |
 | There's peace exactly when five predictions in a row have been right, and both poles are at 3 or lower. | `History.is_at_peace` |
-| Until peace, playing adds exactly one day, with the move and the prediction that were given, and changes nothing else. | `Posting.plays_to`, `Career.carry_out` |
-| Told how many treaties and days a tab showed, a career spends no other morning, and does nothing at any other border. | `Career.carry_out` |
+| Until peace, playing adds exactly one day, with the move and the prediction that were given, and changes nothing else but the plan. That loses its first day if it was followed, and ends if it wasn't or if there's peace. | `Posting.plays_to`, `Career.carry_out` |
+| Pencilling adds one day to the end of the plan, erasing takes off the last, and the spy's way down replaces it. None of them changes the history, or anything else, and no other deed but an order changes the plan. A new border has none. | `Posting.replans_to`, `Career.carry_out` |
+| Told how many treaties and days a tab showed, a career spends no other morning, pencils or erases on no other, and does nothing at any other border. | `Career.carry_out` |
 | Nothing that's done to a career removes or changes a past day, a prediction or a treaty, and a border can't be left before peace. The next neighbor has another habit. | `Career`, `Posting`, `Career.moves_on_to` |
 | A spy copies just the article that was asked for. The notebook keeps what the player writes, except over a stolen article, and filling in one blank changes no other guess. | `Posting.steals_to`, `Posting.revises_to`, `Theory.filled_in` |
-| Until peace, the player's briefing keeps the secret. Given the same play and the same theory, two neighbors who have made the same moves and shown the same signs get the same briefing, however their unstolen articles differ. | `keeps_secret` |
-| A briefing has the border's real days, streak, talks, peace and theory, and quotes each stolen article exactly. | `Briefing.new` |
+| Until peace, the player's briefing keeps the secret. Given the same play, theory and plan, two neighbors who have made the same moves and shown the same signs get the same briefing, however their unstolen articles differ. | `keeps_secret` |
+| A briefing has the border's real days, streak, talks, peace, theory and plan, and quotes each stolen article exactly. | `Briefing.new` |
 | Each day in the chronicle has its own moves, prediction and sign, and the theory is judged by just those and the days before. | `Posting.entries` |
 | A theory's articles say just what's in their blanks, and one with all seven filled is whole. | `Theory.anniversary`, `Theory.grudge`, `Theory.policy` |
 | The moves and heights of pencilled days are just those that the player's theory leads to. | `rehearse` |
@@ -70,7 +73,8 @@ These are **only tested**.
 - The words of each offense, reprisal and habit name the right case, and a candid or guarded neighbor does show its signs.
 - The dealer finds a policy, for every habit.
 - The check on repeating one move agrees with 200 days of play, for every policy.
-- The numbers and signs of pencilled days, and that a plan is used up as it's followed.
+- The numbers and signs of pencilled days, and that every tab shows the saved plan.
+- A career that was saved before plans were still opens. site/src/golden has one. A build from before then drops the plan when it saves, and keeps the rest.
 - Everything else on the page: that it passes on the move and the prediction that were chosen and the morning that it showed, that a day needs a prediction until the talks open, the figures, the drawings, the keys, saving, and two tabs at once. test/crash.py kills Chromium in the middle of a game, and needs Python 3.
 
 ## The code

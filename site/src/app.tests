@@ -267,6 +267,22 @@ test "a game that an earlier version saved goes on where it left off" {
   expect tab.is_visible("Morning of day 7") and saved_in(tab) == Career(posting_after("hhhhhr"))
 }
 
+// The page wrote this before it saved plans.
+const career_without_plans: Str = embed "golden/career_without_plans.json"
+
+test "a career that was saved before plans were opens as it was, with no plan" {
+  tab = open_tab("/")
+  tab.store(each(TabStorageArea.unsent, TabStorageArea.local), "career", career_without_plans)
+  tab.reload()
+  expect tab.is_visible("Morning of day 6") and text_of(tab, ".heights") == "8 and 7"
+  expect tab.is_visible("Predict Upper Snood’s sealed order. Optional")
+  expect text_of(tab, ".score") == "Fits 5 of 5 days" and tab.count(css(".finished")) == 3
+  expect tab.count(css(".prospect")) == 0 and not tab.is_visible(warning)
+  tab.click("Treaties")
+  expect tab.is_visible("Peace with candid Grumbold")
+  expect text_of(tab, ".terms dd") == "7 | 9 | 7 of 7 | 1"
+}
+
 const warning =
   "Your saved game couldn’t be read, so this isn’t where you left off. Playing on will replace it."
 

@@ -19,8 +19,8 @@ var fresh_career = career.begin(new_seed())
 // Earlier versions of the page saved here. It's only read, and the next save carries it over.
 live saved_earlier = storage.slot("career", @fresh_career)
 
-// :unsent is the area that outlasts a killed browser. A prediction and a plan start from one
-// morning, so they're dropped if another tab changes things.
+// :unsent is the area that outlasts a killed browser. A prediction is for one morning, so it's
+// dropped if another tab changes things.
 live saved =
   storage.slot("career", @saved_earlier.value, area: :unsent, on.outside_change: clear_desk())
 
@@ -45,8 +45,7 @@ pub var prediction: Move? = none
 // Whether the player has just tried to move without the prediction that's needed.
 pub var was_reminded = false
 
-var pencilled: List<Move> = []
-pub live prospects = plan.rehearse(@pencilled, @briefing.theory, @briefing.days)
+pub live prospects = plan.rehearse(@briefing.pencilled, @briefing.theory, @briefing.days)
 
 // The last resort is open only to a player who has nothing left to find out.
 pub live can_ask_for_route = @are_talks_open and @briefing.stolen.size == Article.all.size
@@ -54,7 +53,6 @@ pub live can_ask_for_route = @are_talks_open and @briefing.stolen.size == Articl
 fn clear_desk() {
   @prediction = none
   @was_reminded = false
-  @pencilled = []
 }
 
 fn new_seed() -> Size { Random.below(1_000_000_000) }
@@ -77,20 +75,20 @@ pub action order(move: Move) {
 
   carry_out(:order(move, @prediction), @progress)
   @prediction = none
-  @pencilled = if @is_at_peace { [] } else { plan.rest_after(@pencilled, move) }
   await sleep(longest_double_click)
 }
 
 pub fn fill_in(filling: Filling) { carry_out(:fill_in(filling), @progress) }
 
-pub fn pencil_in(move: Move) { @pencilled.push(move) }
+pub fn pencil_in(move: Move) { carry_out(:pencil_in(move), @progress) }
 
-pub fn erase() { _ = @pencilled.pop() }
+pub fn erase() { carry_out(:erase, @progress) }
 
 pub fn ask_for_route() {
   if not @can_ask_for_route { return }
   route = Survey(@posting.history.policy, @briefing.days).route()
-  @pencilled = route else panic("a policy was dealt that leaves no way down")
+    else panic("a policy was dealt that leaves no way down")
+  carry_out(:pencil_route(route), @progress)
 }
 
 pub action send_spy(article: Article) {

@@ -2,7 +2,7 @@
 // swapping the neighbor for others who have shown just the same, and looking for any difference.
 import json
 import test_tabs { BrowserTab, css }
-import ./playing { open_at, steal, write_theory }
+import ./playing { open_at, pencil_in, steal, write_theory }
 import ./rules/career { Career }
 import ./rules/helpers { days_under, lookalikes, moves, posting_under, touchy }
 import ./rules/policy { Article, Policy }
@@ -50,11 +50,13 @@ fn open_at_touchy(temper: Temper) -> BrowserTab {
   open_at(Career(posting))
 }
 
-// Puts the other neighbor in the save, with the notebook and the spies that the player had.
+// Puts the other neighbor in the save, with the notebook, the plan and the spies that the player
+// had.
 fn swap_in(tab: BrowserTab, take other: Posting) {
   played = json.decode<Career>(tab.stored(:unsent, "career") else "").current
   for article in played.stolen { other.steal(article) }
   other.revise(played.theory)
+  other.replan(played.pencilled)
   tab.store(:unsent, "career", json.encode(Career(other)))
 }
 
@@ -79,24 +81,21 @@ fn pin_down(tab: BrowserTab, path: Str) -> List<Text> {
   selectors
 }
 
-fn pencil_in_a_plan(tab: BrowserTab) {
-  for move in ["lower", "lower", "hold"] { tab.click("Pencil in {move}") }
-}
-
 test "the page's words and drawings are the same for any neighbor who has shown the same" {
   set_time_limit(120s)
   temper = each(Temper.all)
   tab = open_at_touchy(temper)
   write_theory(tab)
-  pencil_in_a_plan(tab)
+  pencil_in(tab, "llh")
   (screen, pins) = (tab.screen(), pin_down(tab, ".page"))
 
   for other in stand_ins(lookalikes(opening, temper), temper) {
+    tab.press("1")
+    expect tab.count(css("[aria-pressed=true]")) == 1
     swap_in(tab, other)
 
-    // The plan is dropped, which shows that the page has taken in the new neighbor.
-    expect tab.count(css(".prospect")) == 0
-    pencil_in_a_plan(tab)
+    // The prediction is dropped, which shows that the page has taken in the new neighbor.
+    expect tab.count(css("[aria-pressed=true]")) == 0 and tab.count(css(".prospect")) == 3
     expect tab.screen() == screen
     expect tab.count(css(".page, .page *")) == pins.size
     expect tab.count(css(pins.join(", "))) == pins.size

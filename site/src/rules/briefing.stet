@@ -1,7 +1,7 @@
 // All that the player may know of a posting. A briefing has no policy in it, so whatever is drawn
 // from one can't give the secret away.
 import ./nations { Nation }
-import ./poles { Day }
+import ./poles { Day, Move }
 import ./policy { Article, Extract, Policy }
 import ./posting { Entry, Posting }
 import ./promises { article_due }
@@ -18,6 +18,7 @@ pub data Briefing {
   is_at_peace: Bool,
   theory: Theory,
   stolen: List<Extract>,
+  pencilled: List<Move>,
 }
 
 // Whether the extract is that article of the policy, unaltered.
@@ -35,7 +36,8 @@ pub fn Briefing.new(posting: Posting) -> Briefing {
   claim result.streak == posting.history.streak()
     and result.are_talks_open == posting.history.are_talks_open()
     and result.is_at_peace == posting.history.is_at_peace()
-  claim result.theory == posting.theory and result.stolen.size == posting.stolen.size
+  claim result.theory == posting.theory and result.pencilled == posting.pencilled
+  claim result.stolen.size == posting.stolen.size
   claim every i, extract in result.stolen {
     quotes(extract, posting.history.policy, posting.stolen[i])
   }
@@ -50,6 +52,7 @@ pub fn Briefing.new(posting: Posting) -> Briefing {
     is_at_peace: posting.history.is_at_peace(),
     theory: posting.theory,
     stolen: posting.stolen.map(article => posting.history.policy.extract(article)),
+    pencilled: posting.pencilled,
   }
 }
 
@@ -74,7 +77,9 @@ pub proof fn keeps_secret(one: Posting, other: Posting) {
   require one.nation == other.nation and one.temper == other.temper
   require days == other.history.days and one.history.predictions == other.history.predictions
   require every i in 0..days.size { gave_same_signs(secret, other_secret, days[..i], one.temper) }
-  require one.theory == other.theory and one.stolen == other.stolen
+  require one.theory == other.theory
+    and one.stolen == other.stolen
+    and one.pencilled == other.pencilled
   require if one.stolen.has(:anniversary) { secret.anniversary == other_secret.anniversary }
   require if one.stolen.has(:grudge) { secret.grudge == other_secret.grudge }
   require if one.stolen.has(:habit) { secret.habit == other_secret.habit }

@@ -1,6 +1,7 @@
 // Everything that the page remembers. The only way to leave a border is to make peace there.
 import json { Json }
 import ./dealer
+import ./plan
 import ./poles { Move }
 import ./policy { Article, Habit }
 import ./posting { Posting }
@@ -32,10 +33,13 @@ pub fn begin(seed: Size) -> Career {
   Career(Posting(:grumbold, :candid, dealer.deal(seed, habit)))
 }
 
-// All that a player can do to a career. The notebook is written a blank at a time, so that a tab
-// that's behind can't undo another's writing.
+// All that a player can do to a career. The notebook is written a blank at a time, and a plan a day
+// at a time, so that a tab that's behind can't undo another's writing.
 pub type Deed =
   | order(move: Move, prediction: Move?)
+  | pencil_in(Move)
+  | erase
+  | pencil_route(List<Move>)
   | fill_in(Filling)
   | steal(Article)
   | move_on(temper: Temper, seed: Size)
@@ -56,6 +60,10 @@ spec fn Career.changes_to(self, later: Career, deed: Deed) -> Bool {
   keeps_treaties = later.treaties == @treaties
   match deed {
     :order(move, prediction) => keeps_treaties and before.plays_to(after, move, prediction)
+    :pencil_in(move) => keeps_treaties and before.replans_to(after, before.pencilled + [move])
+    :erase => keeps_treaties
+      and before.replans_to(after, before.pencilled[..max(before.pencilled.size - 1, 0)])
+    :pencil_route(route) => keeps_treaties and before.replans_to(after, route)
     :fill_in(filling) =>
       keeps_treaties and before.revises_to(after, before.theory.filled_in(filling))
     :steal(article) => keeps_treaties and before.steals_to(after, article)
@@ -65,19 +73,24 @@ spec fn Career.changes_to(self, later: Career, deed: Deed) -> Bool {
 
 // The only way to change a career. `shown` is what the player saw when they chose the deed.
 pub fn Career.carry_out(edit self, deed: Deed, shown: Progress) {
-  // Nothing is done at a border that the player wasn't looking at, and no unseen morning is spent.
-  // Anything else is done just as it was asked.
+  // Nothing is done at a border that the player wasn't looking at, and no unseen morning is spent
+  // or planned from. Anything else is done just as it was asked.
   claim if shown.treaties != old @treaties.size {
     self == old self
-  } else if deed is :order(_, _) and shown.days != old @current.history.days.size {
+  } else if deed is :order(_, _) | :pencil_in(_) | :erase | :pencil_route(_)
+      and shown.days != old @current.history.days.size {
     self == old self
   } else {
     (old self).changes_to(self, deed)
   }
 
   if shown.treaties != @treaties.size { return }
+  is_same_morning = shown == @progress()
   match deed {
-    :order(move, prediction) => if shown == @progress() { @current.play(move, prediction) }
+    :order(move, prediction) => if is_same_morning { @current.play(move, prediction) }
+    :pencil_in(move) => if is_same_morning { @current.replan(@current.pencilled + [move]) }
+    :erase => if is_same_morning { @current.replan(plan.without_last(@current.pencilled)) }
+    :pencil_route(route) => if is_same_morning { @current.replan(route) }
     :fill_in(filling) => @current.revise(@current.theory.filled_in(filling))
     :steal(article) => @current.steal(article)
     :move_on(temper, seed) => @move_on(temper, seed)
@@ -94,6 +107,7 @@ spec fn Career.moves_on_to(self, later: Career, temper: Temper) -> Bool {
     and next.temper == temper
     and next.theory == Theory {}
     and next.stolen.is_empty()
+    and next.pencilled.is_empty()
     and dealer.is_fair(next.solution)
     and next.history.policy.habit != @current.history.policy.habit
 }

@@ -33,3 +33,7 @@ pub fn rehearse(plan: [Move], theory: Theory, earlier: [Day]) -> List<Prospect> 
 pub fn rest_after(plan: [Move], move: Move) -> List<Move> {
   if plan.first() == move { plan[1..].list() } else { [] }
 }
+
+pub fn without_last(plan: [Move]) -> List<Move> {
+  if plan.is_empty() { [] } else { plan[..plan.size - 1].list() }
+}

@@ -2,6 +2,7 @@
 import json { Json }
 import ./history { History }
 import ./nations { Nation }
+import ./plan { rest_after }
 import ./poles { Day, Move }
 import ./policy { Article }
 import ./promises { after_move, article_due, day_at, gave_offense }
@@ -15,6 +16,7 @@ pub type Posting {
   pub readonly solution: History,
   pub readonly theory: Theory = Theory {},
   pub readonly stolen: List<Article> = [],
+  pub readonly pencilled: List<Move> = [],
 }
   // A peaceful ending is reachable from the start, since here's a game that reaches it.
   claim @solution.policy == @history.policy and @solution.is_at_peace()
@@ -28,6 +30,7 @@ pub fn Posting.new(nation: Nation, temper: Temper, solution: History) -> Posting
   proved require solution.is_at_peace()
   claim result.nation == nation and result.temper == temper and result.solution == solution
   claim result.history.days.is_empty() and result.theory == Theory {} and result.stolen.is_empty()
+  claim result.pencilled.is_empty()
 
   Posting { nation, temper, history: History(solution.policy), solution }
 }
@@ -107,12 +110,33 @@ pub spec fn Posting.plays_to(self, later: Posting, move: Move, prediction: Move?
     and later.solution == @solution
     and later.theory == @theory
     and later.stolen == @stolen
+    // Following a plan uses up its first day. Straying from it ends it, and so does peace.
+    and if @pencilled.first() == move and not later.history.is_at_peace() {
+      [move] + later.pencilled == @pencilled
+    } else {
+      later.pencilled.is_empty()
+    }
 }
 
 pub fn Posting.play(edit self, move: Move, prediction: Move?) {
   claim (old self).plays_to(self, move, prediction)
 
+  if @history.is_at_peace() { return }
   @history.play(move, prediction)
+  @pencilled = if @history.is_at_peace() { [] } else { rest_after(@pencilled, move) }
+}
+
+// Whether `later` is this posting with these moves pencilled in, and nothing else changed. After
+// peace there's nothing to plan.
+pub spec fn Posting.replans_to(self, later: Posting, moves: [Move]) -> Bool {
+  if @history.is_at_peace() { return later == self }
+  later == Posting { ..self, pencilled: later.pencilled } and later.pencilled == moves
+}
+
+pub fn Posting.replan(edit self, moves: [Move]) {
+  claim (old self).replans_to(self, moves)
+
+  if not @history.is_at_peace() { @pencilled = moves.list() }
 }
 
 // Whether `later` is this posting with `guess` in the notebook, apart from the stolen articles.
