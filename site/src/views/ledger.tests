@@ -1,5 +1,5 @@
 import test_tabs { css, role }
-import ../playing { open_after, play, text_of }
+import ../playing { open_after, play, text_of, write_theory }
 
 with test_tabs
 
@@ -38,4 +38,17 @@ test "typing the first letter of a filter's choice doesn't spend a day" {
   expect tab.is_visible(role(:checkbox, "lowered"))
   tab.press("l")
   expect tab.is_visible("Morning of day 6")
+}
+
+test "the whole Theory column shows at 1280 by 800, and can be filtered" {
+  tab = open_after("hhhhh")
+  tab.resize(1280, 800)
+  write_theory(tab)
+  tab.type("Move on an anniversary", "raise")
+  tab.click("Ledger")
+  (ledger, theory) = (tab.bounding_box(css(".ledger")), tab.bounding_box(css("th", text: "Theory")))
+  expect theory.x + theory.width <= ledger.x + ledger.width
+  tab.click("Filter by Theory")
+  tab.click(role(:checkbox, "clashes"))
+  expect text_of(tab, "tbody td:first-child") == "3"
 }
