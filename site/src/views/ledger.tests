@@ -1,5 +1,9 @@
-import test_tabs { css, role }
-import ../playing { open_after, play, text_of, write_theory }
+import test_tabs { BrowserTab, css, role }
+import ../playing { open_after, open_at, play, text_of, write_theory }
+import ../rules/career { Career }
+import ../rules/helpers { posting_after, touchy }
+import ../rules/survey { Survey }
+import ../rules/theory { Theory }
 
 with test_tabs
 
@@ -51,4 +55,43 @@ test "the whole Theory column shows at 1280 by 800, and can be filtered" {
   tab.click("Filter by Theory")
   tab.click(role(:checkbox, "clashes"))
   expect text_of(tab, "tbody td:first-child") == "3"
+}
+
+// Nothing in the ledger may have to be scrolled to sideways, or end in "…".
+fn check_columns_are_whole(tab: BrowserTab, ledger: Str) {
+  expect not tab.overflows_horizontally(css("{ledger}, {ledger} :has(table)"))
+  expect not tab.overflows_horizontally(css("{ledger} :is(th, td), {ledger} :is(th, td) *"))
+  frame = tab.bounding_box(css(ledger))
+  for heading in tab.bounding_boxes(css("{ledger} th")) {
+    expect frame.x <= heading.x and heading.x + heading.width <= frame.x + frame.width + 0.5
+  }
+}
+
+test "every column is whole at 1280 by 800, however it's sorted, before peace and after it" {
+  set_time_limit(120s)
+
+  // These days have each column's longest word, and numbers of three digits.
+  var posting = posting_after("rrrr".repeat(25) + "llhl")
+  posting.revise(Theory { habit: :echo })
+  place = each("before peace", "at peace", "under Treaties")
+  if place != "before peace" {
+    for move in Survey(touchy, posting.history.days).route() else panic("touchy allows peace") {
+      posting.play(move, :lower)
+    }
+  }
+
+  var career = Career(posting)
+  if place == "under Treaties" { career.carry_out(:move_on(:candid, 1), career.progress()) }
+  tab = open_at(career)
+  tab.resize(1280, 800)
+  if place == "under Treaties" { tab.click("Treaties") }
+  within = if place == "under Treaties" { ".archive" } else { "main" }
+  tab.click(css("{within} [role=tab]", text: "Ledger"))
+  check_columns_are_whole(tab, "{within} .ledger")
+  for number in 1..=tab.count(css("{within} th")) {
+    for _ in 0..2 {
+      tab.click(css("{within} th:nth-child({number}) button"))
+      check_columns_are_whole(tab, "{within} .ledger")
+    }
+  }
 }
