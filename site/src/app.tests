@@ -391,6 +391,7 @@ test "no key plays a morning from anything that's open over the page, and each d
     "Filter by Seen",
     "Filter by Our last move",
     "Filter by They",
+    "Filter by Theory",
   )
 
   tab.click("Predict hold")

@@ -7,4 +7,7 @@
   font-size: 0.85rem;
 }
 
-.ledger :global(:is(th, td)) { height: auto; padding: 0.15rem 0.5rem; white-space: nowrap }
+/* Each column takes the room that its words need, so that they're whole in any font. */
+.ledger :global(table) { table-layout: auto; min-width: 0 }
+.ledger :global(:is(th, td)) { height: auto; padding: 0.15rem 0.4rem; white-space: nowrap }
+.ledger :global(th span) { white-space: normal }

@@ -38,15 +38,15 @@ fn line_for(entry: Entry) -> Line {
 
 pub view Ledger(entries: [Entry]) {
   live columns = [
-    column("day", "Day", width: 68, numeric: true),
-    column("seen", "Seen", filter: true, width: 124),
-    column("our_last", "Our last move", filter: true, width: 136),
-    column("theirs", "They", filter: true, width: 86),
-    column("ours", "We", width: 86),
-    column("our_height", "Ours", width: 74, numeric: true),
-    column("their_height", "Theirs", width: 84, numeric: true),
-    column("predicted", "Predicted", width: 104),
-    column("theory", "Theory", width: 104),
+    column("day", "Day", numeric: true),
+    column("seen", "Seen", filter: true),
+    column("our_last", "Our last move", filter: true),
+    column("theirs", "They", filter: true),
+    column("ours", "We"),
+    column("our_height", "Ours", numeric: true),
+    column("their_height", "Theirs", numeric: true),
+    column("predicted", "Predicted"),
+    column("theory", "Theory", filter: true),
   ]
 
   live lines = entries.map(line_for)

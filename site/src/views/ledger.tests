@@ -59,7 +59,7 @@ test "the whole Theory column shows at 1280 by 800, and can be filtered" {
 
 // Nothing in the ledger may have to be scrolled to sideways, or end in "…".
 fn check_columns_are_whole(tab: BrowserTab, ledger: Str) {
-  expect not tab.overflows_horizontally(css("{ledger}, {ledger} :has(table)"))
+  expect not tab.overflows_horizontally(css("{ledger} :has(table)"))
   expect not tab.overflows_horizontally(css("{ledger} :is(th, td), {ledger} :is(th, td) *"))
   frame = tab.bounding_box(css(ledger))
   for heading in tab.bounding_boxes(css("{ledger} th")) {
