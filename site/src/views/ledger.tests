@@ -1,5 +1,5 @@
 import test_tabs { BrowserTab, css, role }
-import ../playing { open_after, open_at, play, text_of, write_theory }
+import ../playing { open_after, open_at, pencil_in, play, text_of, write_theory }
 import ../rules/career { Career }
 import ../rules/helpers { posting_after, touchy }
 import ../rules/survey { Survey }
@@ -94,4 +94,44 @@ test "every column is whole at 1280 by 800, however it's sorted, before peace an
       check_columns_are_whole(tab, "{within} .ledger")
     }
   }
+}
+
+test "the ledger lists each pencilled day in words, and no filter finds them" {
+  tab = open_after("hhhhh")
+  write_theory(tab)
+  tab.click("Ledger")
+  pencil_in(tab, "llh")
+  expect tab.texts(css("[aria-label='Pencilled days'] li")) == [
+    "Day 6, pencilled: we lower and they hold, with ours at 7 and theirs at 7. The theory expects no sign.",
+    "Day 7, pencilled: we lower and they lower, with ours at 6 and theirs at 6. The theory expects an anniversary.",
+    "Day 8, pencilled: we hold and they raise, with ours at 6 and theirs at 7. The theory expects a grudge.",
+  ]
+
+  expect text_of(tab, "tbody td:first-child") == "5 | 4 | 3 | 2 | 1"
+  tab.click("Filter by Seen")
+  expect tab.count(role(:checkbox, "grudge")) == 0
+  tab.click(role(:checkbox, "anniversary"))
+  expect text_of(tab, "tbody td:first-child") == "3"
+}
+
+// The days whose rows say that they gave offense.
+fn offenses_in(tab: BrowserTab, within: Str) -> List<Text> {
+  rows = tab.texts(css("{within} tbody tr")).filter(row => row.contains("gave offense"))
+  rows.map(row => "{row.cut(' ').0}")
+}
+
+test "at peace and under Treaties, the ledger says which days gave offense, and not before" {
+  tab = open_after("lhlhll")
+  tab.click("Ledger")
+  expect not text_of(tab, ".chronicle").lower_ascii().contains("offense")
+  play(tab, "l", predicted: "l")
+  expect tab.is_visible("Peace with Grumbold")
+    and tab.has_text(css(".gazette"), "to 3. Grumbold lowered to 3")
+  expect offenses_in(tab, "main") == ["7", "6"]
+  tab.click("On to the next border")
+  tab.click("Candid")
+  expect not text_of(tab, ".chronicle").lower_ascii().contains("offense")
+  tab.click("Treaties")
+  tab.click(css(".archive [role=tab]", text: "Ledger"))
+  expect offenses_in(tab, ".archive") == ["7", "6"]
 }
