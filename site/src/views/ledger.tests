@@ -1,8 +1,10 @@
 import test_tabs { BrowserTab, css, role }
 import ../playing { open_after, open_at, pencil_in, play, text_of, write_theory }
 import ../rules/career { Career }
-import ../rules/helpers { posting_after, touchy }
+import ../rules/helpers { posting_after, posting_under, touchy }
+import ../rules/policy { Article, Grudge, Offense, Policy }
 import ../rules/survey { Survey }
+import ../rules/temper { Temper }
 import ../rules/theory { Theory }
 
 with test_tabs
@@ -134,4 +136,92 @@ test "at peace and under Treaties, the ledger says which days gave offense, and 
   tab.click("Treaties")
   tab.click(css(".archive [role=tab]", text: "Ledger"))
   expect offenses_in(tab, ".archive") == ["7", "6"]
+}
+
+// What the chart draws in each pencilled column, in the words that the ledger should have for it.
+fn read_sketch(tab: BrowserTab) -> List<Text> {
+  var lines = List<Text>()
+  for number in tab.texts(css(".prospect .date")) {
+    column = ".prospect[data-day='{number}']"
+    var moves = List<Text>(), heights = List<Int>()
+    for side in ["ours", "theirs"] {
+      moves.push(tab.attribute(css("{column} .mark.{side}"), "data-move") else "")
+      y = tab.attribute(css("{column} .point.{side}"), "cy") else ""
+      heights.push((126 - (y.to_int() else panic("a point has no height"))) / 8)
+    }
+
+    sign = match tab.attribute(css(column), "data-sign") else "" {
+      "bunting" => "an anniversary"
+      "cloud" => "a grudge"
+      else => "no sign"
+    }
+
+    lines.push(
+      "Day {number}, pencilled: we {moves[0]} and they {moves[1]}, with ours at {heights[0]} and "
+        + "theirs at {heights[1]}. The theory expects {sign}."
+    )
+  }
+
+  lines
+}
+
+test "the ledger has the chart's controls, and every day that's pencilled on it" {
+  set_time_limit(120s)
+  var posting = posting_after("rrrrrrrr", temper: each(Temper.all))
+  for article in Article.all { posting.steal(article) }
+  tab = open_at(Career(posting))
+  controls = [
+    "Pencil in raise", "Erase the last pencilled day", "Ask the spy", "Pencil in lower",
+    "Pencil in lower", "Pencil in hold", "Pencil in hold", "Hold our pole",
+  ]
+
+  tab.click("Ledger")
+  for control in controls {
+    tab.click(control)
+    (listed, planner) =
+      (tab.texts(css("[aria-label='Pencilled days'] li")), text_of(tab, ".planner"))
+    tab.click("Chart")
+    expect listed == read_sketch(tab) and planner == text_of(tab, ".planner")
+    tab.click("Ledger")
+  }
+}
+
+test "whatever the offense, the ledger names just the days that the chart rings" {
+  set_time_limit(120s)
+  secret = Policy {
+    ..touchy,
+    grudge: Grudge { offense: each(Offense.all), length: 2, reprisal: :sulk },
+  }
+
+  // These moves give every kind of offense.
+  var posting =
+    posting_under(secret, "rlhhllll", :inscrutable) else panic("this policy allows peace")
+  for _ in 0..5 {
+    posting.play(:hold, secret.answer(posting.history.days).move)
+  }
+
+  for move in Survey(secret, posting.history.days).route() else panic("there's a way down") {
+    posting.play(move, none)
+  }
+
+  tab = open_at(Career(posting))
+  ringed = tab.texts(css(".day:has(.offense) .date"))
+  tab.click("Ledger")
+  tab.click("Filter by Offense")
+  tab.click(role(:checkbox, "gave offense"))
+  expect offenses_in(tab, "main") == ringed.reversed() and tab.count(css("tbody tr")) == ringed.size
+}
+
+test "a filter or an order by offense doesn't reach the next border's ledger" {
+  tab = open_after("lhlhlll")
+  tab.click("Ledger")
+  tab.click(css("th button", text: "Offense"))
+  tab.click("Filter by Offense")
+  tab.click(role(:checkbox, "gave offense"))
+  tab.press("escape")
+  tab.click("On to the next border")
+  tab.click("Candid")
+  play(tab, "hh", predicted: "hh")
+  expect text_of(tab, "tbody td:first-child") == "2 | 1"
+  expect not text_of(tab, ".chronicle").lower_ascii().contains("offense")
 }
