@@ -17,9 +17,9 @@ Pick a prediction (keys 1, 2, 3), and then your own move (R, H, L). A policy has
 2. **The grudge** follows one kind of offense, and lasts 2 to 4 days. Each new offense starts the count again.
 3. **The habit** decides any other day, from the last three days at most.
 
-The **chronicle** shows every day, as a chart or as a ledger to filter. Fill in the blanks of **your theory**, and it's checked against each of those days. Once it's finished, you can **pencil in** days ahead, and see where the theory says they lead. If you're stuck, a **spy** will steal an article, which the treaty records. With all three stolen and the talks open, the spy will also show a way down.
+The **chronicle** shows every day, as a chart or as a ledger to filter. Fill in the blanks of **your theory**, and it's checked against each of those days. Once it's finished, you can **pencil in** days ahead, and see where the theory says they lead. The ledger lists those in words, apart from its table, so no filter finds them. If you're stuck, a **spy** will steal an article, which the treaty records. With all three stolen and the talks open, the spy will also show a way down.
 
-Peace uncovers the policy and opens the next border, where you choose how much the neighbor gives away. Finished histories are kept under **Treaties**.
+Peace uncovers the policy, and which days gave offense. It opens the next border, where you choose how much the neighbor gives away. Finished histories are kept under **Treaties**.
 
 ## Where the brief was silent
 
@@ -30,6 +30,7 @@ Peace uncovers the policy and opens the next border, where you choose how much t
 - Each border has one running history, and only peace ends it.
 - A tab ignores any order within half a second of the last that it took, so that a double click doesn't spend two days. The keys don't play from a blank, or while a dialog or a filter is open.
 - A plan is kept with its border, so it outlasts a reload and is the same in every tab. Following it uses it up, and straying from it or making peace ends it, whichever tab gives the order. It's hidden, but kept, while the theory is unfinished.
+- A pencilled day shows the anniversary or grudge that the theory expects, even where the neighbor would hide it.
 - The morning's prediction isn't saved. It's dropped by a reload, or when another tab saves anything, even a pencilled day.
 - The game is saved in the browser, where it outlasts a crash, and is shared by its tabs. If another tab has already played the morning that this one shows, its order, pencilling or erasing is dropped and it catches up. Anything that it does at a border that another tab has left is dropped too.
 - The save can be read and edited, which is acceptable in a game for one. It includes the policy, so someone who reads it or clears it can cheat, and one that's been edited can give a wrong "Fewest possible".
@@ -74,6 +75,7 @@ These are **only tested**.
 - The dealer finds a policy, for every habit.
 - The check on repeating one move agrees with 200 days of play, for every policy.
 - The numbers and signs of pencilled days, and that every tab shows the saved plan.
+- The ledger has the same pencilled days and offenses as the chart, and every column is whole at 1280 by 800.
 - A career that was saved before plans were still opens. site/src/golden has one. A build from before then drops the plan when it saves, and keeps the rest.
 - Everything else on the page: that it passes on the move and the prediction that were chosen and the morning that it showed, that a day needs a prediction until the talks open, the figures, the drawings, the keys, saving, and two tabs at once. test/crash.py kills Chromium in the middle of a game, and needs Python 3.
 
@@ -81,4 +83,4 @@ These are **only tested**.
 
 site/src/rules has the game, with no vars or views. Its proofs/ has the lemmas about the dealer's search. game.stet has the page's state, views/ draws it from a briefing, and clauses.stet and words.stet have the wording. saved/ records the layout of a saved game.
 
-The page uses Stet's look, icons, dialogs, tabs, shortcuts and extra/data_table. It leaves three parts that might have fitted. The chart doesn't use extra/zoomable, since it grows in one direction and only has to scroll. News of each day stays in a fixed line and not in widgets/toasts, since it's worth reading until the next move. A chart column's hint is an SVG title and not widgets/tooltips, since the ledger gives the keyboard the same facts about a past day, and the planner gives the heights on the last pencilled one.
+The page uses Stet's look, icons, dialogs, tabs, shortcuts and extra/data_table. It leaves three parts that might have fitted. The chart doesn't use extra/zoomable, since it grows in one direction and only has to scroll. News of each day stays in a fixed line and not in widgets/toasts, since it's worth reading until the next move. A chart column's hint is an SVG title and not widgets/tooltips, since the ledger gives the keyboard the same facts about every day, past or pencilled.

@@ -1,5 +1,6 @@
 // The sentences that the page builds from the game.
 import ./rules/nations { Nation }
+import ./rules/plan { Prospect }
 import ./rules/poles { Day, Height, Move }
 import ./rules/temper { Sign }
 
@@ -37,4 +38,16 @@ pub fn report(days: [Day], sign: Sign?, nation: Nation) -> Text {
 
 pub fn summary(day: Day) -> Text {
   "we {past_tense(day.ours)} ({day.our_height}), and they {past_tense(day.theirs)} ({day.their_height})"
+}
+
+pub fn forecast(prospect: Prospect) -> Text {
+  day = prospect.day
+  sign = match prospect.sign() {
+    some(:bunting) => "an anniversary"
+    some(:cloud) => "a grudge"
+    none => "no sign"
+  }
+
+  "Day {prospect.number}, pencilled: we {day.ours.name} and they {day.theirs.name}, with ours at "
+    + "{day.our_height} and theirs at {day.their_height}. The theory expects {sign}."
 }

@@ -3,9 +3,13 @@
 import ./poles { Day, Move }
 import ./policy { Article }
 import ./promises { after_moves }
+import ./temper { Sign, sign_of }
 import ./theory { Theory }
 
 pub data Prospect { key number: Int, day: Day, reason: Article }
+
+// The reason is the player's own guess, so its sign shows at any temper.
+pub fn Prospect.sign(self) -> Sign? { sign_of(:candid, @reason) }
 
 // The days that would follow if the theory were true. There are none until it's finished.
 pub fn rehearse(plan: [Move], theory: Theory, earlier: [Day]) -> List<Prospect> {

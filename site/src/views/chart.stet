@@ -3,7 +3,7 @@ import ../rules/briefing { Briefing }
 import ../rules/plan { Prospect }
 import ../rules/poles { Day, Move, highest, sensible_height }
 import ../rules/posting { Entry }
-import ../rules/temper { Sign, sign_of }
+import ../rules/temper { Sign }
 import ../rules/theory { Verdict }
 import ../words
 import ./symbols { SignShape, shape }
@@ -131,7 +131,7 @@ view Column(entry: Entry) {
 }
 
 view PencilledColumn(prospect: Prospect) {
-  live sign = sign_of(:candid, prospect.reason)
+  live sign = prospect.sign()
 
   <g
     class="prospect"

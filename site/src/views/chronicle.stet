@@ -4,7 +4,7 @@ import ../rules/plan { Prospect }
 import ../rules/briefing { Briefing }
 import ../rules/temper { Temper }
 import ./chart { Chart }
-import ./ledger { Ledger }
+import ./ledger { Ledger, PencilledDays }
 import ./symbols { SignIcon }
 
 table Form | title: Str {
@@ -12,7 +12,7 @@ table Form | title: Str {
   ledger   | "Ledger"
 }
 
-// The children are controls to put under the chart.
+// The children are controls to put under the chart or the ledger.
 pub view Chronicle(
   id: HtmlName,
   briefing: Briefing,
@@ -36,15 +36,16 @@ pub view Chronicle(
     </header>
     <tabs.Panel id={id} class="record">
       match @form {
-        :chart => {
-          <Chart id="{id}-strip" briefing={briefing} prospects={prospects}/>
-          <footer>
-            children()
-            <Key temper={briefing.openness} shows_offenses={briefing.is_at_peace}/>
-          </footer>
-        }
-        :ledger => <Ledger entries={briefing.entries}/>
+        :chart => <Chart id="{id}-strip" briefing={briefing} prospects={prospects}/>
+        :ledger => <Ledger entries={briefing.entries} shows_offenses={briefing.is_at_peace}/>
       }
+      <footer>
+        children()
+        if @form == :chart {
+          <Key temper={briefing.openness} shows_offenses={briefing.is_at_peace}/>
+        }
+      </footer>
+      if @form == :ledger and not prospects.is_empty() { <PencilledDays prospects={prospects}/> }
     </tabs.Panel>
   </section>
 }

@@ -1,6 +1,7 @@
 // The history as a table, for sorting and filtering, and for those who can't see the chart.
 import fields
 import extra/data_table { column }
+import ../rules/plan { Prospect }
 import ../rules/posting { Entry }
 import ../words
 
@@ -13,6 +14,7 @@ data Line {
   our_height: Int,
   their_height: Int,
   predicted: Text,
+  offense: Text,
   theory: Text,
 }
 
@@ -32,11 +34,12 @@ fn line_for(entry: Entry) -> Line {
     our_height: entry.day.our_height,
     their_height: entry.day.their_height,
     predicted: entry.prediction?.name else "",
+    offense: if entry.is_known_offense { "gave offense" } else { "none" },
     theory: entry.verdict.name,
   }
 }
 
-pub view Ledger(entries: [Entry]) {
+pub view Ledger(entries: [Entry], shows_offenses: Bool) {
   live columns = [
     column("day", "Day", numeric: true),
     column("seen", "Seen", filter: true),
@@ -46,8 +49,9 @@ pub view Ledger(entries: [Entry]) {
     column("our_height", "Ours", numeric: true),
     column("their_height", "Theirs", numeric: true),
     column("predicted", "Predicted"),
+    column("offense", "Offense", filter: true),
     column("theory", "Theory", filter: true),
-  ]
+  ].filter(it => shows_offenses or it.field != "offense")
 
   live lines = entries.map(line_for)
   live table =
@@ -67,4 +71,11 @@ pub view Ledger(entries: [Entry]) {
       style.max-height="14.2rem"
     />
   </div>
+}
+
+// These aren't evidence, so they're kept out of the table, where a filter would find them.
+pub view PencilledDays(prospects: [Prospect]) {
+  <ul class="pencilled" tabindex="0" aria-label="Pencilled days">
+    for prospect in prospects { <li>{words.forecast(prospect)}</li> }
+  </ul>
 }

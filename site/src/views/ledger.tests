@@ -98,6 +98,15 @@ test "every column is whole at 1280 by 800, however it's sorted, before peace an
   }
 }
 
+test "a heading that wraps on a phone stays in its cell" {
+  tab = open_after("hhhhh")
+  tab.resize(360, 740)
+  tab.click("Ledger")
+  cell = tab.bounding_box(css("th", text: "Our last move"))
+  label = tab.bounding_box(css("th span", text: "Our last move"))
+  expect cell.y <= label.y and label.y + label.height <= cell.y + cell.height
+}
+
 test "the ledger lists each pencilled day in words, and no filter finds them" {
   tab = open_after("hhhhh")
   write_theory(tab)
@@ -191,6 +200,7 @@ test "whatever the offense, the ledger names just the days that the chart rings"
   secret = Policy {
     ..touchy,
     grudge: Grudge { offense: each(Offense.all), length: 2, reprisal: :sulk },
+    habit: :patient,
   }
 
   // These moves give every kind of offense.
