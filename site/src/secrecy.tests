@@ -2,10 +2,10 @@
 // swapping the neighbor for others who have shown just the same, and looking for any difference.
 import json
 import test_tabs { BrowserTab, css }
-import ./playing { open_at, pencil_in, steal, write_theory }
+import ./playing { career_at, open_at, pencil_in, steal, write_theory }
 import ./rules/career { Career }
 import ./rules/helpers { days_under, lookalikes, moves, posting_under, touchy }
-import ./rules/policy { Article, Policy }
+import ./rules/policy { Anniversary, Article, Policy }
 import ./rules/posting { Posting }
 import ./rules/temper { Temper }
 
@@ -53,11 +53,12 @@ fn open_at_touchy(temper: Temper) -> BrowserTab {
 // Puts the other neighbor in the save, with the notebook, the plan and the spies that the player
 // had.
 fn swap_in(tab: BrowserTab, take other: Posting) {
-  played = json.decode<Career>(tab.stored(:unsent, "career") else "").current
+  saved = json.decode<Career>(tab.stored(:unsent, "career") else "")
+  played = saved.current
   for article in played.stolen { other.steal(article) }
   other.revise(played.theory)
   other.replan(played.pencilled)
-  tab.store(:unsent, "career", json.encode(Career(other)))
+  tab.store(:unsent, "career", json.encode(career_at(other, saved.treaties.size)))
 }
 
 // The attributes that can change how an element looks, or what it says when it's pointed at.
@@ -66,16 +67,16 @@ const pinned: List<Text> = [
   "fill", "stroke", "opacity", "title", "data-sign", "data-move", "aria-pressed",
 ]
 
-// A selector for each element from this one down, which pins its place and those attributes.
-fn pin_down(tab: BrowserTab, path: Str) -> List<Text> {
-  pins = pinned.map(name => match tab.attribute(css(path), name) {
+// A selector for each element from this one down, which pins its place and these attributes.
+fn pin_down(tab: BrowserTab, path: Str, names: [Text]) -> List<Text> {
+  pins = names.map(name => match tab.attribute(css(path), name) {
     some(value) => "[{name}='{value}']"
     none => ":not([{name}])"
   })
 
   var selectors: List<Text> = [path + pins.join("")]
   for child in 1..=tab.count(css("{path} > *")) {
-    selectors.append(pin_down(tab, "{path} > :nth-child({child})"))
+    selectors.append(pin_down(tab, "{path} > :nth-child({child})", names))
   }
 
   selectors
@@ -87,7 +88,7 @@ test "the page's words and drawings are the same for any neighbor who has shown 
   tab = open_at_touchy(temper)
   write_theory(tab)
   pencil_in(tab, "llh")
-  (screen, pins) = (tab.screen(), pin_down(tab, ".page"))
+  (screen, pins) = (tab.screen(), pin_down(tab, ".page", pinned))
 
   for other in stand_ins(lookalikes(opening, temper), temper) {
     tab.press("1")
@@ -138,4 +139,28 @@ test "a spy gives away one article, and nothing of the others" {
   unlike = rivals.filter(it => it.extract(article) != touchy.extract(article))
   swap_in(tab, stand_ins(unlike, :inscrutable)[0])
   expect tab.screen() != screen
+}
+
+// After three holds or five, this neighbor has shown just what `touchy` has. It lowers on day 6,
+// when `touchy` holds.
+const hasty = Policy { ..touchy, anniversary: Anniversary { year: 3, date: 3, move: :lower } }
+
+test "the page keeps the secret with the talks closed or open, at the first border or a later one" {
+  set_time_limit(120s)
+  (temper, holds, treaties) = (each(Temper.all), each(3, 5), Size(each(0, 1)))
+  neighbors = [touchy, hasty].map(secret => {
+    posting_under(secret, "h".repeat(holds), temper, predicted: "hhlhh")
+      else panic("it allows peace")
+  })
+
+  tab = open_at(career_at(neighbors[0], treaties))
+  expect tab.is_visible("Peace talks are open!") == (holds == 5)
+  for i, opener in ["Chart", "Ledger", "Treaties"][..2 + treaties] {
+    tab.click(opener)
+    (screen, pins) = (tab.screen(), pin_down(tab, ".page", ["class"]))
+    swap_in(tab, neighbors[(i + 1) % 2])
+    expect tab.screen() == screen
+    expect tab.count(css(".page, .page *")) == pins.size
+    expect tab.count(css(pins.join(", "))) == pins.size
+  }
 }

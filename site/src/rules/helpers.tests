@@ -92,9 +92,9 @@ fn played_out(ours: Str) -> History {
   game
 }
 
-// A posting under any policy, in which these moves have been made and "hold" was always predicted.
-// It's none if the policy allows no peace.
-pub fn posting_under(secret: Policy, ours: Str, temper: Temper) -> Posting? {
+// A posting under any policy, in which these moves have been made, and "hold" was predicted unless
+// `predicted` says otherwise. It's none if the policy allows no peace.
+pub fn posting_under(secret: Policy, ours: Str, temper: Temper, predicted: Str = "") -> Posting? {
   var solution = History(secret)
   for move in try Survey(secret, []).route() {
     solution.play(move, secret.answer(solution.days).move)
@@ -102,7 +102,7 @@ pub fn posting_under(secret: Policy, ours: Str, temper: Temper) -> Posting? {
 
   if not solution.is_at_peace() { return none }
   var made = Posting(:grumbold, temper, solution)
-  for move in moves(ours) { made.play(move, :hold) }
+  for i, move in moves(ours) { made.play(move, moves(predicted).get(i) else :hold) }
   made
 }
 
