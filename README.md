@@ -6,6 +6,7 @@ It's a web page of HTML and SVG, written in Stet. Stet's pages are experimental,
 
     stet run --watch    # serves it at http://127.0.0.1:8080
     stet test           # runs the tests, some of them in Chromium
+    stet test --scripts # runs those in test/ too, which need Python 3
     stet prove          # proves the claims
     stet release        # writes the site to site/dist
 
@@ -70,14 +71,15 @@ These are **checked at run time**.
 
 These are **only tested**.
 
-- The page shows no more than the briefing. game.stet gives the views a policy only at peace, and a way down only once all three articles are stolen. secrecy.tests swaps the neighbor for others who have shown the same, and compares the page's words, and each element's place, class, style, shape, position, color and title. It uses one four-day opening at each temper, so it never sees the talks open.
+- The page shows no more than the briefing. game.stet gives the views a policy only at peace, and a way down only once all three articles are stolen. secrecy.tests swaps the neighbor for others who have shown the same, and compares the page's words, and each element's place, class, style, shape, position, color and title. That's after four days at each temper, and it compares words and classes with the talks open too, and at a second border.
+- test/secrecy.py compares the page's whole HTML in the same way, for neighbors, histories, theories, plans and spies that it draws. It tries each temper at four stages, at the first border and a later one, and opens the ledger, a filter and each dialog. Its histories have 9 days at most, and it doesn't look at timing.
 - The words of each offense, reprisal and habit name the right case, and a candid or guarded neighbor does show its signs.
 - The dealer finds a policy, for every habit.
 - The check on repeating one move agrees with 200 days of play, for every policy.
 - The numbers and signs of pencilled days, and that every tab shows the saved plan.
 - The ledger has the same pencilled days and offenses as the chart, and every column is whole at 1280 by 800.
 - A career that was saved before plans were still opens. site/src/golden has one. A build from before then drops the plan when it saves, and keeps the rest.
-- Everything else on the page: that it passes on the move and the prediction that were chosen and the morning that it showed, that a day needs a prediction until the talks open, the figures, the drawings, the keys, saving, and two tabs at once. test/crash.py kills Chromium in the middle of a game, and needs Python 3.
+- Everything else on the page: that it passes on the move and the prediction that were chosen and the morning that it showed, that a day needs a prediction until the talks open, the figures, the drawings, the keys, the half second between orders, saving, and two tabs at once. test/crash.py kills Chromium in the middle of a game.
 
 ## The code
 

@@ -4,11 +4,13 @@ import functools
 import http.server
 import json
 import os
+import select
 import shutil
 import signal
 import subprocess
 import sys
 import threading
+import time
 
 CHROMIUM = os.environ.get("CHROME_PATH") or shutil.which("chromium")
 
@@ -28,7 +30,7 @@ class Browser:
             pass_fds=ends, start_new_session=True, stderr=subprocess.DEVNULL)
         for end in [reads, writes, *ends]:
             os.close(end)
-        self.replies = os.fdopen(replies, "rb")
+        self.replies, self.unread = replies, b""
         self.session = {}
         target = self.call("Target.createTarget", url=address)
         self.session = self.call("Target.attachToTarget", flatten=True, **target)
@@ -43,16 +45,29 @@ class Browser:
     def call(self, method, **params):
         message = {"id": 1, "method": method, "params": params, **self.session}
         os.write(self.commands, json.dumps(message).encode() + b"\0")
-        while True:
-            reply = json.loads(b"".join(iter(self.read_byte, b"\0")))
-            if "id" in reply:
-                return reply.get("result", {})
+        while "id" not in (reply := self.read_message()):
+            pass
+        return reply.get("result", {})
 
-    def read_byte(self):
-        return self.replies.read(1) or sys.exit("Chromium stopped answering")
+    def read_message(self):
+        while b"\0" not in self.unread:
+            if not select.select([self.replies], [], [], 60)[0]:
+                sys.exit("Chromium took over a minute to answer")
+            self.unread += os.read(self.replies, 1 << 20) or sys.exit("Chromium stopped answering")
+        message, self.unread = self.unread.split(b"\0", 1)
+        return json.loads(message)
 
     def run(self, expression):
-        return self.call("Runtime.evaluate", expression=expression).get("result", {}).get("value")
+        reply = self.call("Runtime.evaluate", expression=expression, awaitPromise=True, returnByValue=True)
+        return reply.get("result", {}).get("value")
+
+    def visit(self, address):
+        self.call("Page.navigate", url=address)
+        deadline = time.monotonic() + 20
+        while self.run("document.readyState == 'complete' && location.href") != address:
+            if time.monotonic() > deadline:
+                sys.exit(f"{address} didn't load")
+            time.sleep(0.01)
 
 
 class QuietHandler(http.server.SimpleHTTPRequestHandler):
