@@ -51,7 +51,7 @@ These are **proved**, for every policy and history. The claims are in site/src/r
 | For a dealt policy, that game takes at most 14 days, and no shorter one gets both poles low, so "Fewest possible" is the fewest. After any moves at all, both poles can be brought to 3 or lower within 30 days. The dealer checks the two limits on every deal, by a search that's proved right. | `is_fair`, `deal`, `begin`, `Career.moves_on_to`, `Survey`, `follows_from_moves` |
 | There's peace exactly when five predictions in a row have been right, and both poles are at 3 or lower. | `History.is_at_peace` |
 | Until peace, playing adds exactly one day, with the move and the prediction that were given, and changes nothing else but the plan. That loses its first day if it was followed, and ends if it wasn't or if there's peace. | `Posting.plays_to`, `Career.carry_out` |
-| Pencilling adds one day to the end of the plan, erasing takes off the last, and the spy's way down replaces it. None of them changes the history, or anything else, and no other deed but an order changes the plan. A new border has none. | `Posting.replans_to`, `Career.carry_out` |
+| Until peace, pencilling adds one day to the end of the plan, erasing takes off the last, and the spy's way down replaces it. None of them changes the history, or anything else, and no other deed but an order changes the plan. A new border has none. | `Posting.replans_to`, `Career.carry_out` |
 | Told how many treaties and days a tab showed, a career spends no other morning, pencils or erases on no other, and does nothing at any other border. | `Career.carry_out` |
 | Nothing that's done to a career removes or changes a past day, a prediction or a treaty, and a border can't be left before peace. The next neighbor has another habit. | `Career`, `Posting`, `Career.moves_on_to` |
 | A spy copies just the article that was asked for. The notebook keeps what the player writes, except over a stolen article, and filling in one blank changes no other guess. | `Posting.steals_to`, `Posting.revises_to`, `Theory.filled_in` |
@@ -83,6 +83,6 @@ These are **only tested**.
 
 ## The code
 
-site/src/rules has the game, with no vars or views. Its proofs/ has the lemmas about the dealer's search. game.stet has the page's state, views/ draws it from a briefing, and clauses.stet and words.stet have the wording. saved/ records the layout of a saved game.
+site/src/rules has the game, with no vars or views. Its proofs/ has the lemmas about the dealer's search. game.stet has the page's state, views/ draws it from a briefing, and clauses.stet and words.stet have the wording. saved/ records the layout of a saved game. In test/, chromium.py drives the browser for the two scripts, and neighbors.py is a plain model that writes secrecy.py's saves.
 
 The page uses Stet's look, icons, dialogs, tabs, shortcuts and extra/data_table. It leaves three parts that might have fitted. The chart doesn't use extra/zoomable, since it grows in one direction and only has to scroll. News of each day stays in a fixed line and not in widgets/toasts, since it's worth reading until the next move. A chart column's hint is an SVG title and not widgets/tooltips, since the ledger gives the keyboard the same facts about every day, past or pencilled.
