@@ -20,18 +20,27 @@ Pick a prediction (keys 1, 2, 3), and then your own move (R, H, L). A policy has
 
 The **chronicle** shows every day, as a chart or as a ledger to filter. Fill in the blanks of **your theory**, and it's checked against each of those days. Once it's finished, you can **pencil in** days ahead, and see where the theory says they lead. The ledger lists those in words, apart from its table, so no filter finds them. If you're stuck, a **spy** will steal an article, which the treaty records. With all three stolen and the talks open, the spy will also show a way down.
 
-Peace uncovers the policy, and which days gave offense. It opens the next border, where you choose how much the neighbor gives away. Finished histories are kept under **Treaties**.
+Once the talks are open, you can **present your theory** to their ruler, if it's whole and clashes with no day. There's one audience a morning at most, and it spends no day. The ruler considers every way that you could play on until peace. A theory fails on a day if it gets wrong their move, or a sign that their temper shows before peace.
+
+- If it can never fail, it's **confirmed**, however it's worded. That stands for good, and there are no more audiences.
+- Otherwise you get a **dare**: the fewest moves, none making peace, after which it fails on the next day. Among equally short dares the ruler prefers hold, then lower, then raise, at the first move that differs. On that morning you can pencil the dare in, if it has any moves.
+
+Peace uncovers the policy, and which days gave offense. The treaty counts and lists the audiences, compares each article with your notebook's, and shows **the shortest way** that the game could have gone. With no article stolen, a confirmation earns the Order of the Open Book, or its Grand Cross if it came at the first audience. Peace also opens the next border, where you choose how much the neighbor gives away. Finished histories are kept under **Treaties**.
 
 ## Where the brief was silent
 
 - Poles run from 1 to 12, and start at 8. A move past either end counts as that move, and the pole stays put. So a prediction is of the neighbor's order, and not of its height.
 - Five in a row opens the talks for good. Until then each day needs a prediction, and afterward it's optional. If both poles are already low, the fifth right prediction makes peace at once.
-- The policy is secret until peace, apart from any article that a spy has stolen. Until then the page shows nothing of it beyond the neighbor's moves and the signs that its temper allows. A candid neighbor shows which past days were anniversaries and which were grudges, a guarded one shows only the anniversaries, and an inscrutable one shows neither.
+- The policy is secret until peace, apart from any article that a spy has stolen. Until then the page shows nothing of it beyond the neighbor's moves, the signs that its temper allows and the ruler's replies. A candid neighbor shows which past days were anniversaries and which were grudges, a guarded one shows only the anniversaries, and an inscrutable one shows neither.
 - Each offense's grudge expires, within 4 days. A neighbor may stay cross for longer, for as long as it's offended afresh.
 - Each border has one running history, and only peace ends it.
 - A tab ignores any order within half a second of the last that it took, so that a double click doesn't spend two days. The keys don't play from a blank, or while a dialog or a filter is open.
 - A plan is kept with its border, so it outlasts a reload and is the same in every tab. Following it uses it up, and straying from it or making peace ends it, whichever tab gives the order. It's hidden, but kept, while the theory is unfinished.
 - A pencilled day shows the anniversary or grudge that the theory expects, even where the neighbor would hide it.
+- An audience is saved with its border, and is never lost or changed. A request for one is dropped if another tab has meanwhile changed the morning, the border or the theory, or had that morning's audience.
+- The day that a dare names may be the one that makes peace. A sign that only peace uncovers doesn't count against a theory, so the chronicle may then show a clash for one that was confirmed.
+- The treaty compares the notebook as it stood at peace, after which no tab can write in it. An article is unfinished there only if one of its own blanks is empty. Anniversaries with the same days and move are the same.
+- No policy is dealt for which alternating two moves from the start brings both poles to 3 or lower within 60 days. A saved border keeps its policy all the same.
 - The morning's prediction isn't saved. It's dropped by a reload, or when another tab saves anything, even a pencilled day.
 - The game is saved in the browser, where it outlasts a crash, and is shared by its tabs. If another tab has already played the morning that this one shows, its order, pencilling or erasing is dropped and it catches up. Anything that it does at a border that another tab has left is dropped too.
 - The save can be read and edited, which is acceptable in a game for one. It includes the policy, so someone who reads it or clears it can cheat, and one that's been edited can give a wrong "Fewest possible".
