@@ -1,10 +1,11 @@
 // Tests write moves as letters: "r" raises, "h" holds and "l" lowers.
 import ./history { History }
 import ./poles { Day, Move }
-import ./policy { Anniversary, Grudge, Habit, Offense, Policy, Reprisal }
+import ./policy { Anniversary, Article, Grudge, GrudgeLength, Habit, Offense, Policy, Reprisal }
 import ./posting { Posting }
 import ./survey { Survey }
 import ./temper { Temper }
+import ./theory { Theory }
 
 // Every fourth day they hold, two lowerings running make them raise for two days, and otherwise
 // they copy yesterday's move.
@@ -133,4 +134,22 @@ fn looks_like_touchy(other: Policy, days: [Day], temper: Temper) -> Bool {
   }
 
   true
+}
+
+pub fn with_length(secret: Policy, length: GrudgeLength) -> Policy {
+  Policy { ..secret, grudge: Grudge { ..secret.grudge, length } }
+}
+
+// This neighbor's grudge calls for the same move as its habit, so only a cloud tells them apart.
+pub const spiteful = Policy {
+  anniversary: Anniversary { year: 3, date: 1, move: :lower },
+  grudge: Grudge { offense: :raising, length: 2, reprisal: :spite },
+  habit: :contrary,
+}
+
+// A notebook that has all of this policy in it.
+pub fn written(whole: Policy) -> Theory {
+  var theory = Theory {}
+  for article in Article.all { theory.copy_from(whole, article) }
+  theory
 }

@@ -10,7 +10,7 @@ part proofs/survey
 
 // All of a history that still matters to the neighbor. Histories never end, but there are only a
 // few thousand outlooks.
-data Outlook {
+pub data Outlook {
   date: Int,
   our_height: Height,
   their_height: Height,
@@ -20,7 +20,7 @@ data Outlook {
   response: Move,
 }
 
-fn outlook_of(secret: Policy, days: [Day]) -> Outlook {
+pub fn outlook_of(secret: Policy, days: [Day]) -> Outlook {
   claim result == outlook_at(secret, days)
 
   Outlook {

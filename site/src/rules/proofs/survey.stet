@@ -2,7 +2,7 @@
 part of survey
 
 // What `outlook_of` works out, for a history of any length.
-spec fn outlook_at(secret: Policy, days: [Day]) -> Outlook {
+pub spec fn outlook_at(secret: Policy, days: [Day]) -> Outlook {
   opaque
 
   last = day_at(days, days.size)
