@@ -1,5 +1,6 @@
 // All that the player may know of a posting. A briefing has no policy in it, so whatever is drawn
 // from one can't give the secret away.
+import ./audience { Audience, Obstacle }
 import ./nations { Nation }
 import ./poles { Day, Move }
 import ./policy { Article, Extract, Policy }
@@ -19,6 +20,7 @@ pub data Briefing {
   theory: Theory,
   stolen: List<Extract>,
   pencilled: List<Move>,
+  audiences: List<Audience>,
 }
 
 // Whether the extract is that article of the policy, unaltered.
@@ -37,6 +39,7 @@ pub fn Briefing.new(posting: Posting) -> Briefing {
     and result.are_talks_open == posting.history.are_talks_open()
     and result.is_at_peace == posting.history.is_at_peace()
   claim result.theory == posting.theory and result.pencilled == posting.pencilled
+  claim result.audiences == posting.audiences
   claim result.stolen.size == posting.stolen.size
   claim every i, extract in result.stolen {
     quotes(extract, posting.history.policy, posting.stolen[i])
@@ -53,7 +56,18 @@ pub fn Briefing.new(posting: Posting) -> Briefing {
     theory: posting.theory,
     stolen: posting.stolen.map(article => posting.history.policy.extract(article)),
     pencilled: posting.pencilled,
+    audiences: posting.audiences,
   }
+}
+
+// This goes by the briefing alone, so it can't hint at the reply.
+pub fn Briefing.obstacle(self) -> Obstacle? {
+  if @is_at_peace { return :peace }
+  if @audiences.any(past => past.reply == :confirmed) { return :confirmed }
+  if @audiences.any(past => past.day == @days.size + 1) { return :heard_today }
+  if not @are_talks_open { return :closed_talks }
+  if @theory.policy() is none { return :unfinished }
+  :clash((try @entries.first_where(entry => entry.verdict == :clashes)).number)
 }
 
 // Whether the two policies gave the same signs on the morning after `earlier`.
@@ -66,8 +80,8 @@ spec fn gave_same_signs(one: Policy, other: Policy, earlier: [Day], temper: Temp
   }
 }
 
-// Two neighbors who have made the same moves and given the same signs get the same briefing,
-// however their policies differ in the articles that haven't been stolen.
+// Two neighbors who have made the same moves and given the same signs and replies get the same
+// briefing, however their policies differ in the articles that haven't been stolen.
 pub proof fn keeps_secret(one: Posting, other: Posting) {
   spec secret = one.history.policy
   spec other_secret = other.history.policy
@@ -80,6 +94,7 @@ pub proof fn keeps_secret(one: Posting, other: Posting) {
   require one.theory == other.theory
     and one.stolen == other.stolen
     and one.pencilled == other.pencilled
+    and one.audiences == other.audiences
   require if one.stolen.has(:anniversary) { secret.anniversary == other_secret.anniversary }
   require if one.stolen.has(:grudge) { secret.grudge == other_secret.grudge }
   require if one.stolen.has(:habit) { secret.habit == other_secret.habit }

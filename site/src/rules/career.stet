@@ -3,7 +3,7 @@ import json { Json }
 import ./dealer
 import ./plan
 import ./poles { Move }
-import ./policy { Article, Habit }
+import ./policy { Article, Habit, Policy }
 import ./posting { Posting }
 import ./temper { Temper }
 import ./theory { Filling, Theory }
@@ -11,7 +11,8 @@ import ./theory { Filling, Theory }
 pub type Career { pub readonly treaties: List<Posting>, pub readonly current: Posting }
   claim every past in @treaties { past.history.is_at_peace() }
 
-  // No method loses a treaty or a day, and a border is left only by filing it with the treaties.
+  // No method loses a treaty, a day or an audience, and a border is left only by filing it with the
+  // treaties.
   claim every method {
     (@treaties == old @treaties and (old @current).leads_to(@current))
       or @treaties == old @treaties + [old @current]
@@ -42,6 +43,7 @@ pub type Deed =
   | pencil_route(List<Move>)
   | fill_in(Filling)
   | steal(Article)
+  | present(Policy)
   | move_on(temper: Temper, seed: Size)
 
 // How far a career has got. A tab may show less than has been saved, until it hears from the
@@ -67,17 +69,18 @@ spec fn Career.changes_to(self, later: Career, deed: Deed) -> Bool {
     :fill_in(filling) =>
       keeps_treaties and before.revises_to(after, before.theory.filled_in(filling))
     :steal(article) => keeps_treaties and before.steals_to(after, article)
+    :present(whole) => keeps_treaties and before.presents_to(after, whole)
     :move_on(temper, _) => @moves_on_to(later, temper)
   }
 }
 
 // The only way to change a career. `shown` is what the player saw when they chose the deed.
 pub fn Career.carry_out(edit self, deed: Deed, shown: Progress) {
-  // Nothing is done at a border that the player wasn't looking at, and no unseen morning is spent
-  // or planned from. Anything else is done just as it was asked.
+  // Nothing is done at a border that the player wasn't looking at, and no unseen morning is spent,
+  // planned from or given an audience. Anything else is done just as it was asked.
   claim if shown.treaties != old @treaties.size {
     self == old self
-  } else if deed is :order(_, _) | :pencil_in(_) | :erase | :pencil_route(_)
+  } else if deed is :order(_, _) | :pencil_in(_) | :erase | :pencil_route(_) | :present(_)
       and shown.days != old @current.history.days.size {
     self == old self
   } else {
@@ -93,6 +96,7 @@ pub fn Career.carry_out(edit self, deed: Deed, shown: Progress) {
     :pencil_route(route) => if is_same_morning { @current.replan(route) }
     :fill_in(filling) => @current.revise(@current.theory.filled_in(filling))
     :steal(article) => @current.steal(article)
+    :present(whole) => if is_same_morning { @current.present(whole) }
     :move_on(temper, seed) => @move_on(temper, seed)
   }
 }
@@ -108,6 +112,7 @@ spec fn Career.moves_on_to(self, later: Career, temper: Temper) -> Bool {
     and next.theory == Theory {}
     and next.stolen.is_empty()
     and next.pencilled.is_empty()
+    and next.audiences.is_empty()
     and dealer.is_fair(next.solution)
     and next.history.policy.habit != @current.history.policy.habit
 }

@@ -153,3 +153,10 @@ pub fn written(whole: Policy) -> Theory {
   for article in Article.all { theory.copy_from(whole, article) }
   theory
 }
+
+// The posting, once this theory has been written in its notebook and presented.
+pub fn presenting(take posting: Posting, whole: Policy) -> Posting {
+  posting.revise(written(whole))
+  posting.present(whole)
+  posting
+}

@@ -1,11 +1,14 @@
 // One tour of duty, at one border.
 import json { Json }
+import ./audience { Audience }
+import ./briefing { Briefing }
 import ./history { History }
 import ./nations { Nation }
 import ./plan { rest_after }
 import ./poles { Day, Move }
-import ./policy { Article }
-import ./promises { after_move, article_due, day_at, gave_offense }
+import ./policy { Article, Policy }
+import ./promises { after_move, article_due, day_at, gave_offense, move_due }
+import ./ruler { Hearing }
 import ./temper { Sign, Temper, sign_of }
 import ./theory { Theory, Verdict }
 
@@ -17,11 +20,12 @@ pub type Posting {
   pub readonly theory: Theory = Theory {},
   pub readonly stolen: List<Article> = [],
   pub readonly pencilled: List<Move> = [],
+  pub readonly audiences: List<Audience> = [],
 }
   // A peaceful ending is reachable from the start, since here's a game that reaches it.
   claim @solution.policy == @history.policy and @solution.is_at_peace()
 
-  // No method changes the policy, a past day or a past prediction.
+  // No method changes the policy, a past day, a past prediction or an audience.
   claim every method { (old self).leads_to(self) }
 
 pub Posting is Json
@@ -30,7 +34,7 @@ pub fn Posting.new(nation: Nation, temper: Temper, solution: History) -> Posting
   proved require solution.is_at_peace()
   claim result.nation == nation and result.temper == temper and result.solution == solution
   claim result.history.days.is_empty() and result.theory == Theory {} and result.stolen.is_empty()
-  claim result.pencilled.is_empty()
+  claim result.pencilled.is_empty() and result.audiences.is_empty()
 
   Posting { nation, temper, history: History(solution.policy), solution }
 }
@@ -98,6 +102,8 @@ pub spec fn Posting.leads_to(self, later: Posting) -> Bool {
     and later.history.days.size >= size
     and later.history.days[..size] == @history.days
     and later.history.predictions[..size] == @history.predictions
+    and later.audiences.size >= @audiences.size
+    and later.audiences[..@audiences.size] == @audiences
 }
 
 // Whether `later` is this posting with one more day, on which just this move and this prediction
@@ -110,6 +116,7 @@ pub spec fn Posting.plays_to(self, later: Posting, move: Move, prediction: Move?
     and later.solution == @solution
     and later.theory == @theory
     and later.stolen == @stolen
+    and later.audiences == @audiences
     // Following a plan uses up its first day. Straying from it ends it, and so does peace.
     and if @pencilled.first() == move and not later.history.is_at_peace() {
       [move] + later.pencilled == @pencilled
@@ -168,4 +175,51 @@ pub fn Posting.steal(edit self, article: Article) {
   if @stolen.has(article) or @history.is_at_peace() { return }
   @stolen.push(article)
   @theory.copy_from(@history.policy, article)
+}
+
+// Whether this theory gets the move and the sign of every day so far right.
+spec fn Posting.bears_out(self, whole: Policy) -> Bool {
+  every i, day in @history.days {
+    earlier = @history.days[..i]
+    (real, supposed) = (article_due(@history.policy, earlier), article_due(whole, earlier))
+    move_due(whole, supposed, earlier) == day.theirs
+      and sign_of(@temper, supposed) == sign_of(@temper, real)
+  }
+}
+
+// There's an audience once the talks are open and until peace, for a whole theory that clashes with
+// no day. There's one a morning at most, and none after a confirmation.
+pub spec fn Posting.grants_audience(self) -> Bool {
+  whole = @theory.policy() else return false
+  @history.are_talks_open()
+    and not @history.is_at_peace()
+    and @bears_out(whole)
+    and every past in @audiences { past.day != @history.days.size + 1 and past.reply != :confirmed }
+}
+
+// Whether `later` is this posting with one more audience, at which this theory got the reply that
+// it deserved, and nothing else changed. There's none if the notebook has come to say another.
+pub spec fn Posting.presents_to(self, later: Posting, whole: Policy) -> Bool {
+  if not @grants_audience() or @theory.policy() != whole { return later == self }
+  held = later.audiences.last() else return false
+  later == Posting { ..self, audiences: later.audiences }
+    and later.audiences == @audiences + [held]
+    and held.day == @history.days.size + 1
+    and held.theory == whole
+    and @hearing_of(whole).deserves(held.reply)
+}
+
+fn Posting.hearing_of(self, whole: Policy) -> Hearing {
+  claim result.secret == @history.policy and result.theory == whole
+  claim result.temper == @temper and result.days == @history.days
+
+  Hearing { secret: @history.policy, theory: whole, temper: @temper, days: @history.days }
+}
+
+pub fn Posting.present(edit self, whole: Policy) {
+  claim (old self).presents_to(self, whole)
+
+  if Briefing(self).obstacle() is not none or @theory.policy() != whole { return }
+  reply = @hearing_of(whole).reply()
+  @audiences.push(Audience { day: @history.days.size + 1, theory: whole, reply })
 }
