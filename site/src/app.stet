@@ -5,6 +5,7 @@ import widgets/shortcuts
 import ./commands { commands }
 import ./game
 import ./views/archive { Archive }
+import ./views/audiences { Audiences }
 import ./views/chronicle { Chronicle }
 import ./views/desk { Desk }
 import ./views/gazette { Gazette }
@@ -68,6 +69,7 @@ view Page() {
         if not game.is_at_peace { <Planner/> }
       </Chronicle>
       if game.treaty is some(posting) { <Declassified posting={posting}/> } else { <Notebook/> }
+      <Audiences briefing={game.briefing}/>
     </main>
     if @shows_archive {
       <Archive treaties={game.treaties} on.close={@shows_archive = false}/>

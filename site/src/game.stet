@@ -47,6 +47,8 @@ pub var was_reminded = false
 
 pub live prospects = plan.rehearse(@briefing.pencilled, @briefing.theory, @briefing.days)
 
+live todays_audience = @briefing.audiences.last_where(it => it.day == @today)
+
 // The last resort is open only to a player who has nothing left to find out.
 pub live can_ask_for_route = @are_talks_open and @briefing.stolen.size == Article.all.size
 
@@ -103,6 +105,25 @@ pub action send_spy(article: Article) {
   )
 
   if is_sure { carry_out(:steal(article), shown) }
+}
+
+pub action present_theory() {
+  skip if running
+
+  // Another tab may change the morning or the theory while the question is open.
+  shown = @progress
+  whole = @briefing.theory.policy() else return
+  is_sure = await dialog.confirm(
+    "Present your theory to {@briefing.nation.ruler}?",
+    detail: "It will be confirmed, or you’ll get a dare that shows it up. That spends no day, but "
+      + "there’s only one audience a morning, and the treaty will record it.",
+    accept: "Go to the audience",
+  )
+
+  if not is_sure { return }
+  carry_out(:present(whole), shown)
+  await next_draw()
+  if @todays_audience is not none { Window.focus_match("main .reply", 0) }
 }
 
 pub action move_on(temper: Temper) {

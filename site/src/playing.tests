@@ -55,3 +55,8 @@ pub fn steal(tab: BrowserTab, article: Str) {
   tab.click("Spy on their {article}")
   tab.click("Send the spy")
 }
+
+pub fn present(tab: BrowserTab) {
+  tab.click("Present your theory")
+  tab.click("Go to the audience")
+}

@@ -1,7 +1,9 @@
 // The sentences that the page builds from the game.
+import ./rules/audience { Audience, Obstacle }
 import ./rules/nations { Nation }
 import ./rules/plan { Prospect }
 import ./rules/poles { Day, Height, Move }
+import ./rules/ruler { Reply }
 import ./rules/temper { Sign }
 
 pub table order_name(move: Move) -> Str {
@@ -50,4 +52,41 @@ pub fn forecast(prospect: Prospect) -> Text {
 
   "Day {prospect.number}, pencilled: we {day.ours.name} and they {day.theirs.name}, with ours at "
     + "{day.our_height} and theirs at {day.their_height}. The theory expects {sign}."
+}
+
+// Why there's no audience, or else that there's one to be had.
+pub fn reception(obstacle: Obstacle?, nation: Nation) -> Text {
+  match obstacle else return "{nation.ruler} will see you." {
+    :peace => "There are no audiences after peace."
+    :confirmed => "You’ve had a theory confirmed, and that stands for good."
+    :heard_today => "You’ve had this morning’s audience."
+    :closed_talks => "There’s no audience until the talks are open."
+    :unfinished => "There’s no audience for an unfinished theory."
+    :clash(day) => "There’s no audience while it clashes with day {day}."
+  }
+}
+
+// How each ruler gives a dare, and a confirmation. None of it depends on the policy.
+table manners(nation: Nation) -> (Str, Str) {
+  :grumbold => ("snorts into his soup. “Turnip tops!”", "drops his spoon. “Who told you?”")
+  :snood    => ("peers down her nose. “We think not.”", "inclines her head, by almost an inch.")
+  :vexilia  => ("sniffs. “I am allergic to error.”", "sneezes in astonishment. “Bless you.”")
+  :huffland => ("consults the goose, who hisses.", "consults the goose, who is speechless.")
+  :tiff     => ("rings his bicycle bell. “Wobbly!”", "lets you ring his bicycle bell.")
+  :dudgeon  => ("hands it back. “Return to sender.”", "sighs. “At last, somebody reads.”")
+  :pique    => ("holds it to the light. “Full of holes.”", "calls for the good cheese. “Ripe!”")
+  :umbrage  => ("goes on chewing. “Underdone.”", "puts down her fork, and stands up.")
+}
+
+pub fn manner(nation: Nation, reply: Reply) -> Text {
+  (daring, confirming) = manners(nation)
+  "{nation.ruler} {if reply == :confirmed { confirming } else { daring }}"
+}
+
+pub fn ruling(audience: Audience) -> Text {
+  :dare(dare) = audience.reply
+    else return "Confirmed. However you play on, this theory can’t fail before peace."
+  failure = "fails on day {audience.day + dare.size}, whatever you do that day."
+  if dare.is_empty() { return "A dare, with no moves. This theory {failure}" }
+  "A dare: {dare.map(move => move.name).join(", ")}. Then this theory {failure}"
 }

@@ -1,6 +1,5 @@
 // The record of a theory that was put to the neighbor's ruler.
 import json { Json }
-import ./poles { Move }
 import ./policy { Policy }
 import ./ruler { Reply }
 
@@ -10,6 +9,3 @@ pub Audience is Json
 
 // Why there's no audience to be had this morning.
 pub type Obstacle = peace | confirmed | heard_today | closed_talks | unfinished | clash(day: Int)
-
-// The day on which the theory fails, if this audience's dare is followed.
-pub fn Audience.day_named(self, dare: [Move]) -> Int { @day + dare.size }

@@ -194,7 +194,9 @@ pub spec fn Posting.grants_audience(self) -> Bool {
   @history.are_talks_open()
     and not @history.is_at_peace()
     and @bears_out(whole)
-    and every past in @audiences { past.day != @history.days.size + 1 and past.reply != :confirmed }
+    and every past in @audiences {
+      past.day != @history.days.size + 1 and past.reply != :confirmed
+    }
 }
 
 // Whether `later` is this posting with one more audience, at which this theory got the reply that

@@ -4,6 +4,7 @@ import ../clauses
 import ../game
 import ../rules/poles { Move }
 import ../rules/policy { Article, Date, GrudgeLength, Habit, Offense, Reprisal, YearLength }
+import ./audiences { Petition }
 
 const year_lengths: List<YearLength> = [3, 4, 5]
 const dates: List<Date> = [1, 2, 3, 4, 5]
@@ -21,6 +22,7 @@ pub view Notebook() {
     <GrudgeClause/>
     <HabitClause/>
     <Forecast/>
+    <Petition/>
   </section>
 }
 

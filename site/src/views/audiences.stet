@@ -1,0 +1,52 @@
+// Asking for an audience with the neighbor's ruler, and the list of those that have been held.
+import ../clauses
+import ../game
+import ../rules/audience { Audience }
+import ../rules/briefing { Briefing }
+import ../rules/nations { Nation }
+import ../rules/policy { Article }
+import ../words
+
+pub view Petition() {
+  live obstacle = game.briefing.obstacle()
+
+  <div class="petition">
+    <button
+      disabled={@obstacle is not none}
+      aria-describedby="reception"
+      on.click={game.present_theory()}
+    >
+      "Present your theory"
+    </button>
+    <p id="reception">{words.reception(@obstacle, game.briefing.nation)}</p>
+  </div>
+}
+
+// The newest comes first.
+pub view Audiences(briefing: Briefing) {
+  if not briefing.audiences.is_empty() {
+    <section class="audiences sheet">
+      <h2>"Audiences with {briefing.nation.ruler}"</h2>
+      <ol>
+        for audience in briefing.audiences.reversed() {
+          <Minutes audience={audience} nation={briefing.nation}/>
+        }
+      </ol>
+    </section>
+  }
+}
+
+view Minutes(audience: Audience, nation: Nation) {
+  <li class={if audience.reply == :confirmed { "confirmed" } else { "dared" }}>
+    <h3>"Day {audience.day}"</h3>
+    <div class="presented">
+      for article in Article.all {
+        <p>{clauses.sentence(audience.theory.extract(article))}</p>
+      }
+    </div>
+    <div class="reply" tabindex="-1">
+      <p class="manner">{words.manner(nation, audience.reply)}</p>
+      <p class="ruling">{words.ruling(audience)}</p>
+    </div>
+  </li>
+}

@@ -1,0 +1,147 @@
+import json
+import test_tabs { BrowserTab, css, open_tab }
+import ../playing {
+  career_at, open_after, open_at, pencil_in, play, present, text_of, write_theory,
+}
+import ../rules/career { Career }
+import ../rules/helpers { posting_after, presenting, touchy, with_length, written }
+
+with test_tabs
+
+const confirmation = "Confirmed. However you play on, this theory can’t fail before peace."
+
+fn dare_of(moves: Str, day: Int) -> Text {
+  "A dare: {moves}. Then this theory fails on day {day}, whatever you do that day."
+}
+
+fn check_closed(tab: BrowserTab, why: Str) {
+  expect tab.is_disabled("Present your theory") and text_of(tab, ".petition p") == why
+}
+
+// Five holds, all rightly predicted, and the true theory.
+fn open_at_opening() -> BrowserTab {
+  var posting = posting_after("hhhhh")
+  posting.revise(written(touchy))
+  open_at(Career(posting))
+}
+
+test "an audience needs open talks, and a whole theory that clashes with no day" {
+  tab = open_after("hhhh")
+  write_theory(tab)
+  check_closed(tab, "There’s no audience until the talks are open.")
+  play(tab, "h", predicted: "h")
+  expect not tab.is_disabled("Present your theory") and tab.is_visible("Duke Osric will see you.")
+  tab.type("Habit", "…")
+  check_closed(tab, "There’s no audience for an unfinished theory.")
+  tab.type("Habit", "copy our last move")
+  tab.type("Move on an anniversary", "raise")
+  check_closed(tab, "There’s no audience while it clashes with day 3.")
+}
+
+test "an audience is asked about first, spends no day, and its confirmation stands for good" {
+  tab = open_at_opening()
+  pencil_in(tab, "rr")
+  before = tab.stored(:unsent, "career")
+  tab.click("Present your theory")
+  expect tab.is_visible("Present your theory to Duke Osric?")
+  tab.click("Cancel")
+  expect tab.stored(:unsent, "career") == before and tab.count(css(".audiences")) == 0
+
+  present(tab)
+  expect text_of(tab, ".reply .ruling") == confirmation and tab.is_focused(css(".reply"))
+  expect text_of(tab, ".manner") == "Duke Osric drops his spoon. “Who told you?”"
+  expect tab.is_visible("Morning of day 6") and text_of(tab, ".heights") == "8 and 7"
+  expect text_of(tab, ".prospect .date") == "6 | 7" and text_of(tab, ".score") == "Fits 5 of 5 days"
+  for move in "hlhlhlll".chars {
+    check_closed(tab, "You’ve had a theory confirmed, and that stands for good.")
+    play(tab, "{move}")
+  }
+
+  expect tab.is_visible("Peace with Grumbold") and tab.count(css(".day")) == 13
+}
+
+test "there's one audience a morning, which is listed with the theory as it was presented" {
+  tab = open_at_opening()
+  tab.type("Length of a grudge", "3")
+  present(tab)
+  tab.type("Length of a grudge", "2")
+  for _ in 0..2 {
+    check_closed(tab, "You’ve had this morning’s audience.")
+    expect tab.texts(css(".audiences li :is(h3, p)")) == [
+      "Day 6",
+      "Every 4 days, including day 3, they lower.",
+      "After we lower two days running, they raise for the next 3 days.",
+      "Otherwise they copy our last move.",
+      "Duke Osric snorts into his soup. “Turnip tops!”",
+      dare_of("lower, lower, hold, hold", 10),
+    ]
+    tab.reload()
+  }
+
+  play(tab, "r")
+  present(tab)
+  expect text_of(tab, ".audiences h3") == "Day 7 | Day 6"
+  expect tab.texts(css(".reply .ruling")) == [confirmation, dare_of("lower, lower, hold, hold", 10)]
+}
+
+test "a dare names its moves and its day, even if there are no moves" {
+  (blank, choice, ruling) = each(
+    (
+      "Days between anniversaries",
+      "3",
+      "A dare, with no moves. This theory fails on day 6, whatever you do that day.".text(),
+    ),
+    ("Habit", "copy our move of two days ago", dare_of("hold, lower", 8)),
+  )
+
+  tab = open_at_opening()
+  tab.type(blank, choice)
+  present(tab)
+  expect text_of(tab, ".reply .ruling") == ruling
+}
+
+test "a dare goes round peace" {
+  tab = open_after("lhlhlh")
+  write_theory(tab)
+  tab.type("Move during a grudge", "hold")
+  present(tab)
+  expect text_of(tab, ".heights") == "5 and 4"
+  expect text_of(tab, ".reply .ruling") == dare_of("raise, lower, lower", 10)
+}
+
+test "a request is dropped if another tab gives an order, changes a blank or has the audience" {
+  (one, other) = (open_at_opening(), open_tab("/"))
+  one.click("Present your theory")
+  meanwhile = each("order", "blank", "audience", "pencil")
+  match meanwhile {
+    "order" => play(other, "h")
+    "blank" => other.type("Length of a grudge", "3")
+    "audience" => present(other)
+    else => pencil_in(other, "h")
+  }
+
+  newer = other.stored(:unsent, "career")
+  one.click("Go to the audience")
+
+  // A plan is no part of the request.
+  expect (one.stored(:unsent, "career") == newer) == (meanwhile != "pencil")
+  for tab in [one, other] {
+    expect tab.count(css(".reply")) == if meanwhile is "order" | "blank" { 0 } else { 1 }
+  }
+}
+
+test "a request is dropped even if the tab hasn't heard what another has done" {
+  var (later, same) = (posting_after("hhhhhh"), posting_after("hhhhh"))
+  later.revise(written(touchy))
+  same.revise(written(touchy))
+  var (rewritten, heard) = (copy same, presenting(same, with_length(touchy, 3)))
+  rewritten.revise(written(with_length(touchy, 3)))
+  heard.revise(written(touchy))
+  newer = json.encode(each(Career(later), career_at(same, 1), Career(rewritten), Career(heard)))
+
+  tab = open_at_opening()
+  tab.click("Present your theory")
+  tab.store(:unsent, "career", newer, is_heard: false)
+  tab.click("Go to the audience")
+  expect tab.stored(:unsent, "career") == newer
+}
