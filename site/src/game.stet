@@ -93,6 +93,10 @@ pub fn ask_for_route() {
   carry_out(:pencil_route(route), @progress)
 }
 
+pub fn pencil_in_dare() {
+  if @todays_audience?.reply is some(:dare(moves)) { carry_out(:pencil_route(moves), @progress) }
+}
+
 pub action send_spy(article: Article) {
   skip if running
 

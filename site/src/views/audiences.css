@@ -45,4 +45,5 @@ h3 { flex: 0 0 4.5rem }
 .confirmed .reply { border-color: var(--gold) }
 .manner { font-family: var(--font-heading); font-size: 1.05rem; font-style: italic }
 .ruling { font-weight: 600 }
+.reply button { margin-top: 0.4rem; border-style: dashed }
 .confirmed .ruling { color: var(--right) }

@@ -29,14 +29,18 @@ pub view Audiences(briefing: Briefing) {
       <h2>"Audiences with {briefing.nation.ruler}"</h2>
       <ol>
         for audience in briefing.audiences.reversed() {
-          <Minutes audience={audience} nation={briefing.nation}/>
+          <Minutes
+            audience={audience}
+            nation={briefing.nation}
+            is_today={audience.day == briefing.days.size + 1}
+          />
         }
       </ol>
     </section>
   }
 }
 
-view Minutes(audience: Audience, nation: Nation) {
+view Minutes(audience: Audience, nation: Nation, is_today: Bool) {
   <li class={if audience.reply == :confirmed { "confirmed" } else { "dared" }}>
     <h3>"Day {audience.day}"</h3>
     <div class="presented">
@@ -47,6 +51,9 @@ view Minutes(audience: Audience, nation: Nation) {
     <div class="reply" tabindex="-1">
       <p class="manner">{words.manner(nation, audience.reply)}</p>
       <p class="ruling">{words.ruling(audience)}</p>
+      if is_today and audience.reply is :dare(moves) and not moves.is_empty() {
+        <button on.click={game.pencil_in_dare()}>"Pencil in the dare"</button>
+      }
     </div>
   </li>
 }

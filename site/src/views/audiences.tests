@@ -98,6 +98,7 @@ test "a dare names its moves and its day, even if there are no moves" {
   tab.type(blank, choice)
   present(tab)
   expect text_of(tab, ".reply .ruling") == ruling
+  expect tab.is_visible("Pencil in the dare") == (blank == "Habit")
 }
 
 test "a dare goes round peace" {
@@ -144,4 +145,38 @@ test "a request is dropped even if the tab hasn't heard what another has done" {
   tab.store(:unsent, "career", newer, is_heard: false)
   tab.click("Go to the audience")
   expect tab.stored(:unsent, "career") == newer
+}
+
+test "a dare can be pencilled in on its morning, and following it makes just the named day clash" {
+  tab = open_at_opening()
+  tab.type("Length of a grudge", "3")
+  pencil_in(tab, "rrrrrr")
+  present(tab)
+  expect tab.count(css(".prospect")) == 6
+  tab.reload()
+  tab.click("Pencil in the dare")
+  expect text_of(tab, ".prospect .date") == "6 | 7 | 8 | 9"
+  play(tab, "l")
+  expect not tab.is_visible("Pencil in the dare")
+  play(tab, "lh")
+  expect tab.count(css("[aria-label='Hold our pole'] .planned")) == 1
+  play(tab, "hh")
+  expect text_of(tab, ".day:has(.clashes) .date") == "10"
+}
+
+test "a tab that's a morning behind doesn't pencil in yesterday's dare" {
+  var posting = presenting(posting_after("hhhhh"), with_length(touchy, 3))
+  tab = open_at(Career(posting))
+  posting.play(:raise, none)
+  newer = json.encode(Career(posting))
+  tab.store(:unsent, "career", newer, is_heard: false)
+  tab.click("Pencil in the dare")
+  expect tab.stored(:unsent, "career") == newer and tab.is_visible("Morning of day 7")
+}
+
+test "the help explains audiences" {
+  tab = open_after("")
+  tab.click("How to play")
+  expect tab.has_text(css("dialog"), "There’s one audience a morning at most")
+  expect tab.has_text(css("dialog"), "Otherwise you get a dare: the fewest moves")
 }

@@ -23,6 +23,7 @@ pub view Help(on.close) {
     </p>
     <Articles/>
     <Promises/>
+    <Audiences/>
     <h3>"If you’re stuck"</h3>
     <p>
       "Fill in your theory, and the chronicle marks each day ✓ if it fits and ✗ if it clashes. A "
@@ -68,6 +69,29 @@ view Promises() {
     <li>
       "There’s no reset, and no need for one. Someone who knew the policy could make peace in "
       "{longest_solution} days or fewer, and no blunder puts it out of reach."
+    </li>
+  </ul>
+}
+
+view Audiences() {
+  <h3>"An audience with their ruler"</h3>
+  <p>
+    "Once the talks are open, you can present a whole theory that clashes with no day. There’s one "
+    "audience a morning at most, and it spends no day. The ruler never lies, and considers every "
+    "way that you could play on until peace."
+  </p>
+  <ul>
+    <li>
+      "If your theory could never get their move wrong, or a sign that they let you see, it’s "
+      <b>"confirmed"</b>
+      " for good, however it’s worded. With no article stolen, that earns the Order of the Open "
+      "Book, or its Grand Cross at the first audience."
+    </li>
+    <li>
+      "Otherwise you get a "
+      <b>"dare"</b>
+      ": the fewest moves, none making peace, after which your theory fails on the next day. You "
+      "can pencil it in that morning, and you needn’t follow it."
     </li>
   </ul>
 }
