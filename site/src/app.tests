@@ -1,7 +1,7 @@
 import json
 import random
 import test_tabs { BrowserTab, TabStorageArea, css, open_blank_tab, open_tab, wait }
-import ./playing { open_after, open_at, play, text_of, write_theory }
+import ./playing { open_after, open_at, play, present, text_of, write_theory }
 import ./rules/career { Career }
 import ./rules/helpers { moves, posting_after, spell, winning_moves }
 import ./rules/poles { Move }
@@ -280,7 +280,24 @@ test "a career that was saved before plans were opens as it was, with no plan" {
   expect tab.count(css(".prospect")) == 0 and not tab.is_visible(warning)
   tab.click("Treaties")
   expect tab.is_visible("Peace with candid Grumbold")
-  expect text_of(tab, ".terms dd") == "7 | 9 | 7 of 7 | 1"
+  expect text_of(tab, ".terms dd") == "7 | 9 | 7 of 7 | 1 | 0"
+}
+
+// The page wrote this before there were audiences.
+const career_without_audiences: Str = embed "golden/career_without_audiences.json"
+
+test "a career that was saved before audiences were opens as it was, with its honors" {
+  tab = open_tab("/")
+  tab.store(each(TabStorageArea.unsent, TabStorageArea.local), "career", career_without_audiences)
+  tab.reload()
+  expect tab.is_visible("Morning of day 6") and not tab.is_visible(warning)
+  expect text_of(tab, ".score") == "Fits 5 of 5 days" and text_of(tab, ".prospect .date") == "6 | 7"
+  present(tab)
+  expect text_of(tab, ".reply .ruling").starts_with("Confirmed.")
+  tab.click("Treaties")
+  expect text_of(tab, ".terms dd") == "8 | 7 | 8 of 8 | 0 | 0"
+  expect text_of(tab, ".honor").contains("the Order of the Modest Flag")
+  expect tab.count(css(".archive .audiences")) == 0
 }
 
 const warning =

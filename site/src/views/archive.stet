@@ -3,6 +3,7 @@ import widgets/dialog
 import widgets/tabs
 import ../rules/briefing { Briefing }
 import ../rules/posting { Posting }
+import ./audiences { Audiences }
 import ./chronicle { Chronicle }
 import ./treaty { Declassified, Terms }
 
@@ -25,13 +26,15 @@ pub view Archive(treaties: [Posting], on.close) {
     </tabs.Tabs>
     <tabs.Panel id="treaties">
       if treaties.get(@chosen) is some(posting) {
+        briefing = Briefing(posting)
         <div class="papers">
           <section class="summary sheet">
             <h2>"Peace with {posting.temper.name} {posting.nation.title}"</h2>
             <Terms posting={posting}/>
           </section>
           <Declassified posting={posting}/>
-          <Chronicle id="past-chronicle" briefing={Briefing(posting)}/>
+          <Chronicle id="past-chronicle" briefing={briefing}/>
+          <Audiences briefing={briefing}/>
         </div>
       }
     </tabs.Panel>

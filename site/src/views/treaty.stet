@@ -5,6 +5,7 @@ import ../game
 import ../rules/policy { Article }
 import ../rules/posting { Posting }
 import ../rules/temper { Temper }
+import ../rules/treaty { Honor, honor_of }
 import ./flagpole { Flag, HomeFlag }
 
 pub view Treaty(posting: Posting) {
@@ -23,10 +24,12 @@ pub view Treaty(posting: Posting) {
   </section>
 }
 
-table honor(articles_stolen: Int) -> Str {
-  0    => "You are awarded the Order of the Modest Flag, for work done without a single spy."
-  1    => "You are awarded a firm handshake. The one stolen article is not mentioned at dinner."
-  else => "You are awarded a long look. Their filing cabinet is returned, with apologies."
+table citation(honor: Honor) -> Str {
+  :grand_cross => "You are awarded the Grand Cross of the Order of the Open Book, for being right the first time."
+  :open_book   => "You are awarded the Order of the Open Book, for reading their ruler like one."
+  :modest_flag => "You are awarded the Order of the Modest Flag, for work done without a single spy."
+  :handshake   => "You are awarded a firm handshake. The one stolen article is not mentioned at dinner."
+  :long_look   => "You are awarded a long look. Their filing cabinet is returned, with apologies."
 }
 
 pub view Terms(posting: Posting) {
@@ -38,8 +41,9 @@ pub view Terms(posting: Posting) {
       <dd>"{posting.history.count_foreseen()} of {posting.history.count_predicted()}"</dd>
     </div>
     <div><dt>"Articles stolen"</dt><dd>{posting.stolen.size}</dd></div>
+    <div><dt>"Audiences"</dt><dd>{posting.audiences.size}</dd></div>
   </dl>
-  <p class="honor">{honor(posting.stolen.size)}</p>
+  <p class="honor">{citation(honor_of(posting))}</p>
 }
 
 pub view Declassified(posting: Posting) {

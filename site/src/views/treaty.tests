@@ -1,6 +1,7 @@
 import test_tabs { css, open_tab }
-import ../playing { open_after, play, steal, text_of }
-import ../rules/helpers { winning_moves }
+import ../playing { open_after, open_at, play, present, steal, text_of, write_theory }
+import ../rules/career { Career }
+import ../rules/helpers { moves, posting_after, presenting, touchy, winning_moves, with_length }
 
 with test_tabs
 
@@ -17,7 +18,7 @@ test "a whole game ends in a treaty that reports it" {
   expect text_of(tab, ".heights") == "3 and 4" and tab.count(css(".treaty")) == 0
   play(tab, "h")
   expect tab.is_visible("Peace with Grumbold") and tab.count(css(".desk")) == 0
-  expect text_of(tab, ".terms dd") == "12 | 9 | 5 of 6 | 1"
+  expect text_of(tab, ".terms dd") == "12 | 9 | 5 of 6 | 1 | 0"
   expect text_of(tab, ".honor").contains("The one stolen article")
   expect tab.count(css(".declassified p")) == 3 and tab.count(css(".rainbow")) == 1
 
@@ -54,4 +55,51 @@ test "a spy who's approved after another tab has moved on steals nothing there" 
   one.click("Candid")
   if other.is_visible("Send the spy") { other.click("Send the spy") }
   expect one.is_visible("Morning of day 1") and one.count(css(".quoted")) == 0
+}
+
+test "a confirmation at the first audience earns the Grand Cross, unless a spy went at any time" {
+  spy_goes = each("never", "before", "after")
+  tab = open_after("hhhhh")
+  write_theory(tab)
+  if spy_goes == "before" { steal(tab, "habit") }
+  present(tab)
+  if spy_goes == "after" { steal(tab, "habit") }
+  play(tab, "hlhlhlll")
+  stolen = if spy_goes == "never" { 0 } else { 1 }
+  expect text_of(tab, ".terms dd") == "13 | 9 | 5 of 5 | {stolen} | 1"
+  honor = if stolen == 0 {
+    "the Grand Cross of the Order of the Open Book"
+  } else {
+    "a firm handshake"
+  }
+
+  expect text_of(tab, ".honor").starts_with("You are awarded {honor}")
+}
+
+test "a later confirmation earns the Open Book, and Treaties lists the same audiences" {
+  tab = open_at(Career(presenting(posting_after("hhhhh"), with_length(touchy, 3))))
+  play(tab, "llhhh")
+  tab.type("Length of a grudge", "2")
+  present(tab)
+  play(tab, "lhlrll")
+  (terms, honor, listed) =
+    (text_of(tab, ".terms dd"), text_of(tab, ".honor"), text_of(tab, ".audiences li"))
+  expect terms == "16 | 9 | 5 of 5 | 0 | 2" and text_of(tab, ".audiences h3") == "Day 11 | Day 6"
+  expect honor.starts_with("You are awarded the Order of the Open Book")
+
+  tab.click("On to the next border")
+  tab.click("Candid")
+  tab.reload()
+  expect tab.count(css(".audiences")) == 0
+  tab.click("Treaties")
+  expect text_of(tab, ".terms dd") == terms and text_of(tab, ".honor") == honor
+  expect text_of(tab, ".archive .audiences li") == listed
+}
+
+test "a dare earns nothing, and costs nothing" {
+  var posting = presenting(posting_after("hhhhh"), with_length(touchy, 3))
+  for move in moves("hlhlhlll") { posting.play(move, none) }
+  tab = open_at(Career(posting))
+  expect text_of(tab, ".terms dd") == "13 | 9 | 5 of 5 | 0 | 1"
+  expect text_of(tab, ".honor").contains("the Order of the Modest Flag")
 }
