@@ -147,7 +147,9 @@ pub fn Posting.replan(edit self, moves: [Move]) {
 }
 
 // Whether `later` is this posting with `guess` in the notebook, apart from the stolen articles.
+// The treaty reports the notebook, so after peace nothing more is written.
 pub spec fn Posting.revises_to(self, later: Posting, guess: Theory) -> Bool {
+  if @history.is_at_peace() { return later == self }
   later == Posting { ..self, theory: later.theory }
     and later.theory.is_corrected(guess, @history.policy, @stolen)
 }
@@ -156,6 +158,7 @@ pub spec fn Posting.revises_to(self, later: Posting, guess: Theory) -> Bool {
 pub fn Posting.revise(edit self, theory: Theory) {
   claim (old self).revises_to(self, theory)
 
+  if @history.is_at_peace() { return }
   @theory = theory
   for article in @stolen { @theory.copy_from(@history.policy, article) }
 }

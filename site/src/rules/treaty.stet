@@ -1,5 +1,8 @@
 // What a treaty says of the player's work.
+import ./policy { Article, Extract, Grudge, Policy }
 import ./posting { Posting }
+import ./promises { is_anniversary }
+import ./theory { Theory }
 
 pub type Honor = grand_cross | open_book | modest_flag | handshake | long_look
 
@@ -20,4 +23,42 @@ pub fn honor_of(posting: Posting) -> Honor {
     (1, _) => :handshake
     else => :long_look
   }
+}
+
+// How an article of the notebook compares with the true one. One that's different is quoted.
+pub type Likeness = same | different(Extract) | unfinished
+
+// What the notebook says, if none of that article's own blanks is empty. A grudge about their
+// anniversary can be compared without knowing when that is.
+fn as_written(theory: Theory, article: Article) -> Extract? {
+  match article {
+    :anniversary => :anniversary(try theory.anniversary())
+    :grudge => :grudge(Grudge {
+      offense: try theory.offense,
+      length: try theory.length,
+      reprisal: try theory.reprisal,
+    })
+    :habit => :habit(try theory.habit)
+  }
+}
+
+pub fn compare(theory: Theory, secret: Policy, article: Article) -> Likeness {
+  // Anniversaries are the same just when they have the same move and the same days. Those repeat
+  // every 60 days.
+  claim if article == :anniversary and theory.anniversary() is some(anniversary) {
+    guess = Policy { ..secret, anniversary }
+    (result == :same)
+      == (anniversary.move == secret.anniversary.move
+        and every day in 1..=60 { is_anniversary(guess, day) == is_anniversary(secret, day) })
+  }
+
+  written = as_written(theory, article) else return :unfinished
+  is_same = if written is :anniversary(guess) {
+    real = secret.anniversary
+    guess.move == real.move and guess.year == real.year and real.falls_on(guess.date)
+  } else {
+    written == secret.extract(article)
+  }
+
+  if is_same { :same } else { :different(written) }
 }

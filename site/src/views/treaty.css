@@ -19,9 +19,13 @@ dd { margin: 0; font-family: var(--font-heading); font-size: 1.45rem; font-weigh
 
 .honor { margin: 0; font-family: var(--font-heading); font-style: italic; text-align: center }
 
-.declassified { display: flex; flex-direction: column; gap: 1rem; padding: 0.9rem 1.25rem }
+.declassified { display: flex; flex-direction: column; gap: 0.7rem; padding: 0.9rem 1.25rem }
 .declassified header { display: flex; align-items: center; justify-content: space-between }
 .declassified p { margin: 0.2rem 0 0; font-family: var(--font-heading); font-size: 1.12rem }
+
+.likeness { color: var(--faded); font-size: 0.85rem; line-height: 1.3 }
+.same { color: var(--right) }
+.different { color: var(--wrong) }
 
 .stamp {
   padding: 0.05rem 0.5rem;

@@ -5,7 +5,7 @@ import ../game
 import ../rules/policy { Article }
 import ../rules/posting { Posting }
 import ../rules/temper { Temper }
-import ../rules/treaty { Honor, honor_of }
+import ../rules/treaty { Honor, Likeness, compare, honor_of }
 import ./flagpole { Flag, HomeFlag }
 
 pub view Treaty(posting: Posting) {
@@ -56,9 +56,23 @@ pub view Declassified(posting: Posting) {
       <div>
         <h3>{clauses.heading(article)}</h3>
         <p>{clauses.sentence(posting.history.policy.extract(article))}</p>
+        <Comparison likeness={compare(posting.theory, posting.history.policy, article)}/>
       </div>
     }
   </section>
+}
+
+view Comparison(likeness: Likeness) {
+  <div class="likeness">
+    match likeness {
+      :same => <b class="same">"Yours was the same."</b>
+      :unfinished => <b>"Yours was unfinished."</b>
+      :different(written) => {
+        <b class="different">"Yours was different: "</b>
+        "“{clauses.sentence(written)}”"
+      }
+    }
+  </div>
 }
 
 table describe(temper: Temper) -> (Str, Str) {

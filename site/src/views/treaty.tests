@@ -1,7 +1,13 @@
+import json
 import test_tabs { css, open_tab }
 import ../playing { open_after, open_at, play, present, steal, text_of, write_theory }
 import ../rules/career { Career }
-import ../rules/helpers { moves, posting_after, presenting, touchy, winning_moves, with_length }
+import ../rules/helpers {
+  moves, posting_after, posting_under, presenting, spell, spiteful, touchy, winning_moves,
+  with_length, written,
+}
+import ../rules/survey { Survey }
+import ../rules/theory { Theory }
 
 with test_tabs
 
@@ -102,4 +108,50 @@ test "a dare earns nothing, and costs nothing" {
   tab = open_at(Career(posting))
   expect text_of(tab, ".terms dd") == "13 | 9 | 5 of 5 | 0 | 1"
   expect text_of(tab, ".honor").contains("the Order of the Modest Flag")
+}
+
+test "the treaty compares each article with the notebook's, and so does Treaties" {
+  var posting = posting_after("lhlhlhl")
+  posting.revise(Theory { ..written(with_length(touchy, 3)), habit: none })
+  tab = open_at(Career(posting))
+  play(tab, "l", predicted: "l")
+  expect text_of(tab, ".terms dd") == "8 | 9 | 8 of 8 | 0 | 0"
+  expect text_of(tab, ".honor").contains("the Order of the Modest Flag")
+  comparisons: List<Text> = [
+    "Yours was the same.",
+    "Yours was different: “After we lower two days running, they raise for the next 3 days.”",
+    "Yours was unfinished.",
+  ]
+
+  expect tab.texts(css(".likeness")) == comparisons
+  tab.click("On to the next border")
+  tab.click("Candid")
+  tab.type("Habit", "copy our last move")
+  tab.click("Treaties")
+  expect tab.texts(css(".likeness")) == comparisons
+}
+
+test "a theory that differs only in a hidden sign earns the Grand Cross, and is still quoted" {
+  var posting = posting_under(spiteful, "hhhhh", :guarded, predicted: "lhhlh")
+    else panic("this policy allows peace")
+  posting.revise(written(with_length(spiteful, 3)))
+  tab = open_at(Career(posting))
+  present(tab)
+  route = Survey(spiteful, posting.history.days).route() else panic("there's a way down")
+  play(tab, spell(route))
+  expect text_of(tab, ".honor").contains("the Grand Cross")
+  expect tab.texts(css(".likeness")) == [
+    "Yours was the same.",
+    "Yours was different: “After we raise, they reverse our last move for the next 3 days.”",
+    "Yours was the same.",
+  ]
+}
+
+test "a tab that hasn't heard of the peace can't amend the notebook that the treaty reports" {
+  tab = open_after(winning_moves[..8])
+  signed = json.encode(Career(posting_after(winning_moves)))
+  tab.store(:unsent, "career", signed, is_heard: false)
+  tab.type("Habit", "copy our last move")
+  expect tab.stored(:unsent, "career") == signed
+  expect tab.texts(css(".likeness")) == List.filled(3, "Yours was unfinished.".text())
 }
