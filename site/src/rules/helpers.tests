@@ -72,10 +72,13 @@ pub const touchy = Policy {
 // Under `touchy`, these moves draw "hlllhlllh", and leave the poles at 3 and 2.
 pub const winning_moves = "lhlhlhlhl"
 
+// No game under `touchy` is shorter than this.
+pub const fewest_moves = "lhlhlll"
+
 // A posting under `touchy` in which these moves have been made. Those at the positions of an "x" in
 // `misses` were wrongly predicted, and the rest rightly.
 pub fn posting_after(ours: Str, misses: Str = "", temper: Temper = :candid) -> Posting {
-  solution = played_out(winning_moves)
+  solution = played_out(fewest_moves)
   if not solution.is_at_peace() { panic("the solution doesn't make peace") }
   var made = Posting(:grumbold, temper, solution)
   for i, move in moves(ours) {

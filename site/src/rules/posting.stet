@@ -39,6 +39,15 @@ pub fn Posting.new(nation: Nation, temper: Temper, solution: History) -> Posting
   Posting { nation, temper, history: History(solution.policy), solution }
 }
 
+// This border as it would have gone for someone who knew the policy, and played its solution.
+pub fn Posting.shortest_way(self) -> Posting {
+  claim result.history == @solution and result.theory.policy() == @history.policy
+
+  var theory = Theory {}
+  for article in Article.all { theory.copy_from(@history.policy, article) }
+  Posting { nation: @nation, temper: @temper, history: @solution, solution: @solution, theory }
+}
+
 // Peace opens the archives, and then every day's reason can be seen.
 pub fn Posting.openness(self) -> Temper {
   if @history.is_at_peace() { :candid } else { @temper }

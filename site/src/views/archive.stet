@@ -5,6 +5,7 @@ import ../rules/briefing { Briefing }
 import ../rules/posting { Posting }
 import ./audiences { Audiences }
 import ./chronicle { Chronicle }
+import ./shortest_way { ShortestWay }
 import ./treaty { Declassified, Terms }
 
 pub view Archive(treaties: [Posting], on.close) {
@@ -31,6 +32,7 @@ pub view Archive(treaties: [Posting], on.close) {
           <section class="summary sheet">
             <h2>"Peace with {posting.temper.name} {posting.nation.title}"</h2>
             <Terms posting={posting}/>
+            <ShortestWay posting={posting}/>
           </section>
           <Declassified posting={posting}/>
           <Chronicle id="past-chronicle" briefing={briefing}/>

@@ -27,7 +27,7 @@ test "every finished history can be read again, after any later one" {
   expect tab.is_visible("Peace with inscrutable Upper Snood")
   expect text_of(tab, ".terms dd") == "{days} | {days} | {days} of {days} | 0 | 0"
   tab.click("1. Grumbold")
-  expect text_of(tab, ".terms dd") == "9 | 9 | 7 of 9 | 0 | 0"
+  expect text_of(tab, ".terms dd") == "9 | 7 | 7 of 9 | 0 | 0"
   expect tab.count(css(".archive .day")) == 9
   tab.click("Close")
   expect tab.is_visible("Predict Vexilia’s sealed order.")

@@ -16,6 +16,7 @@ table Form | title: Str {
 pub view Chronicle(
   id: HtmlName,
   briefing: Briefing,
+  title: Str = "The chronicle",
   prospects: [Prospect] = [],
   children: view() = view() {},
 ) {
@@ -23,7 +24,7 @@ pub view Chronicle(
 
   <section class="chronicle sheet">
     <header>
-      <h2>"The chronicle"</h2>
+      <h2>{title}</h2>
       <tabs.Tabs
         id={id}
         aria-label="Form of the chronicle"

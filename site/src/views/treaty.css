@@ -12,8 +12,11 @@
 .treaty > h2 { font-size: 1.7rem; text-align: center }
 .flags { height: 4rem; overflow: visible }
 
-.terms { display: flex; flex-wrap: wrap; justify-content: center; gap: 0.4rem 0; margin: 0; text-align: center }
-.terms div { display: flex; flex-direction: column-reverse; min-width: 33%; white-space: nowrap }
+.onward { display: flex; flex-wrap: wrap; gap: 0.5rem }
+.onward > :global(button) { flex: auto }
+
+.terms { display: flex; flex-wrap: wrap; justify-content: center; gap: 0.4rem 1rem; margin: 0; text-align: center }
+.terms div { display: flex; flex-direction: column-reverse; min-width: 30%; white-space: nowrap }
 dt { color: var(--faded); font-size: 0.8rem }
 dd { margin: 0; font-family: var(--font-heading); font-size: 1.45rem; font-weight: 700; line-height: 1.15 }
 

@@ -7,6 +7,7 @@ import ../rules/posting { Posting }
 import ../rules/temper { Temper }
 import ../rules/treaty { Honor, Likeness, compare, honor_of }
 import ./flagpole { Flag, HomeFlag }
+import ./shortest_way { ShortestWay }
 
 pub view Treaty(posting: Posting) {
   var is_choosing = false
@@ -19,7 +20,10 @@ pub view Treaty(posting: Posting) {
     </svg>
     <h2 tabindex="-1" autofocus>"Peace with {posting.nation.title}"</h2>
     <Terms posting={posting}/>
-    <button class="primary" on.click={@is_choosing = true}>"On to the next border"</button>
+    <div class="onward">
+      <ShortestWay posting={posting}/>
+      <button class="primary" on.click={@is_choosing = true}>"On to the next border"</button>
+    </div>
     if @is_choosing { <NextBorder on.close={@is_choosing = false}/> }
   </section>
 }

@@ -24,7 +24,7 @@ test "a whole game ends in a treaty that reports it" {
   expect text_of(tab, ".heights") == "3 and 4" and tab.count(css(".treaty")) == 0
   play(tab, "h")
   expect tab.is_visible("Peace with Grumbold") and tab.count(css(".desk")) == 0
-  expect text_of(tab, ".terms dd") == "12 | 9 | 5 of 6 | 1 | 0"
+  expect text_of(tab, ".terms dd") == "12 | 7 | 5 of 6 | 1 | 0"
   expect text_of(tab, ".honor").contains("The one stolen article")
   expect tab.count(css(".declassified p")) == 3 and tab.count(css(".rainbow")) == 1
 
@@ -72,7 +72,7 @@ test "a confirmation at the first audience earns the Grand Cross, unless a spy w
   if spy_goes == "after" { steal(tab, "habit") }
   play(tab, "hlhlhlll")
   stolen = if spy_goes == "never" { 0 } else { 1 }
-  expect text_of(tab, ".terms dd") == "13 | 9 | 5 of 5 | {stolen} | 1"
+  expect text_of(tab, ".terms dd") == "13 | 7 | 5 of 5 | {stolen} | 1"
   honor = if stolen == 0 {
     "the Grand Cross of the Order of the Open Book"
   } else {
@@ -90,7 +90,7 @@ test "a later confirmation earns the Open Book, and Treaties lists the same audi
   play(tab, "lhlrll")
   (terms, honor, listed) =
     (text_of(tab, ".terms dd"), text_of(tab, ".honor"), text_of(tab, ".audiences li"))
-  expect terms == "16 | 9 | 5 of 5 | 0 | 2" and text_of(tab, ".audiences h3") == "Day 11 | Day 6"
+  expect terms == "16 | 7 | 5 of 5 | 0 | 2" and text_of(tab, ".audiences h3") == "Day 11 | Day 6"
   expect honor.starts_with("You are awarded the Order of the Open Book")
 
   tab.click("On to the next border")
@@ -106,7 +106,7 @@ test "a dare earns nothing, and costs nothing" {
   var posting = presenting(posting_after("hhhhh"), with_length(touchy, 3))
   for move in moves("hlhlhlll") { posting.play(move, none) }
   tab = open_at(Career(posting))
-  expect text_of(tab, ".terms dd") == "13 | 9 | 5 of 5 | 0 | 1"
+  expect text_of(tab, ".terms dd") == "13 | 7 | 5 of 5 | 0 | 1"
   expect text_of(tab, ".honor").contains("the Order of the Modest Flag")
 }
 
@@ -115,7 +115,7 @@ test "the treaty compares each article with the notebook's, and so does Treaties
   posting.revise(Theory { ..written(with_length(touchy, 3)), habit: none })
   tab = open_at(Career(posting))
   play(tab, "l", predicted: "l")
-  expect text_of(tab, ".terms dd") == "8 | 9 | 8 of 8 | 0 | 0"
+  expect text_of(tab, ".terms dd") == "8 | 7 | 8 of 8 | 0 | 0"
   expect text_of(tab, ".honor").contains("the Order of the Modest Flag")
   comparisons: List<Text> = [
     "Yours was the same.",
