@@ -29,6 +29,7 @@ pub fn Career.new(first: Posting) -> Career {
 pub fn begin(seed: Size) -> Career {
   claim result.treaties.is_empty() and result.current.history.days.is_empty()
   claim dealer.is_fair(result.current.solution)
+  claim dealer.resists_alternating(result.current.history.policy)
 
   habit = Habit.all[seed % Habit.all.size]
   Career(Posting(:grumbold, :candid, dealer.deal(seed, habit)))
@@ -114,6 +115,7 @@ spec fn Career.moves_on_to(self, later: Career, temper: Temper) -> Bool {
     and next.pencilled.is_empty()
     and next.audiences.is_empty()
     and dealer.is_fair(next.solution)
+    and dealer.resists_alternating(next.history.policy)
     and next.history.policy.habit != @current.history.policy.habit
 }
 

@@ -3,7 +3,7 @@ import random { Rng }
 import ./history { History, streak_needed }
 import ./poles { Day, Move, latest }
 import ./policy { Anniversary, Grudge, Habit, Offense, Policy, Reprisal }
-import ./promises { always_can_get_low, can_get_low }
+import ./promises { after_move, always_can_get_low, can_get_low, ends_low }
 import ./survey { Survey }
 
 // Someone who knew the policy could make peace in this many days.
@@ -12,7 +12,8 @@ pub const longest_solution = 14
 // There's no reset, so no blunder may leave sensible poles further off than this many days.
 pub const longest_recovery = 30
 
-// One move made every morning has settled into a cycle well before this many days.
+// Play that takes no thought is tried for this many days. One move made every morning has settled
+// into a cycle well before then.
 const mindless_days = 60
 
 // The solution takes at most 14 days, no game takes fewer, and no blunder leaves low poles more
@@ -23,16 +24,36 @@ pub spec fn is_fair(solution: History) -> Bool {
     and always_can_get_low(solution.policy, [], 30)
 }
 
+// The first `count` days, if we make these two moves in turn.
+spec fn alternating(secret: Policy, first: Move, second: Move, count: Int) -> [Day] {
+  decreases max(count, 0)
+
+  if count <= 0 { return [] }
+  move = if count % 2 == 1 { first } else { second }
+  after_move(secret, alternating(secret, first, second, count - 1), move)
+}
+
+// No two moves, made in turn from the start, bring both poles to 3 or lower within 60 days.
+pub spec fn resists_alternating(secret: Policy) -> Bool {
+  every first: Move, second: Move {
+    every count in 1..=60 { not ends_low(alternating(secret, first, second, count)) }
+  }
+}
+
 // Returns a whole game that ends in peace, as evidence that its policy is fit to deal.
 pub fn deal(seed: Int, habit: Habit) -> History {
   claim result.is_at_peace() and result.policy.habit == habit
-  claim is_fair(result)
+  claim is_fair(result) and resists_alternating(result.policy)
   claim every move: Move { not yields_to_repeating(result.policy, move) }
 
   var rng = random.new(seed)
   loop {
     secret = Policy { anniversary: any_anniversary(edit rng), grudge: any_grudge(edit rng), habit }
     if Move.all.any(move => yields_to_repeating(secret, move)) { continue }
+    if Move.all.any(first => Move.all.any(second => yields_to_alternating(secret, first, second))) {
+      continue
+    }
+
     survey = Survey(secret, [])
     route = survey.route() else continue
     if route.size > longest_solution or not survey.always_recovers_within(longest_recovery) {
@@ -67,6 +88,19 @@ fn yields_to_repeating(secret: Policy, move: Move) -> Bool {
     day = secret.next_day(days, move)
     alike = if day.theirs == latest(days).theirs { alike + 1 } else { 1 }
     if day.is_sensible() or alike == streak_needed { return true }
+    days.push(day)
+  }
+
+  false
+}
+
+fn yields_to_alternating(secret: Policy, first: Move, second: Move) -> Bool {
+  claim result == any count in 1..=60 { ends_low(alternating(secret, first, second, count)) }
+
+  var days = List<Day>()
+  for i in 0..mindless_days {
+    day = secret.next_day(days, if i % 2 == 0 { first } else { second })
+    if day.is_sensible() { return true }
     days.push(day)
   }
 

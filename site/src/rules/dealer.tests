@@ -1,4 +1,4 @@
-import ./helpers { days_under, every_anniversary, every_grudge, spell }
+import ./helpers { days_under, every_anniversary, every_grudge, moves, spell, touchy }
 
 test "every habit can be dealt, with a solution that a player could follow" {
   habit = each(Habit.all)
@@ -18,6 +18,20 @@ test "no dealt policy gives in to one move made for ever" {
   }
 }
 
+test "no dealt policy gives in to two moves made in turn" {
+  secret = deal(each(0..3), each(Habit.all)).policy
+  for pair in ["rh", "rl", "hr", "hl", "lr", "lh"] {
+    expect not days_under(secret, moves(pair.repeat(30))).any(day => day.is_sensible())
+  }
+}
+
+test "the tests' usual neighbor gives in to lower and hold, so it's thrown back" {
+  last = latest(days_under(touchy, moves("lhlhlhlhl")))
+  expect (last.our_height, last.their_height) == (3, 2)
+  expect yields_to_alternating(touchy, :lower, :hold)
+  expect not yields_to_alternating(touchy, :raise, :hold)
+}
+
 test "peace is still within reach after a long run of blunders" {
   seed = each(0..3)
   secret = deal(seed, each(Habit.all)).policy
@@ -32,9 +46,9 @@ test "peace is still within reach after a long run of blunders" {
   expect game.is_at_peace() and route.size <= 30
 }
 
-// But for the dealer's check, these seeds would deal policies that take 35, 31 and 41 days.
+// But for the dealer's check, these seeds would deal policies that take 35, 37 and 31 days.
 test "a policy that could leave a blunderer over 30 days off is thrown back" {
-  (seed, habit) = each((1119, Habit.flattered), (43, Habit.flattered), (42, Habit.patient))
+  (seed, habit) = each((1119, Habit.flattered), (357, Habit.flattered), (102, Habit.patient))
   expect Survey(deal(seed, habit).policy, []).always_recovers_within(30)
 }
 
