@@ -1,4 +1,7 @@
+/* It grows to match the chart beside it, and no further for a ledger. */
 .notebook {
+  align-self: start;
+  min-height: min(100%, 21.6rem);
   display: flex;
   flex-direction: column;
   justify-content: space-between;
@@ -15,6 +18,7 @@ p { margin: 0 }
 
 .clause { position: relative; padding-left: 0.65rem; border-left: 3px solid var(--rule) }
 .clause.finished { border-color: var(--ours) }
+.clause h3 { margin-right: 3rem }
 .clause p { font-size: 0.9rem; line-height: 1.9rem }
 .clause small { display: block; color: var(--wrong); line-height: 1.3 }
 

@@ -33,8 +33,12 @@ view Score() {
 
   <p class="score" role="status">
     if not @verdicts.is_empty() and Article.all.any(article => @theory.has(article)) {
-      <span class="fits">"Fits {@fitting} of {@verdicts.size.with_noun("day", "days")}"</span>
-      if @clashing > 0 { <span class="clashes">", clashes with {@clashing}"</span> }
+      <span class="fits">
+        "Fits {@fitting.with_commas()} of {@verdicts.size.with_noun("day", "days")}"
+      </span>
+      if @clashing > 0 {
+        <span class="clashes">", clashes with {@clashing.with_commas()}"</span>
+      }
     }
   </p>
 }

@@ -1,5 +1,5 @@
 import test_tabs { BrowserTab, css }
-import ../playing { open_after, play, steal, text_of, write_theory }
+import ../playing { open_after, pencil_in, play, steal, text_of, write_theory }
 
 with test_tabs
 
@@ -64,4 +64,36 @@ test "a spy who's called off reveals nothing" {
   tab.click("Spy on their habit")
   tab.press("escape")
   expect tab.count(css(".quoted")) == 0 and ticks(tab) == "···"
+}
+
+test "a plan under Ledger doesn't stretch the notebook, which is all on screen at 1280 by 800" {
+  tab = open_after("rhl".repeat(5))
+  tab.resize(1280, 800)
+  write_theory(tab)
+  tab.click("Ledger")
+  height = tab.bounding_box(css(".notebook")).height
+  pencil_in(tab, "llh")
+  (top, notebook) = (tab.bounding_box(css(".page")).y, tab.bounding_box(css(".notebook")))
+  expect notebook.height == height and notebook.y + notebook.height - top <= 800.0
+}
+
+test "no article's heading runs into Spy or Stolen at 360 wide" {
+  tab = open_after("")
+  tab.resize(360, 740)
+  if each(false, true) { steal(tab, "grudge") }
+  spies = tab.bounding_boxes(css(".spy"))
+  expect spies.size == 3
+  for i, heading in tab.bounding_boxes(css(".clause h3")) {
+    expect heading.x + heading.width <= spies[i].x
+  }
+
+  expect not tab.overflows_horizontally(css(".clause h3"))
+}
+
+test "the score writes all of its numbers with commas" {
+  tab = open_after("h".repeat(1501))
+  write_theory(tab)
+  expect text_of(tab, ".score") == "Fits 1,501 of 1,501 days"
+  tab.type("Habit", "lower if we just held, else raise")
+  expect text_of(tab, ".score") == "Fits 375 of 1,501 days, clashes with 1,126"
 }
