@@ -6,8 +6,10 @@ text { fill: var(--side, var(--faded)); text-anchor: middle; dominant-baseline: 
 .labels .ours, .labels .theirs { font-weight: 700 }
 .scale { font-size: 11px }
 
-.strip { position: relative; display: grid; flex: 1; min-width: 0; overflow-x: auto; scrollbar-width: thin }
-.strip > * { grid-area: 1 / 1 }
+/* It scrolls from its right end, so that the newest days stay in sight when its width changes. */
+.strip { position: relative; display: grid; flex: 1; min-width: 0; overflow-x: auto; scrollbar-width: thin; direction: rtl }
+.strip > * { grid-area: 1 / 1; direction: ltr }
+.days { justify-self: left }
 .paper { width: 100% }
 .band { fill: #dcebcf }
 .ruling { fill: var(--rule) }

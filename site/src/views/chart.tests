@@ -42,16 +42,40 @@ test "the lines pass through each day's heights" {
   expect tab.attribute(css("[data-day='1'] .point.theirs"), "cy") == "62"
 }
 
-test "a long history is all there, and is scrolled to today" {
-  tab = open_after("rhl".repeat(100))
-  play(tab, "h")
-  expect tab.count(css(".day")) == 301
+fn check_today_shows(tab: BrowserTab) {
   strip = tab.bounding_box(css(".strip"))
   today = tab.bounding_box(css(".today"))
   expect strip.x < today.x and today.x + today.width <= strip.x + strip.width + 1.0
 }
 
+test "a long history is all there, and is scrolled to today" {
+  tab = open_after("rhl".repeat(100))
+  play(tab, "h")
+  expect tab.count(css(".day")) == 301
+  check_today_shows(tab)
+}
+
 test "the green band holds heights 1 to 3, and not 4" {
   tab = open_after("")
   expect tab.attribute(css(".band"), "y") == "98" and tab.attribute(css(".band"), "height") == "28"
+}
+
+test "the newest day stays in sight as the window narrows and widens, and the first can be reached" {
+  tab = open_after("rhl".repeat(each(5, 30)))
+  for width in [1280, 1000, 700, 360, 1280, 360] {
+    tab.resize(width, 800)
+    check_today_shows(tab)
+  }
+
+  // A browser scrolls by whole pixels, and the strip's width isn't a whole number.
+  tab.scroll_by(css(".strip"), -5000, 0)
+  expect (tab.bounding_box(css(".days")).x - tab.bounding_box(css(".strip")).x).abs() < 1.0
+  play(tab, "h")
+  check_today_shows(tab)
+}
+
+test "a short history starts at the left" {
+  tab = open_after("rhl")
+  tab.resize(1280, 800)
+  expect tab.bounding_box(css(".days")).x == tab.bounding_box(css(".strip")).x
 }
