@@ -2,9 +2,11 @@
 import json { Json }
 import ./poles { Day, Move, latest }
 import ./policy { Policy }
-import ./promises { after_moves, article_due, ends_low, move_due }
-import ./survey { Outlook, outlook_of }
+import ./promises { after_move, after_moves, article_due, ends_low, move_due }
+import ./survey { Outlook, outlook_at, outlook_is_enough, outlook_of }
 import ./temper { Temper, sign_of }
+
+part proofs/ruler
 
 // A dare has moves of ours, after which the theory fails on the next day.
 pub type Reply = confirmed | dare(List<Move>)
@@ -72,16 +74,32 @@ pub fn Hearing.reply(self) -> Reply {
   known[@situation_of(@days)] = 0
   var days = copy @days, tried = 0
   while tried < trails.size {
+    invariant days == @days and @has_true(trails) and @is_indexed(trails, known)
+    invariant @has_tried(tried, trails, known)
+    invariant if tried < trails.size {
+      every it in trails { rank(it.moves) <= 3 * rank(trails[tried].moves) }
+    }
+
     trail = copy trails[tried]
     days.extend(trail.days)
     (real, supposed) = (@secret.answer(days), @theory.answer(days))
     if real.move != supposed.move
         or sign_of(@temper, real.reason) != sign_of(@temper, supposed.reason) {
+      proof reply_is_deserved(self, tried, trails, known)
       return :dare(trail.moves)
     }
 
-    for move in preferred_moves {
+    for taken, move in preferred_moves {
+      invariant days == @days + trail.days and @has_true(trails) and @is_indexed(trails, known)
+      invariant @has_tried(tried, trails, known) and tried < trails.size and trails[tried] == trail
+      invariant every it in trails { rank(it.moves) <= 3 * rank(trail.moves) + taken }
+      invariant every made in preferred_moves[..taken] {
+        @is_matched(trail.moves + [made], trails, known)
+      }
+
       day = latest(days).followed_by(move, real.move)
+      prove days + [day] == after_moves(@secret, @days, trail.moves + [move])
+      prove rank(trail.moves + [move]) == 3 * rank(trail.moves) + taken + 1
       if day.is_sensible() { continue }
       days.push(day)
       first = known.get_or_insert(@situation_of(days), trails.size)
@@ -96,5 +114,6 @@ pub fn Hearing.reply(self) -> Reply {
     tried += 1
   }
 
+  proof reply_is_deserved(self, tried, trails, known)
   :confirmed
 }
