@@ -23,10 +23,6 @@ proof fn rank_orders(one: [Move], other: [Move]) {
   if one.size > 0 {
     (start, other_start) = (one[..one.size - 1], other[..other.size - 1])
     rank_orders(start, other_start)
-    prove if start == other_start and one != other { is_preferred(one, other) }
-    prove if one.size == other.size and is_preferred(start, other_start) {
-      is_preferred(one, other)
-    }
   }
 }
 
@@ -58,12 +54,6 @@ proof fn situation_is_enough(hearing: Hearing, one: [Move], other: [Move], move:
   outlook_decides(hearing.theory, days, other_days)
   outlook_is_enough(hearing.secret, days, other_days, move)
   outlook_is_enough(hearing.theory, days, other_days, move)
-  outlook_is_enough(
-    hearing.secret,
-    after_move(hearing.secret, days, move),
-    after_move(hearing.secret, other_days, move),
-    move,
-  )
 }
 
 // Each trail has the days that its moves lead to, and makes no peace. They're in order of rank.
@@ -138,8 +128,6 @@ proof fn nothing_is_missed(
       situation_is_enough(hearing, before, rest, last)
       prove rest + [last] == moves
       prove hearing.is_matched(before + [last], trails, known)
-      prove rank(before + [last]) <= rank(moves)
-      prove 0 <= at < trails.size and rank(trails[at].moves) <= rank(moves)
       situation_is_enough(hearing, trails[at].moves, moves, last)
     }
   }
