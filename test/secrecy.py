@@ -13,7 +13,8 @@ from concurrent.futures import ProcessPoolExecutor
 
 from chromium import Browser, serve, skip_without_chromium
 from neighbors import (
-    MOVES, POLICIES, after_move, answer, gave_offense, grudge_left, is_low, saved_posting, solution)
+    MOVES, POLICIES, after_move, answer, gave_offense, grudge_left, is_low, saved_history,
+    saved_posting, solution)
 
 # The articles whose days each temper marks with a sign.
 SIGNS = {"candid": ("anniversary", "grudge"), "guarded": ("anniversary",), "inscrutable": ()}
@@ -114,6 +115,10 @@ def draw_careers(rng, temper, treaties, stage):
         theory["celebration"] = MOVES[theory["celebration"]]
     plan = [MOVES[days[-1].ours], *rng.choices(list(MOVES.values()), k=3)][:rng.randrange(5)]
 
+    # If the talks were open in time, there's been an audience on the morning that's to be played.
+    presented = saved_history(rng.choice(POLICIES), [], [])["policy"]
+    audiences = [{"day": len(days), "theory": presented, "reply": {"dare": plan}}] * (stage == "open")
+
     solved = solution(policy)
     past = [
         saved_posting(policy, solved, [day.theirs for day in solved], nation=nation, temper=temper)
@@ -122,7 +127,8 @@ def draw_careers(rng, temper, treaties, stage):
     careers = [
         {"treaties": past, "current": saved_posting(
             it, days[:-1], predictions[:-1],
-            nation=NATIONS[treaties], temper=temper, theory=theory, stolen=stolen, pencilled=plan)}
+            nation=NATIONS[treaties], temper=temper, theory=theory, stolen=stolen, pencilled=plan,
+            audiences=audiences)}
         for it in (policy, *rivals)
     ]
     return careers, MOVES.get(predictions[-1], "hold"), MOVES[days[-1].ours]
@@ -136,12 +142,12 @@ def tour(browser, address, career, prediction, move):
     browser.run(f"localStorage.setItem('career', {json.dumps(json.dumps(career))})")
     browser.visit(address)
     order = f"{move.title()} our pole"
-    pages = browser.run(f"({CLICK_ALL})({[f'Predict {prediction}', order]})")
+    pages = browser.run(f"({CLICK_ALL})({['Pencil in the dare', f'Predict {prediction}', order]})")
 
     # While the talks are closed, an order with no prediction only brings a reminder.
     names = [order] * ("Peace talks are open!" not in pages[-1][1]) + [
         "Predict lower", "Pencil in lower", "Ledger", "Treaties", "Close", "How to play", "Close",
-        "Filter by Theory", "Spy on their"]
+        "Present your theory", "Cancel", "Filter by Theory", "Spy on their"]
     browser.visit(address)
     pages += browser.run(f"({CLICK_ALL})({names})")
     morning = f"Morning of day {len(career['current']['history']['days']) + 2}<"
@@ -159,7 +165,7 @@ def check_same(first, other, scene):
 
 def check_temper(temper, address):
     """Tries each stage at the first border, and at a later one."""
-    rng = random.Random(temper)
+    rng, steps = random.Random(temper), set()
     with tempfile.TemporaryDirectory(ignore_cleanup_errors=True) as profile:
         with Browser(profile, address) as browser:
             for stage, later in zip(STAGES, rng.sample((1, 1, 2, 5), len(STAGES))):
@@ -168,6 +174,10 @@ def check_temper(temper, address):
                     first, *others = (tour(browser, address, it, prediction, move) for it in careers)
                     for other in others:
                         check_same(first, other, f"{temper}, {stage}, with {treaties} treaties")
+                    steps |= {step for step, _ in first}
+    for name in ("Pencil in the dare", "Present your theory", "Cancel"):
+        if f"clicking {name}" not in steps:
+            sys.exit(f"no {temper} neighbor was compared after {name}")
 
 
 def main():

@@ -2,10 +2,12 @@
 // swapping the neighbor for others who have shown just the same, and looking for any difference.
 import json
 import test_tabs { BrowserTab, css }
-import ./playing { career_at, open_at, pencil_in, steal, write_theory }
+import ./playing { career_at, open_at, pencil_in, present, steal, text_of, write_theory }
 import ./rules/career { Career }
-import ./rules/helpers { days_under, lookalikes, moves, posting_under, touchy }
-import ./rules/policy { Anniversary, Article, Policy }
+import ./rules/helpers {
+  days_under, lookalikes, moves, posting_under, touchy, with_length, written,
+}
+import ./rules/policy { Anniversary, Article, Grudge, Policy }
 import ./rules/posting { Posting }
 import ./rules/temper { Temper }
 
@@ -159,6 +161,59 @@ test "the page keeps the secret with the talks closed or open, at the first bord
     tab.click(opener)
     (screen, pins) = (tab.screen(), pin_down(tab, ".page", ["class"]))
     swap_in(tab, neighbors[(i + 1) % 2])
+    expect tab.screen() == screen
+    expect tab.count(css(".page, .page *")) == pins.size
+    expect tab.count(css(pins.join(", "))) == pins.size
+  }
+}
+
+fn at_opening(secret: Policy, temper: Temper, theory: Policy) -> Posting {
+  var posting =
+    posting_under(secret, "hhhhh", temper, predicted: "hhlhh") else panic("it allows peace")
+  posting.revise(written(theory))
+  posting
+}
+
+test "nothing hints at the reply, up to and including the question that's asked first" {
+  set_time_limit(120s)
+  temper = each(Temper.all)
+  tab = open_at(Career(at_opening(touchy, temper, touchy)))
+  screen = tab.screen()
+  tab.click("Present your theory")
+  (question, pins) = (tab.screen(), pin_down(tab, ".page", ["class", "title", "disabled"]))
+  tab.press("escape")
+
+  swap_in(tab, at_opening(with_length(touchy, 3), temper, touchy))
+  expect tab.screen() == screen
+  tab.click("Present your theory")
+  expect tab.screen() == question
+  expect tab.count(css(".page, .page *")) == pins.size
+  expect tab.count(css(pins.join(", "))) == pins.size
+
+  // `touchy` would have confirmed it.
+  tab.click("Go to the audience")
+  expect text_of(tab, ".reply .ruling").starts_with("A dare: lower, lower, hold, hold.")
+}
+
+test "a dare doesn't say what the neighbor will do, or which article is wrong" {
+  set_time_limit(120s)
+
+  // After hold and lower, `touchy` lowers. These hold, raise from habit, and raise for a grudge.
+  neighbors = [
+    Policy { ..touchy, habit: :echo },
+    Policy { ..touchy, habit: :contrary },
+    Policy { ..touchy, grudge: Grudge { ..touchy.grudge, offense: :irreverence } },
+  ]
+
+  tab = open_at(Career(at_opening(neighbors[0], :candid, touchy)))
+  present(tab)
+  tab.click("Pencil in the dare")
+  expect text_of(tab, ".reply .ruling").starts_with("A dare: hold, lower.")
+  (screen, pins) = (tab.screen(), pin_down(tab, ".page", ["class"]))
+  for other in neighbors[1..] {
+    tab.store(:unsent, "career", json.encode(Career(at_opening(other, :candid, touchy))))
+    present(tab)
+    tab.click("Pencil in the dare")
     expect tab.screen() == screen
     expect tab.count(css(".page, .page *")) == pins.size
     expect tab.count(css(pins.join(", "))) == pins.size

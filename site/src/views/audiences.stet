@@ -41,7 +41,7 @@ pub view Audiences(briefing: Briefing) {
 }
 
 view Minutes(audience: Audience, nation: Nation, is_today: Bool) {
-  <li class={if audience.reply == :confirmed { "confirmed" } else { "dared" }}>
+  <li class.confirmed={audience.reply == :confirmed}>
     <h3>"Day {audience.day}"</h3>
     <div class="presented">
       for article in Article.all {
