@@ -4,7 +4,9 @@ import ../playing {
   career_at, open_after, open_at, pencil_in, play, present, text_of, write_theory,
 }
 import ../rules/career { Career }
-import ../rules/helpers { posting_after, presenting, touchy, with_length, written }
+import ../rules/helpers {
+  posting_after, posting_under, presenting, spiteful, touchy, with_length, written,
+}
 
 with test_tabs
 
@@ -108,6 +110,19 @@ test "a dare goes round peace" {
   present(tab)
   expect text_of(tab, ".heights") == "5 and 4"
   expect text_of(tab, ".reply .ruling") == dare_of("raise, lower, lower", 10)
+}
+
+test "a candid neighbor dares a theory that gets only a sign wrong, and the dare fits a phone" {
+  var posting = posting_under(spiteful, "hhhhh", :candid, predicted: "lhhlh")
+    else panic("this policy allows peace")
+  posting.revise(written(with_length(spiteful, 3)))
+  tab = open_at(Career(posting))
+  tab.resize(360, 740)
+  present(tab)
+  expect text_of(tab, ".reply .ruling") == dare_of("raise, hold, hold", 9)
+  reply = tab.bounding_box(css(".reply"))
+  expect 0.0 <= reply.y and reply.y + reply.height <= 740.0
+  expect not tab.overflows_horizontally(css("html"))
 }
 
 test "a request is dropped if another tab gives an order, changes a blank or has the audience" {
