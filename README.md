@@ -35,7 +35,7 @@ Peace uncovers the policy, and which days gave offense. The treaty counts and li
 - Each offense's grudge expires, within 4 days. A neighbor may stay cross for longer, for as long as it's offended afresh.
 - Each border has one running history, and only peace ends it.
 - A tab ignores any order within half a second of the last that it took, so that a double click doesn't spend two days. The keys don't play from a blank, or while a dialog or a filter is open.
-- A plan is kept with its border, so it outlasts a reload and is the same in every tab. Following it uses it up, and straying from it or making peace ends it, whichever tab gives the order. It's hidden, but kept, while the theory is unfinished.
+- A plan is kept with its border, so it outlasts a reload and is the same in every tab. Following it uses it up, and straying from it or making peace ends it, whichever tab gives the order. It's hidden, but kept, while the theory is unfinished, even if it's a dare.
 - A pencilled day shows the anniversary or grudge that the theory expects, even where the neighbor would hide it.
 - An audience is saved with its border, and is never lost or changed. A request for one is dropped if another tab has meanwhile changed the morning, the border or the theory, or had that morning's audience.
 - The day that a dare names may be the one that makes peace. A sign that only peace uncovers doesn't count against a theory, so the chronicle may then show a clash for one that was confirmed.
@@ -43,7 +43,7 @@ Peace uncovers the policy, and which days gave offense. The treaty counts and li
 - No policy is dealt for which alternating two moves from the start brings both poles to 3 or lower within 60 days. A saved border keeps its policy all the same.
 - The morning's prediction isn't saved. It's dropped by a reload, or when another tab saves anything, even a pencilled day.
 - The game is saved in the browser, where it outlasts a crash, and is shared by its tabs. If another tab has already played the morning that this one shows, its order, pencilling or erasing is dropped and it catches up. Anything that it does at a border that another tab has left is dropped too.
-- The save can be read and edited, which is acceptable in a game for one. It includes the policy, so someone who reads it or clears it can cheat, and one that's been edited can give a wrong "Fewest possible".
+- The save can be read and edited, which is acceptable in a game for one. It includes the policy, so someone who reads it or clears it can cheat, and one that's been edited can give a wrong "Fewest possible", shortest way or past reply.
 - If the save can't be read, the page says so and offers a new game, or the one that an earlier version left. Playing on replaces the save, though its text stays in the browser's storage.
 
 ## The rules that it keeps
@@ -58,14 +58,20 @@ These are **proved**, for every policy and history. The claims are in site/src/r
 | Nothing that happened more than 5 days ago affects a response, except through the poles' heights. The fifth day is there because some offenses take two days to give. | `forgets` |
 | Every policy in play comes with a legal game that reaches peace from the start. That holds because it's checked on every deal, and a policy that fails is thrown back. | `Posting`, `deal` |
 | For a dealt policy, that game takes at most 14 days, and no shorter one gets both poles low, so "Fewest possible" is the fewest. After any moves at all, both poles can be brought to 3 or lower within 30 days. The dealer checks the two limits on every deal, by a search that's proved right. | `is_fair`, `deal`, `begin`, `Career.moves_on_to`, `Survey`, `follows_from_moves` |
+| No two moves, made in turn from the start, bring a dealt policy's poles to 3 or lower within 60 days. That's checked on every deal, and the check is proved right. | `resists_alternating`, `deal`, `begin`, `Career.moves_on_to` |
 | There's peace exactly when five predictions in a row have been right, and both poles are at 3 or lower. | `History.is_at_peace` |
 | Until peace, playing adds exactly one day, with the move and the prediction that were given, and changes nothing else but the plan. That loses its first day if it was followed, and ends if it wasn't or if there's peace. | `Posting.plays_to`, `Career.carry_out` |
-| Until peace, pencilling adds one day to the end of the plan, erasing takes off the last, and the spy's way down replaces it. None of them changes the history, or anything else, and no other deed but an order changes the plan. A new border has none. | `Posting.replans_to`, `Career.carry_out` |
-| Told how many treaties and days a tab showed, a career spends no other morning, pencils or erases on no other, and does nothing at any other border. | `Career.carry_out` |
-| Nothing that's done to a career removes or changes a past day, a prediction or a treaty, and a border can't be left before peace. The next neighbor has another habit. | `Career`, `Posting`, `Career.moves_on_to` |
-| A spy copies just the article that was asked for. The notebook keeps what the player writes, except over a stolen article, and filling in one blank changes no other guess. | `Posting.steals_to`, `Posting.revises_to`, `Theory.filled_in` |
-| Until peace, the player's briefing keeps the secret. Given the same play, theory and plan, two neighbors who have made the same moves and shown the same signs get the same briefing, however their unstolen articles differ. | `keeps_secret` |
-| A briefing has the border's real days, streak, talks, peace, theory and plan, and quotes each stolen article exactly. | `Briefing.new` |
+| Until peace, pencilling adds one day to the end of the plan, erasing takes off the last, and a list of moves, such as a dare or the spy's way down, replaces it. None of them changes the history, or anything else, and no other deed but an order changes the plan. A new border has none. | `Posting.replans_to`, `Career.carry_out` |
+| Told how many treaties and days a tab showed, a career spends no other morning, pencils, erases or has an audience on no other, and does nothing at any other border. | `Career.carry_out` |
+| Nothing that's done to a career removes or changes a past day, a prediction, an audience or a treaty, and a border can't be left before peace. The next neighbor has another habit, and has given no audience. | `Career`, `Posting`, `Career.moves_on_to` |
+| A spy copies just the article that was asked for. The notebook keeps what the player writes, except over a stolen article or after peace, and filling in one blank changes no other guess. | `Posting.steals_to`, `Posting.revises_to`, `Theory.filled_in` |
+| The ruler never lies. A confirmed theory can't fail, however long we play on before peace. No move of a dare makes peace, and the theory fails on the day after its last. No shorter dare exists, and none as short that's preferred. | `Hearing.deserves`, `Hearing.reply` |
+| A request gets an audience exactly when the talks are open, there's no peace, the notebook still has that whole theory, no day clashes with it, and there's been none that morning and no confirmation. That adds one record, with the day, the theory and the reply that it deserved, and changes nothing else. | `Posting.grants_audience`, `Posting.presents_to` |
+| The Open Book is earned exactly by a confirmation with nothing stolen, and its Grand Cross by one at the first audience. Any other honor goes by the articles stolen alone. | `honor_of` |
+| A finished anniversary is called the same exactly when it has the true one's days and move. | `compare` |
+| The shortest way is the game that was dealt with the policy, whose days are the "Fewest possible". | `Posting.shortest_way` |
+| Until peace, the player's briefing keeps the secret. Given the same play, theory and plan, two neighbors who have made the same moves, shown the same signs and given the same replies get the same briefing, however their unstolen articles differ. | `keeps_secret` |
+| A briefing has the border's real days, streak, talks, peace, theory, plan and audiences, and quotes each stolen article exactly. | `Briefing.new` |
 | Each day in the chronicle has its own moves, prediction and sign, and the theory is judged by just those and the days before. | `Posting.entries` |
 | A theory's articles say just what's in their blanks, and one with all seven filled is whole. | `Theory.anniversary`, `Theory.grudge`, `Theory.policy` |
 | The moves and heights of pencilled days are just those that the player's theory leads to. | `rehearse` |
@@ -75,23 +81,26 @@ A briefing is the record from which the page draws a border. The proofs stop at 
 
 These are **checked at run time**.
 
-- A saved game is read only if its days follow from its policy, its solution reaches peace and its treaties are at peace. The limits of 14 and 30 days aren't checked again.
+- A saved game is read only if its days follow from its policy, its solution reaches peace and its treaties are at peace. The limits of 14 and 30 days, the check on alternating and past replies aren't checked again.
 - Each deal throws back a policy if one move, made every day for 60 days, brings the poles down or draws one response five times running. It's proved that no deal skips that check, and the check itself is only tested.
 
 These are **only tested**.
 
-- The page shows no more than the briefing. game.stet gives the views a policy only at peace, and a way down only once all three articles are stolen. secrecy.tests swaps the neighbor for others who have shown the same, and compares the page's words, and each element's place, class, style, shape, position, color and title. That's after four days at each temper, and it compares words and classes with the talks open too, and at a second border.
-- test/secrecy.py compares the page's whole HTML in the same way, for neighbors, histories, theories, plans and spies that it draws. It tries each temper at four stages, at the first border and a later one, and opens the ledger, a filter and each dialog. Its histories have 9 days at most, and it doesn't look at timing.
+- The page shows no more than the briefing. game.stet gives the views a policy only at peace, and a way down only once all three articles are stolen. secrecy.tests swaps the neighbor for others who have shown the same, and compares the page's words, and each element's place, class, style, shape, position, color and title. That's after four days at each temper, and it compares words and classes with the talks open too, at a second border, at the question before an audience, and after the same dare from different neighbors.
+- test/secrecy.py compares the page's whole HTML in the same way, for neighbors, histories, theories, plans and spies that it draws. It tries each temper at four stages, at the first border and a later one, and opens the ledger, a filter and each dialog that there is before peace. Its histories have 9 days at most, and it doesn't look at timing.
 - The words of each offense, reprisal and habit name the right case, and a candid or guarded neighbor does show its signs.
 - The dealer finds a policy, for every habit.
+- The ruler's reply comes within a second. test/audience.py times the hardest case that we know of, after 1,000 days, which takes about half of that.
+- The words of a reply, with the day that a dare names, the reason that's given when there's no audience, and that "Pencil in the dare" passes on the dare's moves.
+- How the treaty compares a grudge or a habit, which articles it calls unfinished, and what it quotes.
 - The check on repeating one move agrees with 200 days of play, for every policy.
 - The numbers and signs of pencilled days, and that every tab shows the saved plan.
 - The ledger has the same pencilled days and offenses as the chart, and every column is whole at 1280 by 800.
-- A career that was saved before plans were still opens. site/src/golden has one. A build from before then drops the plan when it saves, and keeps the rest.
+- A career that was saved before plans were, or before audiences were, still opens with its honors. site/src/golden has one of each. A build from before then, even in a tab that was left open, drops the plan or the audiences when it saves, and keeps the rest.
 - Everything else on the page: that it passes on the move and the prediction that were chosen and the morning that it showed, that a day needs a prediction until the talks open, the figures, the drawings, the keys, the half second between orders, saving, and two tabs at once. test/crash.py kills Chromium in the middle of a game.
 
 ## The code
 
-site/src/rules has the game, with no vars or views. Its proofs/ has the lemmas about the dealer's search. game.stet has the page's state, views/ draws it from a briefing, and clauses.stet and words.stet have the wording. saved/ records the layout of a saved game. In test/, chromium.py drives the browser for the two scripts, and neighbors.py is a plain model that writes secrecy.py's saves.
+site/src/rules has the game, with no vars or views. Its proofs/ has the lemmas about the dealer's search and the ruler's. game.stet has the page's state, views/ draws it from a briefing, and clauses.stet and words.stet have the wording. saved/ records the layout of a saved game. In test/, chromium.py drives the browser for the three scripts, and neighbors.py is a plain model that writes their saves.
 
-The page uses Stet's look, icons, dialogs, tabs, shortcuts and extra/data_table. It leaves three parts that might have fitted. The chart doesn't use extra/zoomable, since it grows in one direction and only has to scroll. News of each day stays in a fixed line and not in widgets/toasts, since it's worth reading until the next move. A chart column's hint is an SVG title and not widgets/tooltips, since the ledger gives the keyboard the same facts about every day, past or pencilled.
+The page uses Stet's look, icons, dialogs, tabs, shortcuts and extra/data_table. It leaves three parts that might have fitted. The chart doesn't use extra/zoomable, since it grows in one direction and only has to scroll. News of each day stays in a fixed line and not in widgets/toasts, since it's worth reading until the next move. A chart column's hint is an SVG title and not widgets/tooltips, since the ledger gives the keyboard the same facts about every day, past or pencilled. Audiences are a list and not a data table, since each is a few sentences, with nothing to sort or filter by.
