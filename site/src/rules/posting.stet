@@ -169,7 +169,12 @@ pub fn Posting.revise(edit self, theory: Theory) {
 
   if @history.is_at_peace() { return }
   @theory = theory
-  for article in @stolen { @theory.copy_from(@history.policy, article) }
+  for i, article in @stolen {
+    // Without this, the proof takes a long search.
+    invariant @theory.is_corrected(theory, @history.policy, @stolen[..i])
+
+    @theory.copy_from(@history.policy, article)
+  }
 }
 
 // Whether `later` is this posting with that article stolen, and nothing else learned.
