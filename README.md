@@ -25,7 +25,13 @@ Once the talks are open, you can **present your theory** to their ruler, if it's
 - If it can never fail, it's **confirmed**, however it's worded. That stands for good, and there are no more audiences.
 - Otherwise you get a **dare**: the fewest moves, none making peace, after which it fails on the next day. Among equally short dares the ruler prefers hold, then lower, then raise, at the first move that differs. On that morning you can pencil the dare in, if it has any moves.
 
-Peace uncovers the policy, and which days gave offense. The treaty counts and lists the audiences, compares each article with your notebook's, and shows **the shortest way** that the game could have gone. With no article stolen, a confirmation earns the Order of the Open Book, or its Grand Cross if it came at the first audience. Peace also opens the next border, where you choose how much the neighbor gives away. Finished histories are kept under **Treaties**.
+Peace uncovers the policy, and which days gave offense. The treaty counts and lists the audiences, compares each article with your notebook's, and shows **the shortest way** that the game could have gone. With no article stolen, a confirmation earns the Order of the Open Book, or its Grand Cross if it came at the first audience. Finished histories are kept under **Treaties**.
+
+Peace also opens the next border, where you choose how much the neighbor gives away. A new neighbor's offense is neither of the last two neighbors', and the dialog quotes those that are ruled out. An older offense may come back. The habit is any of the nine that the last neighbor didn't have, each as likely, except as below.
+
+## An open question
+
+**Should all nine habits come up when "make the same move as them that day" and "fail to hold on their anniversary" are both ruled out?** They can't, unless the deal is made less strict. Six habits have no policy with any other offense that passes the dealer's checks: the two that copy, the two that step toward a height, the one that follows the sum, and the one that lowers if our last two moves differ. The checks and the fresh offense must always hold, so after just that pair of offenses the habit is any of the other four that the last neighbor didn't have, each as likely.
 
 ## Where the brief was silent
 
@@ -38,9 +44,10 @@ Peace uncovers the policy, and which days gave offense. The treaty counts and li
 - A plan is kept with its border, so it outlasts a reload and is the same in every tab. Following it uses it up, and straying from it or making peace ends it, whichever tab gives the order. It's hidden, but kept, while the theory is unfinished, even if it's a dare.
 - A pencilled day shows the anniversary or grudge that the theory expects, even where the neighbor would hide it.
 - An audience is saved with its border, and is never lost or changed. A request for one is dropped if another tab has meanwhile changed the morning, the border or the theory, or had that morning's audience.
-- The day that a dare names may be the one that makes peace. A sign that only peace uncovers doesn't count against a theory, so the chronicle may then show a clash for one that was confirmed.
+- The day that a dare names may be the one that makes peace. A sign that only peace uncovers doesn't count against a theory, so the chronicle may then show a clash for one that was confirmed. If it does, and the notebook has that theory, a line beside the confirmation says that it got every move right, and missed only hidden signs. An anniversary that's worded another way, with the same days and move, is still that theory's.
 - The treaty compares the notebook as it stood at peace, after which no tab can write in it. An article is unfinished there only if one of its own blanks is empty. Anniversaries with the same days and move are the same.
 - No policy is dealt for which alternating two moves from the start brings both poles to 3 or lower within 60 days. A saved border keeps its policy all the same.
+- A border that was dealt before offenses had to be fresh may repeat one. So only the dialog for the next border says what's ruled out, and the notebook always offers all eight.
 - The morning's prediction isn't saved. It's dropped by a reload, or when another tab saves anything, even a pencilled day.
 - The game is saved in the browser, where it outlasts a crash, and is shared by its tabs. If another tab has already played the morning that this one shows, its order, pencilling or erasing is dropped and it catches up. Anything that it does at a border that another tab has left is dropped too.
 - The save can be read and edited, which is acceptable in a game for one. It includes the policy, so someone who reads it or clears it can cheat, and one that's been edited can give a wrong "Fewest possible", shortest way or past reply.
