@@ -1,10 +1,12 @@
 import json
 import random
 import test_tabs { BrowserTab, TabStorageArea, css, open_blank_tab, open_tab, wait }
+import ./clauses
 import ./playing { open_after, open_at, play, present, text_of, write_theory }
 import ./rules/career { Career }
-import ./rules/helpers { moves, posting_after, spell, winning_moves }
+import ./rules/helpers { aloof, foreseen, moves, posting_after, prickly, spell, winning_moves }
 import ./rules/poles { Move }
+import ./rules/policy { Offense }
 import ./rules/theory { Theory }
 import ./words
 
@@ -298,6 +300,26 @@ test "a career that was saved before audiences were opens as it was, with its ho
   expect text_of(tab, ".terms dd") == "8 | 7 | 8 of 8 | 0 | 0"
   expect text_of(tab, ".honor").contains("the Order of the Modest Flag")
   expect tab.count(css(".archive .audiences")) == 0
+}
+
+// This was written before offenses had to be fresh, and both of its neighbors have the same one.
+const career_with_repeated_offense: Str = embed "golden/career_with_repeated_offense.json"
+
+test "a career that was saved with a repeated offense opens as it was, with its policies" {
+  tab = open_tab("/")
+  area = each(TabStorageArea.unsent, TabStorageArea.local)
+  tab.store(area, "career", career_with_repeated_offense)
+  tab.reload()
+  expect tab.is_visible("Morning of day 6") and text_of(tab, ".heights") == "8 and 9"
+  expect not tab.is_visible(warning)
+  expect tab.texts(css("[aria-label=Offense] option"))
+    == ["…".text()] + Offense.all.map(clauses.offense)
+
+  rest = foreseen(aloof, "hhhhhhlhhlrhhllhll").history.days[5..]
+  play(tab, spell(rest.map(day => day.ours)), predicted: spell(rest.map(day => day.theirs)))
+  expect tab.is_visible("Peace with Upper Snood") and tab.count(css(".day")) == 18
+  expect saved_in(tab).treaties == [foreseen(prickly, "lrlhlhhhlll")]
+  expect saved_in(tab).current.history.policy == aloof
 }
 
 const warning =

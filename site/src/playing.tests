@@ -2,7 +2,7 @@
 import json
 import test_tabs { BrowserTab, css, open_tab, wait }
 import ./rules/career { Career }
-import ./rules/helpers { moves, posting_after, winning_moves }
+import ./rules/helpers { career_of, moves, posting_after, winning_moves }
 import ./rules/posting { Posting }
 import ./rules/temper { Temper }
 import ./words
@@ -16,8 +16,7 @@ pub fn open_at(career: Career) -> BrowserTab {
 
 // A career that has made this many treaties, and is now at this posting.
 pub fn career_at(current: Posting, treaties: Size) -> Career {
-  earlier = json.encode(List.filled(treaties, posting_after(winning_moves)))
-  json.decode<Career>("\{\"treaties\":{earlier},\"current\":{json.encode(current)}}")
+  career_of(List.filled(treaties, posting_after(winning_moves)), current)
 }
 
 // Opens the page on a saved game in which these moves have been made.

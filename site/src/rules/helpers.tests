@@ -1,4 +1,6 @@
 // Tests write moves as letters: "r" raises, "h" holds and "l" lowers.
+import json
+import ./career { Career }
 import ./history { History }
 import ./poles { Day, Move }
 import ./policy { Anniversary, Article, Grudge, GrudgeLength, Habit, Offense, Policy, Reprisal }
@@ -162,4 +164,28 @@ pub fn presenting(take posting: Posting, whole: Policy) -> Posting {
   posting.revise(written(whole))
   posting.present(whole)
   posting
+}
+
+// These two neighbors take offense at the same thing.
+pub const prickly = Policy {
+  anniversary: Anniversary { year: 5, date: 2, move: :lower },
+  grudge: Grudge { offense: :mimicry, length: 3, reprisal: :escalate },
+  habit: :trend,
+}
+
+pub const aloof = Policy {
+  anniversary: Anniversary { year: 5, date: 3, move: :lower },
+  grudge: Grudge { offense: :mimicry, length: 2, reprisal: :escalate },
+  habit: :echo,
+}
+
+// A posting in which these moves have been made, and every day was rightly predicted.
+pub fn foreseen(secret: Policy, ours: Str, temper: Temper = :candid) -> Posting {
+  predicted = spell(days_under(secret, moves(ours)).map(day => day.theirs))
+  posting_under(secret, ours, temper, predicted: predicted)
+    else panic("this policy allows no peace")
+}
+
+pub fn career_of(treaties: List<Posting>, current: Posting) -> Career {
+  json.decode<Career>("\{\"treaties\":{json.encode(treaties)},\"current\":{json.encode(current)}}")
 }
