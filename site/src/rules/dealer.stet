@@ -40,29 +40,54 @@ pub spec fn resists_alternating(secret: Policy) -> Bool {
   }
 }
 
+// Whether any policy with this habit and this offense is fit to deal. A test tries them all.
+table goes_with(habit: Habit, offense: Offense) -> Bool {
+  :contrary              | :raising or :looming or :irreverence => true
+  :contrary              | _                                    => false
+  :patient               | :holding_twice                       => false
+  :patient or :flattered | _                                    => true
+  :steady                | :showing_up or :lowering_twice       => true
+  _                      | :mimicry or :irreverence             => true
+  _                      | _                                    => false
+}
+
+// Whether there's a policy to deal that has this habit, and none of these offenses.
+pub fn can_deal(habit: Habit, ruled_out: [Offense]) -> Bool {
+  Offense.all.any(offense => goes_with(habit, offense) and not ruled_out.has(offense))
+}
+
 // Returns a whole game that ends in peace, as evidence that its policy is fit to deal.
-pub fn deal(seed: Int, habit: Habit) -> History {
+pub fn deal(seed: Int, habit: Habit, ruled_out: [Offense] = []) -> History {
+  // Otherwise the search would never end.
+  proved require can_deal(habit, ruled_out)
   claim result.is_at_peace() and result.policy.habit == habit
+  claim not ruled_out.has(result.policy.grudge.offense)
   claim is_fair(result) and resists_alternating(result.policy)
   claim every move: Move { not yields_to_repeating(result.policy, move) }
 
   var rng = random.new(seed)
   loop {
     secret = Policy { anniversary: any_anniversary(edit rng), grudge: any_grudge(edit rng), habit }
-    if Move.all.any(move => yields_to_repeating(secret, move)) { continue }
-    if Move.all.any(first => Move.all.any(second => yields_to_alternating(secret, first, second))) {
-      continue
-    }
-
-    survey = Survey(secret, [])
-    route = survey.route() else continue
-    if route.size > longest_solution or not survey.always_recovers_within(longest_recovery) {
-      continue
-    }
-
-    solution = play_knowingly(secret, route)
-    if solution.is_at_peace() { return solution }
+    offense = secret.grudge.offense
+    if ruled_out.has(offense) or not goes_with(habit, offense) { continue }
+    if solve_if_fit(secret) is some(solution) { return solution }
   }
+}
+
+fn solve_if_fit(secret: Policy) -> History? {
+  if Move.all.any(move => yields_to_repeating(secret, move)) { return none }
+  if Move.all.any(first => Move.all.any(second => yields_to_alternating(secret, first, second))) {
+    return none
+  }
+
+  survey = Survey(secret, [])
+  route = try survey.route()
+  if route.size > longest_solution or not survey.always_recovers_within(longest_recovery) {
+    return none
+  }
+
+  solution = play_knowingly(secret, route)
+  if solution.is_at_peace() { solution } else { none }
 }
 
 fn any_anniversary(edit rng: Rng) -> Anniversary {

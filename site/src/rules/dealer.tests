@@ -80,3 +80,28 @@ test "the check on repeating one move is right for every policy that there is" {
 test "different seeds deal different policies" {
   expect Set.of(List.filled_by(20, seed => deal(seed, :patient).policy)).size >= 15
 }
+
+// A wrong yes would leave the dealer searching for ever, and a wrong no would waste good policies.
+test "a habit goes with an offense just when some policy with both is fit to deal" {
+  set_time_limit(120s)
+  (habit, offense) = (each(Habit.all), each(Offense.all))
+  grudges = every_grudge().filter(it => it.offense == offense)
+  has_fit_policy = every_anniversary().any(
+    anniversary => grudges.any(
+      grudge => solve_if_fit(Policy { anniversary, grudge, habit }) is not none
+    )
+  )
+
+  expect goes_with(habit, offense) == has_fit_policy
+}
+
+test "the dealer finds a policy with the one offense that's left, for each habit that goes with it" {
+  set_time_limit(120s)
+  (habit, left) = (each(Habit.all), each(Offense.all))
+  ruled_out = Offense.all.filter(offense => offense != left)
+  expect can_deal(habit, ruled_out) == goes_with(habit, left)
+  if can_deal(habit, ruled_out) {
+    secret = deal(0, habit, ruled_out: ruled_out).policy
+    expect (secret.habit, secret.grudge.offense) == (habit, left)
+  }
+}
