@@ -4,7 +4,7 @@ import test_tabs { BrowserTab, TabStorageArea, css, open_blank_tab, open_tab, wa
 import ./clauses
 import ./playing { open_after, open_at, play, present, text_of, write_theory }
 import ./rules/career { Career }
-import ./rules/helpers { aloof, foreseen, moves, posting_after, prickly, spell, winning_moves }
+import ./rules/helpers { aloof, moves, peace_with_aloof, peace_with_prickly, posting_after, spell, winning_moves }
 import ./rules/poles { Move }
 import ./rules/policy { Offense }
 import ./rules/theory { Theory }
@@ -315,10 +315,10 @@ test "a career that was saved with a repeated offense opens as it was, with its 
   expect tab.texts(css("[aria-label=Offense] option"))
     == ["…".text()] + Offense.all.map(clauses.offense)
 
-  rest = foreseen(aloof, "hhhhhhlhhlrhhllhll").history.days[5..]
+  rest = peace_with_aloof().history.days[5..]
   play(tab, spell(rest.map(day => day.ours)), predicted: spell(rest.map(day => day.theirs)))
   expect tab.is_visible("Peace with Upper Snood") and tab.count(css(".day")) == 18
-  expect saved_in(tab).treaties == [foreseen(prickly, "lrlhlhhhlll")]
+  expect saved_in(tab).treaties == [peace_with_prickly()]
   expect saved_in(tab).current.history.policy == aloof
 }
 

@@ -3,7 +3,7 @@ import json { Json }
 import ./dealer
 import ./plan
 import ./poles { Move }
-import ./policy { Article, Habit, Policy }
+import ./policy { Article, Habit, Offense, Policy }
 import ./posting { Posting }
 import ./temper { Temper }
 import ./theory { Filling, Theory }
@@ -102,8 +102,45 @@ pub fn Career.carry_out(edit self, deed: Deed, shown: Progress) {
   }
 }
 
+// Whether this neighbor takes offense at that, or the one before did.
+spec fn Career.has_lately_met(self, offense: Offense) -> Bool {
+  @current.history.policy.grudge.offense == offense
+    or (@treaties.last() is some(before) and before.history.policy.grudge.offense == offense)
+}
+
+// The offenses that the next neighbor can't have, with the older one first. This neighbor's is
+// among them, so they're secret until peace.
+pub fn Career.ruled_out(self) -> List<Offense> {
+  claim every offense: Offense { result.has(offense) == @has_lately_met(offense) }
+  claim result.size == 1 or (result.size == 2 and result[0] != result[1])
+
+  latest = @current.history.policy.grudge.offense
+  earlier = @treaties.last()?.history.policy.grudge.offense else latest
+  if earlier == latest { [latest] } else { [earlier, latest] }
+}
+
+// The habits that the next neighbor may have.
+fn Career.next_habits(self) -> List<Habit> {
+  // They're the other nine, but for one pair of offenses that leaves six habits with no fit policy.
+  claim every habit: Habit {
+    result.has(habit)
+      == (habit != @current.history.policy.habit
+        and (habit is :contrary | :patient | :steady | :flattered
+          or not (@has_lately_met(:mimicry) and @has_lately_met(:irreverence))))
+  }
+
+  // There's always a next border to go to.
+  claim not result.is_empty()
+
+  ruled_out = @ruled_out()
+  Habit.all.filter(
+    habit => habit != @current.history.policy.habit and dealer.can_deal(habit, ruled_out)
+  )
+}
+
 // Whether `later` has filed this border's treaty, and is at a fair new one that has the chosen
-// temper and another habit, and of which nothing is known. Before peace there's no moving on.
+// temper, another habit and a fresh offense, and of which nothing is known. Before peace there's no
+// moving on.
 spec fn Career.moves_on_to(self, later: Career, temper: Temper) -> Bool {
   if not @current.history.is_at_peace() { return later == self }
   next = later.current
@@ -117,13 +154,15 @@ spec fn Career.moves_on_to(self, later: Career, temper: Temper) -> Bool {
     and dealer.is_fair(next.solution)
     and dealer.resists_alternating(next.history.policy)
     and next.history.policy.habit != @current.history.policy.habit
+    and not @has_lately_met(next.history.policy.grudge.offense)
 }
 
 fn Career.move_on(edit self, temper: Temper, seed: Size) {
   claim (old self).moves_on_to(self, temper)
 
   if not @current.history.is_at_peace() { return }
-  habits = Habit.all.filter(habit => habit != @current.history.policy.habit)
-  next = Posting(@current.nation.next(), temper, dealer.deal(seed, habits[seed % habits.size]))
+  habits = @next_habits()
+  solution = dealer.deal(seed, habits[seed % habits.size], ruled_out: @ruled_out())
+  next = Posting(@current.nation.next(), temper, solution)
   @treaties.push(replace(edit @current, next))
 }

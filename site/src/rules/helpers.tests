@@ -186,6 +186,12 @@ pub fn foreseen(secret: Policy, ours: Str, temper: Temper = :candid) -> Posting 
     else panic("this policy allows no peace")
 }
 
+// One border for each of these four neighbors, played to peace.
+pub fn peace_with_touchy() -> Posting { foreseen(touchy, fewest_moves) }
+pub fn peace_with_spiteful() -> Posting { foreseen(spiteful, "hhhhhrhhhrrllllllll") }
+pub fn peace_with_prickly() -> Posting { foreseen(prickly, "lrlhlhhhlll") }
+pub fn peace_with_aloof() -> Posting { foreseen(aloof, "hhhhhhlhhlrhhllhll") }
+
 pub fn career_of(treaties: List<Posting>, current: Posting) -> Career {
   json.decode<Career>("\{\"treaties\":{json.encode(treaties)},\"current\":{json.encode(current)}}")
 }
