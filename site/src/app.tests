@@ -2,7 +2,7 @@ import json
 import random
 import test_tabs { BrowserTab, TabStorageArea, css, open_blank_tab, open_tab, wait }
 import ./clauses
-import ./playing { open_after, open_at, play, present, text_of, write_theory }
+import ./playing { open_after, open_at, play, present, quotes_in_dialog, saved_in, text_of, write_theory }
 import ./rules/career { Career }
 import ./rules/helpers { aloof, moves, peace_with_aloof, peace_with_prickly, posting_after, spell, winning_moves }
 import ./rules/poles { Move }
@@ -152,10 +152,6 @@ test "two tabs share one history, and a prediction doesn't carry over to another
 // Another tab saves this, and the tab doesn't hear of it in time.
 fn save_unheard(tab: BrowserTab, career: Career) {
   tab.store(:unsent, "career", json.encode(career), is_heard: false)
-}
-
-fn saved_in(tab: BrowserTab) -> Career {
-  json.decode<Career>(tab.stored(:unsent, "career") else "")
 }
 
 fn at_next_border() -> Career {
@@ -315,11 +311,20 @@ test "a career that was saved with a repeated offense opens as it was, with its 
   expect tab.texts(css("[aria-label=Offense] option"))
     == ["…".text()] + Offense.all.map(clauses.offense)
 
+  tab.click("How to play")
+  expect not ["fresh grievance", "ruled out"].any(it => tab.screen().contains(it))
+  tab.click("Close")
+
   rest = peace_with_aloof().history.days[5..]
   play(tab, spell(rest.map(day => day.ours)), predicted: spell(rest.map(day => day.theirs)))
   expect tab.is_visible("Peace with Upper Snood") and tab.count(css(".day")) == 18
   expect saved_in(tab).treaties == [peace_with_prickly()]
   expect saved_in(tab).current.history.policy == aloof
+
+  tab.click("On to the next border")
+  expect quotes_in_dialog(tab) == ["make the same move as them that day"]
+  tab.click("Candid")
+  expect saved_in(tab).current.history.policy.grudge.offense != :mimicry
 }
 
 const warning =

@@ -5,7 +5,7 @@ import ./rules/briefing { Briefing }
 import ./rules/career { Deed, Progress }
 import ./rules/plan
 import ./rules/poles { Move }
-import ./rules/policy { Article }
+import ./rules/policy { Article, Offense }
 import ./rules/posting { Posting }
 import ./rules/survey { Survey }
 import ./rules/temper { Temper }
@@ -33,6 +33,9 @@ live posting = @saved.value.current
 pub live briefing = Briefing(@posting)
 pub live treaty: Posting? = if @is_at_peace { @posting } else { none }
 pub live treaties = @saved.value.treaties
+
+// These include this neighbor's offense, so they wait for peace too.
+pub live ruled_out: List<Offense> = if @is_at_peace { @saved.value.ruled_out() } else { [] }
 
 live progress = @saved.value.progress()
 

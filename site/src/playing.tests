@@ -33,6 +33,15 @@ pub fn play(tab: BrowserTab, ours: Str, predicted: Str = "") {
   }
 }
 
+// Everything that's in quotation marks in the open dialog.
+pub fn quotes_in_dialog(tab: BrowserTab) -> List<Text> {
+  text_of(tab, "dialog").split_text("“").list()[1..].map(it => it.cut_text("”").0.text())
+}
+
+pub fn saved_in(tab: BrowserTab) -> Career {
+  json.decode<Career>(tab.stored(:unsent, "career") else "")
+}
+
 pub fn text_of(tab: BrowserTab, selector: Str) -> Text { tab.texts(css(selector)).join(" | ") }
 
 // Writes the true policy in the notebook.

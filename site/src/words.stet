@@ -1,8 +1,10 @@
 // The sentences that the page builds from the game.
+import ./clauses
 import ./rules/audience { Audience, Obstacle }
 import ./rules/nations { Nation }
 import ./rules/plan { Prospect }
 import ./rules/poles { Day, Height, Move }
+import ./rules/policy { Offense }
 import ./rules/ruler { Reply }
 import ./rules/temper { Sign }
 
@@ -52,6 +54,12 @@ pub fn forecast(prospect: Prospect) -> Text {
 
   "Day {prospect.number}, pencilled: we {day.ours.name} and they {day.theirs.name}, with ours at "
     + "{day.our_height} and theirs at {day.their_height}. The theory expects {sign}."
+}
+
+// The offenses that the next neighbor won't have.
+pub fn fresh_grievance(ruled_out: [Offense]) -> Text {
+  quotes = ruled_out.map(offense => "“{clauses.offense(offense)}”")
+  "They have a fresh grievance. It isn’t that we {quotes.join(", or that we ")}."
 }
 
 // Why there's no audience, or else that there's one to be had.

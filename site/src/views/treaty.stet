@@ -6,6 +6,7 @@ import ../rules/policy { Article }
 import ../rules/posting { Posting }
 import ../rules/temper { Temper }
 import ../rules/treaty { Honor, Likeness, compare, honor_of }
+import ../words
 import ./flagpole { Flag, HomeFlag }
 import ./shortest_way { ShortestWay }
 
@@ -90,7 +91,9 @@ view NextBorder(on.close) {
 
   <dialog.Dialog aria-label="The next border" on.close={on.close()}>
     <h2>"Trouble with {@nation.title}"</h2>
-    <p>"{@nation.ruler} has a tall pole, and a new secret policy. How much do they give away?"</p>
+    <p>"{@nation.ruler} has a tall pole, and a new secret policy."</p>
+    <p class="fresh">{words.fresh_grievance(game.ruled_out)}</p>
+    <p>"How much do they give away?"</p>
     <div class="tempers">
       for temper in Temper.all {
         (name, detail) = describe(temper)

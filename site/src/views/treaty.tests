@@ -1,10 +1,12 @@
 import json
 import test_tabs { css, open_tab }
-import ../playing { open_after, open_at, play, present, steal, text_of, write_theory }
+import ../playing {
+  open_after, open_at, play, present, quotes_in_dialog, saved_in, steal, text_of, write_theory,
+}
 import ../rules/career { Career }
 import ../rules/helpers {
-  moves, posting_after, posting_under, presenting, spell, spiteful, touchy, winning_moves,
-  with_length, written,
+  career_of, moves, peace_with_prickly, peace_with_spiteful, peace_with_touchy, posting_after,
+  posting_under, presenting, spell, spiteful, touchy, winning_moves, with_length, written,
 }
 import ../rules/survey { Survey }
 import ../rules/theory { Theory }
@@ -50,6 +52,35 @@ test "the next border starts a new history, with the temper that was chosen" {
   expect tab.is_visible("Morning of day 1") and tab.is_focused(css("#morning"))
   expect tab.is_visible("Predict Upper Snood’s sealed order.")
   expect tab.is_visible("This neighbor hides its grudges.") and tab.count(css(".day")) == 0
+}
+
+test "the dialog for the second border quotes just the first neighbor's offense" {
+  tab = open_at(Career(peace_with_prickly()))
+  expect tab.count(css(".fresh")) == 0
+  tab.click("On to the next border")
+  expect quotes_in_dialog(tab) == ["make the same move as them that day"]
+  expect text_of(tab, ".fresh")
+    == "They have a fresh grievance. It isn’t that we " + "“make the same move as them that day”."
+}
+
+test "the dialog quotes the last two offenses and no older one, and deals once a temper is chosen" {
+  treaties: List<Posting> = each([peace_with_touchy()], [peace_with_prickly(), peace_with_touchy()])
+  career = career_of(treaties, peace_with_spiteful())
+  tab = open_at(career)
+  for choice in ["Not yet", "Guarded"] {
+    tab.click("On to the next border")
+    expect quotes_in_dialog(tab) == ["lower two days running", "raise"] and saved_in(tab) == career
+    tab.click(choice)
+  }
+
+  dealt = saved_in(tab)
+  expect dealt.treaties == treaties + [peace_with_spiteful()]
+  expect dealt.current.history.policy.grudge.offense is not :lowering_twice | :raising
+  tab.reload()
+  expect tab.count(css("[aria-label=Offense] option:not([value='-1'])")) == 8
+  play(tab, "h", predicted: "h")
+  expect saved_in(tab).treaties == dealt.treaties
+  expect saved_in(tab).current.history.policy == dealt.current.history.policy
 }
 
 test "a spy who's approved after another tab has moved on steals nothing there" {
