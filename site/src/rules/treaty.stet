@@ -1,4 +1,6 @@
 // What a treaty says of the player's work.
+import ./audience { Audience }
+import ./briefing { Briefing }
 import ./policy { Article, Extract, Grudge, Policy }
 import ./posting { Posting }
 import ./promises { is_anniversary }
@@ -61,4 +63,13 @@ pub fn compare(theory: Theory, secret: Policy, article: Article) -> Likeness {
   }
 
   if is_same { :same } else { :different(written) }
+}
+
+// Whether the chronicle marks a clash against the theory that this audience confirmed. Peace
+// uncovers signs that the ruler didn't count, so without a word it would look as if they'd lied.
+pub fn needs_explaining(audience: Audience, briefing: Briefing) -> Bool {
+  briefing.is_at_peace
+    and audience.reply == :confirmed
+    and Article.all.all(article => compare(briefing.theory, audience.theory, article) == :same)
+    and briefing.entries.any(entry => entry.verdict == :clashes)
 }

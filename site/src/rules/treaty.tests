@@ -1,8 +1,14 @@
-import ./helpers { touchy, written }
+import random
+import ./helpers {
+  every_grudge, foreseen, moves, presenting, spiteful, touchy, with_length, written,
+}
 import ./policy { Anniversary }
-import ./poles
+import ./poles { Move }
+import ./ruler { Reply }
+import ./survey { Survey }
+import ./temper { Temper, sign_of }
 
-fn with_anniversary(year: policy.YearLength, date: policy.Date, move: poles.Move) -> Policy {
+fn with_anniversary(year: policy.YearLength, date: policy.Date, move: Move) -> Policy {
   Policy { ..touchy, anniversary: Anniversary { year, date, move } }
 }
 
@@ -47,4 +53,61 @@ test "a grudge or a habit that differs in any blank is quoted as it was written"
   )
 
   expect compare(written(guess), touchy, article) == :different(guess.extract(article))
+}
+
+// Which audiences are explained, if these moves end the game with this theory in the notebook.
+fn explained_after(take posting: Posting, kept: Theory, ours: Str) -> List<Bool> {
+  posting.revise(kept)
+  for move in moves(ours) { posting.play(move, none) }
+  briefing = Briefing(posting)
+  expect briefing.is_at_peace
+  briefing.audiences.map(audience => needs_explaining(audience, briefing))
+}
+
+test "clashes are explained only if they're the confirmed theory's, however its day is worded" {
+  confirmed = with_length(spiteful, 3)
+  (kept, is_explained) = each(
+    (written(confirmed), true),
+    (Theory { ..written(confirmed), date: 4 }, true),
+    (Theory { ..written(confirmed), date: 2 }, false),
+    (Theory { ..written(confirmed), length: 4 }, false),
+    (Theory { ..written(confirmed), habit: :echo }, false),
+    (Theory { ..written(confirmed), habit: none }, false),
+    (written(spiteful), false),
+  )
+
+  posting = foreseen(spiteful, "hhhhh", temper: each(Temper.guarded, Temper.inscrutable))
+  expect explained_after(presenting(posting, confirmed), kept, "rhhhrrllllllll") == [is_explained]
+}
+
+test "a dared theory's clashes aren't explained" {
+  theory = with_length(spiteful, 3)
+  dared = presenting(foreseen(spiteful, "hhhhh"), theory)
+  expect explained_after(dared, written(theory), "rhhhrrllllllll") == [false]
+}
+
+// The explanation says this, so it has to be true of any confirmed theory and any way to peace.
+test "a confirmed theory got every move right, and clashes only over signs that were hidden" {
+  set_time_limit(120s)
+  temper = each(Temper.all)
+  var rng = random.new(1), explained = 0
+  for grudge in every_grudge().filter(it => it.reprisal == :spite) {
+    theory = Policy { ..spiteful, grudge }
+    var posting = presenting(foreseen(spiteful, "hhhhh", temper: temper), theory)
+    if posting.audiences.last()?.reply != Reply.confirmed { continue }
+    for _ in 0..20 { posting.play(Move.all[rng.below(3)], none) }
+    route = Survey(spiteful, posting.history.days).route() else panic("there's a way down")
+    for move in route { posting.play(move, none) }
+
+    days = posting.history.days
+    for i, day in days {
+      (real, supposed) = (spiteful.answer(days[..i]), theory.answer(days[..i]))
+      expect supposed.move == day.theirs
+      expect sign_of(temper, supposed.reason) == sign_of(temper, real.reason)
+    }
+
+    if needs_explaining(posting.audiences[0], Briefing(posting)) { explained += 1 }
+  }
+
+  expect (explained == 0) == (temper == :candid)
 }

@@ -45,5 +45,6 @@ h3 { flex: 0 0 4.5rem }
 .confirmed .reply { border-color: var(--gold) }
 .manner { font-family: var(--font-heading); font-size: 1.05rem; font-style: italic }
 .ruling { font-weight: 600 }
+.explanation { margin-top: 0.2rem; font-size: 0.9rem }
 .reply button { margin-top: 0.4rem; border-style: dashed }
 .confirmed .ruling { color: var(--right) }

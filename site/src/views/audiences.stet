@@ -5,6 +5,7 @@ import ../rules/audience { Audience }
 import ../rules/briefing { Briefing }
 import ../rules/nations { Nation }
 import ../rules/policy { Article }
+import ../rules/treaty { needs_explaining }
 import ../words
 
 pub view Petition() {
@@ -33,6 +34,7 @@ pub view Audiences(briefing: Briefing) {
             audience={audience}
             nation={briefing.nation}
             is_today={audience.day == briefing.days.size + 1}
+            is_explained={needs_explaining(audience, briefing)}
           />
         }
       </ol>
@@ -40,7 +42,7 @@ pub view Audiences(briefing: Briefing) {
   }
 }
 
-view Minutes(audience: Audience, nation: Nation, is_today: Bool) {
+view Minutes(audience: Audience, nation: Nation, is_today: Bool, is_explained: Bool) {
   <li class.confirmed={audience.reply == :confirmed}>
     <h3>"Day {audience.day}"</h3>
     <div class="presented">
@@ -51,6 +53,12 @@ view Minutes(audience: Audience, nation: Nation, is_today: Bool) {
     <div class="reply" tabindex="-1">
       <p class="manner">{words.manner(nation, audience.reply)}</p>
       <p class="ruling">{words.ruling(audience)}</p>
+      if is_explained {
+        <p class="explanation">
+          "The chronicle marks ✗ against this theory, but it got every move right, and missed only "
+          "signs that this neighbor hid."
+        </p>
+      }
       if is_today and audience.reply is :dare(moves) and not moves.is_empty() {
         <button on.click={game.pencil_in_dare()}>"Pencil in the dare"</button>
       }

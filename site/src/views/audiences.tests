@@ -5,8 +5,9 @@ import ../playing {
 }
 import ../rules/career { Career }
 import ../rules/helpers {
-  posting_after, posting_under, presenting, spiteful, touchy, with_length, written,
+  foreseen, posting_after, posting_under, presenting, spiteful, touchy, with_length, written,
 }
+import ../rules/policy { GrudgeLength }
 
 with test_tabs
 
@@ -187,6 +188,37 @@ test "a tab that's a morning behind doesn't pencil in yesterday's dare" {
   tab.store(:unsent, "career", newer, is_heard: false)
   tab.click("Pencil in the dare")
   expect tab.stored(:unsent, "career") == newer and tab.is_visible("Morning of day 7")
+}
+
+const explanation = "The chronicle marks ✗ against this theory, but it got every move right, and "
+  + "missed only signs that this neighbor hid."
+
+// A guarded `spiteful` has had five holds, and has confirmed its policy with a grudge this long.
+fn open_at_confirmation(length: GrudgeLength) -> BrowserTab {
+  var posting = foreseen(spiteful, "hhhhh", temper: :guarded)
+  posting.revise(written(with_length(spiteful, length)))
+  tab = open_at(Career(posting))
+  present(tab)
+  expect text_of(tab, ".reply .ruling") == confirmation
+  tab
+}
+
+test "a clash that peace uncovers is explained beside the confirmation, and under Treaties" {
+  (length, clashes, explained) = each((3, "9 | 14", explanation.text()), (2, "", "".text()))
+  tab = open_at_confirmation(length)
+  play(tab, "rhhhrrlllllll")
+  expect tab.count(css(".explanation")) == 0 and tab.count(css(".day .clashes")) == 0
+  play(tab, "l")
+  expect tab.is_visible("Peace with Grumbold")
+  expect text_of(tab, ".day:has(.clashes) .date") == clashes
+  expect text_of(tab, ".confirmed .reply .explanation") == explained
+
+  tab.click("On to the next border")
+  tab.click("Candid")
+  expect tab.count(css(".explanation")) == 0
+  tab.click("Treaties")
+  expect text_of(tab, ".archive .day:has(.clashes) .date") == clashes
+  expect text_of(tab, ".archive .confirmed .reply .explanation") == explained
 }
 
 test "the help explains audiences" {
