@@ -2,9 +2,13 @@ import json
 import random
 import test_tabs { BrowserTab, TabStorageArea, css, open_blank_tab, open_tab, wait }
 import ./clauses
-import ./playing { open_after, open_at, play, present, quotes_in_dialog, saved_in, text_of, write_theory }
+import ./playing {
+  open_after, open_at, play, present, quotes_in_dialog, saved_in, text_of, write_theory,
+}
 import ./rules/career { Career }
-import ./rules/helpers { aloof, moves, peace_with_aloof, peace_with_prickly, posting_after, spell, winning_moves }
+import ./rules/helpers {
+  aloof, moves, peace_with_aloof, peace_with_prickly, posting_after, spell, winning_moves,
+}
 import ./rules/poles { Move }
 import ./rules/policy { Offense }
 import ./rules/theory { Theory }

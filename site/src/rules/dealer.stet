@@ -75,6 +75,14 @@ pub fn deal(seed: Int, habit: Habit, ruled_out: [Offense] = []) -> History {
 }
 
 fn solve_if_fit(secret: Policy) -> History? {
+  claim if result is some(game) {
+    game.is_at_peace() and game.policy == secret and is_fair(game) and resists_alternating(secret)
+  }
+
+  claim if result is not none {
+    every move: Move { not yields_to_repeating(secret, move) }
+  }
+
   if Move.all.any(move => yields_to_repeating(secret, move)) { return none }
   if Move.all.any(first => Move.all.any(second => yields_to_alternating(secret, first, second))) {
     return none
