@@ -31,7 +31,7 @@ Peace also opens the next border, where you choose how much the neighbor gives a
 
 ## An open question
 
-**Should all nine habits come up when "make the same move as them that day" and "fail to hold on their anniversary" are both ruled out?** They can't, unless the deal is made less strict. Six habits have no policy with any other offense that passes the dealer's checks: the two that copy, the two that step toward a height, the one that follows the sum, and the one that lowers if our last two moves differ. The checks and the fresh offense must always hold, so after just that pair of offenses the habit is any of the other four that the last neighbor didn't have, each as likely.
+**Should all nine habits come up when "make the same move as them that day" and "fail to hold on their anniversary" are both ruled out?** They can't, unless the deal is made less strict. Six habits have no policy with any other offense that passes the dealer's checks: the two that copy, the two that step toward a height, the one that follows the sum, and the one that lowers if our last two moves differ. The checks and the fresh offense must always hold, so after just that pair of offenses the habit is any of the other four that the last neighbor didn't have, each as likely. In a long career that's about 2 deals in 9.
 
 ## Where the brief was silent
 
@@ -71,6 +71,7 @@ These are **proved**, for every policy and history. The claims are in site/src/r
 | Until peace, pencilling adds one day to the end of the plan, erasing takes off the last, and a list of moves, such as a dare or the spy's way down, replaces it. None of them changes the history, or anything else, and no other deed but an order changes the plan. A new border has none. | `Posting.replans_to`, `Career.carry_out` |
 | Told how many treaties and days a tab showed, a career spends no other morning, pencils, erases or has an audience on no other, and does nothing at any other border. | `Career.carry_out` |
 | Nothing that's done to a career removes or changes a past day, a prediction, an audience or a treaty, and a border can't be left before peace. The next neighbor has another habit, and has given no audience. | `Career`, `Posting`, `Career.moves_on_to` |
+| A newly dealt neighbor never has the offense of either of the last two. The list of what's ruled out has just those offenses, each once. | `Career.moves_on_to`, `deal`, `Career.ruled_out` |
 | A spy copies just the article that was asked for. The notebook keeps what the player writes, except over a stolen article or after peace, and filling in one blank changes no other guess. | `Posting.steals_to`, `Posting.revises_to`, `Theory.filled_in` |
 | The ruler never lies. A confirmed theory can't fail, however long we play on before peace. No move of a dare makes peace, and the theory fails on the day after its last. No shorter dare exists, and none as short that's preferred. | `Hearing.deserves`, `Hearing.reply` |
 | A request gets an audience exactly when the talks are open, there's no peace, the notebook still has that whole theory, no day clashes with it, and there's been none that morning and no confirmation. That adds one record, with the day, the theory and the reply that it deserved, and changes nothing else. | `Posting.grants_audience`, `Posting.presents_to` |
@@ -93,10 +94,11 @@ These are **checked at run time**.
 
 These are **only tested**.
 
-- The page shows no more than the briefing. game.stet gives the views a policy only at peace, and a way down only once all three articles are stolen. secrecy.tests swaps the neighbor for others who have shown the same, and compares the page's words, and each element's place, class, style, shape, position, color and title. That's after four days at each temper, and it compares words and classes with the talks open too, at a second border, at the question before an audience, and after the same dare from different neighbors.
+- The page shows no more than the briefing. game.stet gives the views a policy or the offenses that are ruled out only at peace, and a way down only once all three articles are stolen. secrecy.tests swaps the neighbor for others who have shown the same, and compares the page's words, and each element's place, class, style, shape, position, color and title. That's after four days at each temper, and it compares words and classes with the talks open too, at a second border, at the question before an audience, and after the same dare from different neighbors.
 - test/secrecy.py compares the page's whole HTML in the same way, for neighbors, histories, theories, plans and spies that it draws. It tries each temper at four stages, at the first border and a later one, and opens the ledger, a filter and each dialog that there is before peace. Its histories have 9 days at most, and it doesn't look at timing.
 - The words of each offense, reprisal and habit name the right case, and a candid or guarded neighbor does show its signs.
-- The dealer finds a policy, for every habit.
+- The dealer finds a policy, for every habit and after any two offenses, and each habit that's left is as likely. It goes by a table of which habits and offenses go together, which a test compares with the dealer's checks, trying every policy wherever the table says no. It's proved that no deal is asked for that the table rules out.
+- That the dialog for the next border quotes what's ruled out, and when a confirmed theory's clashes are explained.
 - The ruler's reply comes within a second. test/audience.py times the hardest case that we know of, after 1,000 days, which takes about half of that.
 - The words of a reply, with the day that a dare names, the reason that's given when there's no audience, and that "Pencil in the dare" passes on the dare's moves.
 - How the treaty compares a grudge or a habit, which articles it calls unfinished, and what it quotes.
@@ -104,6 +106,7 @@ These are **only tested**.
 - The numbers and signs of pencilled days, and that every tab shows the saved plan.
 - The ledger has the same pencilled days and offenses as the chart, and every column is whole at 1280 by 800.
 - A career that was saved before plans were, or before audiences were, still opens with its honors. site/src/golden has one of each. A build from before then, even in a tab that was left open, drops the plan or the audiences when it saves, and keeps the rest.
+- A career whose neighbors share an offense still opens, with its policies. site/src/golden has one of those too. A tab that's still running a build from before offenses had to be fresh may deal a repeat.
 - Everything else on the page: that it passes on the move and the prediction that were chosen and the morning that it showed, that a day needs a prediction until the talks open, the figures, the drawings, the keys, the half second between orders, saving, and two tabs at once. test/crash.py kills Chromium in the middle of a game.
 
 ## The code
