@@ -55,48 +55,69 @@ Peace also opens the next border, where you choose how much the neighbor gives a
 
 ## The rules that it keeps
 
-These are **proved**, for every policy and history. The claims are in site/src/rules. They judge the neighbor by promises.stet, which states the articles a second time and shares none of the policy's code or limits.
+The rules in these tables are **proved**, for every policy and history, by the claims in site/src/rules. The claims judge the neighbor by promises.stet, which states the three articles a second time, apart from the code that plays them. Two gaps apply throughout:
 
-| Rule | Where |
+- The proofs cover the rules of the game, and not the page around them. Passing on your clicks, drawing and wording the results, and saving are only tested.
+- They say that an answer is right, and not that one comes. That a deal or a reply finishes is only tested.
+
+| Playing a day | Where |
 |-|-|
-| A pole moves one whole step in the direction ordered, unless it holds or is at the end of its travel, which is 1 or 12. | `moved`, `Day.followed_by`, `moves_in_steps` |
-| The neighbor's response follows from earlier days alone. No move or prediction changes that morning's response. | `History`, `cannot_peek` |
-| The neighbor does just what the first article that applies calls for. A grudge decides a morning exactly when it's no anniversary and there's been an offense within that grudge's own length, which is never more than 4 days. | `Policy.answer` |
-| Nothing that happened more than 5 days ago affects a response, except through the poles' heights. The fifth day is there because some offenses take two days to give. | `forgets` |
-| Every policy in play comes with a legal game that reaches peace from the start. That holds because it's checked on every deal, and a policy that fails is thrown back. | `Posting`, `deal` |
-| For a dealt policy, that game takes at most 14 days, and no shorter one gets both poles low, so "Fewest possible" is the fewest. After any moves at all, both poles can be brought to 3 or lower within 30 days. The dealer checks the two limits on every deal, by a search that's proved right. | `is_fair`, `deal`, `begin`, `Career.moves_on_to`, `Survey`, `follows_from_moves` |
-| No two moves, made in turn from the start, bring a dealt policy's poles to 3 or lower within 60 days. That's checked on every deal, and the check is proved right. | `resists_alternating`, `deal`, `begin`, `Career.moves_on_to` |
+| A pole moves one whole step as ordered, and never goes below 1 or above 12. | `moved`, `Day.followed_by`, `moves_in_steps` |
+| The neighbor decides from earlier days alone. Your move and your prediction can't change that morning's response. | `History`, `cannot_peek` |
+| The neighbor follows the first article that applies. A grudge lasts exactly its own length after the latest offense, and never more than 4 days. | `Policy.answer` |
+| The neighbor forgets any move made more than 5 days ago, though the poles' heights remain. It's 5 because some offenses take two days to give. | `forgets` |
 | There's peace exactly when five predictions in a row have been right, and both poles are at 3 or lower. | `History.is_at_peace` |
-| Until peace, playing adds exactly one day, with the move and the prediction that were given, and changes nothing else but the plan. That loses its first day if it was followed, and ends if it wasn't or if there's peace. | `Posting.plays_to`, `Career.carry_out` |
-| Until peace, pencilling adds one day to the end of the plan, erasing takes off the last, and a list of moves, such as a dare or the spy's way down, replaces it. None of them changes the history, or anything else, and no other deed but an order changes the plan. A new border has none. | `Posting.replans_to`, `Career.carry_out` |
-| Told how many treaties and days a tab showed, a career spends no other morning, pencils, erases or has an audience on no other, and does nothing at any other border. | `Career.carry_out` |
-| Nothing that's done to a career removes or changes a past day, a prediction, an audience or a treaty, and a border can't be left before peace. The next neighbor has another habit, and has given no audience. | `Career`, `Posting`, `Career.moves_on_to` |
-| A newly dealt neighbor never has the offense of either of the last two. The list of what's ruled out has just those offenses, each once. | `Career.moves_on_to`, `deal`, `Career.ruled_out` |
-| A spy copies just the article that was asked for. The notebook keeps what the player writes, except over a stolen article or after peace, and filling in one blank changes no other guess. | `Posting.steals_to`, `Posting.revises_to`, `Theory.filled_in` |
-| The ruler never lies. A confirmed theory can't fail, however long we play on before peace. No move of a dare makes peace, and the theory fails on the day after its last. No shorter dare exists, and none as short that's preferred. | `Hearing.deserves`, `Hearing.reply` |
-| A request gets an audience exactly when the talks are open, there's no peace, the notebook still has that whole theory, no day clashes with it, and there's been none that morning and no confirmation. That adds one record, with the day, the theory and the reply that it deserved, and changes nothing else. | `Posting.grants_audience`, `Posting.presents_to` |
-| The Open Book is earned exactly by a confirmation with nothing stolen, and its Grand Cross by one at the first audience. Any other honor goes by the articles stolen alone. | `honor_of` |
-| A finished anniversary is called the same exactly when it has the true one's days and move. | `compare` |
-| The shortest way is the game that was dealt with the policy, whose days are the "Fewest possible". | `Posting.shortest_way` |
-| Until peace, the player's briefing keeps the secret. Given the same play, theory and plan, two neighbors who have made the same moves, shown the same signs and given the same replies get the same briefing, however their unstolen articles differ. | `keeps_secret` |
-| A briefing has the border's real days, streak, talks, peace, theory, plan and audiences, and quotes each stolen article exactly. | `Briefing.new` |
-| Each day in the chronicle has its own moves, prediction and sign, and the theory is judged by just those and the days before. | `Posting.entries` |
-| A theory's articles say just what's in their blanks, and one with all seven filled is whole. | `Theory.anniversary`, `Theory.grudge`, `Theory.policy` |
-| The moves and heights of pencilled days are just those that the player's theory leads to. | `rehearse` |
-| If each finished article of a theory is right, no day is judged to clash with it. A whole theory fits exactly the days whose move and sign it gets right. | `truth_never_clashes`, `Theory.verdict` |
+| Until peace, an order adds one day, with your move and your prediction. It uses up a day of your plan if it follows it, and ends the plan if it strays or makes peace. Nothing else changes. | `Posting.plays_to`, `Career.carry_out` |
+| Nothing that you do removes or changes a past day, a prediction, an audience or a treaty. You can't leave a border before peace. | `Career`, `Posting`, `Career.moves_on_to` |
+| A tab that's a morning behind can't give an order, change the plan or have an audience. One that's a border behind can't do anything. | `Career.carry_out` |
 
-A briefing is the record from which the page draws a border. The proofs stop at site/src/rules, and say nothing of a call that never ends. No claim covers game.stet or what a view draws.
+The dealer draws policies at random, and throws back any that fails a check. So the first four rules below are checked on every deal. What's proved is that the checks are right, and that no deal skips them.
+
+| A new neighbor | Where |
+|-|-|
+| Peace can be reached from the start, in 14 days or fewer. | `Posting`, `is_fair`, `deal`, `begin`, `Career.moves_on_to` |
+| No game is shorter than "Fewest possible", and "The shortest way" is a game of just that length. | `is_fair`, `Survey`, `Posting.shortest_way` |
+| Whatever you've done, both poles can still be brought to 3 or lower within 30 days. | `is_fair`, `Survey`, `follows_from_moves` |
+| Alternating two moves from the start doesn't bring both poles to 3 or lower within 60 days. | `resists_alternating` |
+| Its offense is neither of the last two neighbors', and its habit isn't the last one's. The list of what's ruled out has just those offenses, each once. | `Career.moves_on_to`, `deal`, `Career.ruled_out` |
+| It has the temper that you chose, and starts with no days, theory, plan, stolen article or audience. | `Career.moves_on_to` |
+
+| Your notebook and plan | Where |
+|-|-|
+| The notebook keeps what you write, except over a stolen article or after peace. Filling in one blank changes no other. | `Posting.revises_to`, `Theory.filled_in` |
+| A spy copies just the article that you asked for. | `Posting.steals_to` |
+| Your theory says just what's in its blanks, and is whole once all seven are filled. | `Theory.anniversary`, `Theory.grudge`, `Theory.policy` |
+| A whole theory fits exactly the days whose move and sign it gets right. An unfinished one never clashes if its finished articles are the true ones, word for word. The rest of how an unfinished theory is marked is only tested. | `Theory.verdict`, `truth_never_clashes` |
+| Until peace, pencilling adds a day to the end of your plan, erasing takes off the last, and a dare or the spy's way down replaces it. None of them changes anything else, and only they or an order can change the plan. | `Posting.replans_to`, `Career.carry_out` |
+| Pencilled days have just the moves and heights that your theory leads to. | `rehearse` |
+
+| Audiences and the treaty | Where |
+|-|-|
+| You get an audience exactly when the talks are open, there's no peace yet, and the notebook has the whole theory that you present, with no clash. There's one a morning at most, and none after a confirmation. | `Posting.grants_audience`, `Posting.presents_to` |
+| An audience records its day, your theory and the reply, and changes nothing else. | `Posting.presents_to` |
+| The ruler never lies. A confirmed theory can't fail before peace, however you play on. A dare makes no peace, and your theory fails on the day after it. It's the shortest dare, and the ruler's preferred one of that length. | `Hearing.deserves`, `Hearing.reply` |
+| You earn the Open Book exactly when a theory was confirmed and nothing was stolen, and its Grand Cross if that was at the first audience. Any other honor goes by the number of articles stolen. | `honor_of` |
+| The treaty calls your finished anniversary the same exactly when it has the true one's days and move. | `compare` |
+
+The page draws a border from a *briefing*, which is a record of all that the player may know.
+
+| What you're told | Where |
+|-|-|
+| Until peace, the briefing keeps the secret. It tells you nothing of the policy beyond the neighbor's moves, the signs that its temper shows, the ruler's replies and what you've stolen. | `keeps_secret` |
+| The briefing has the border's real days, streak, talks, peace, theory, plan and audiences, and each stolen article exactly. | `Briefing.new` |
+| Each day in the chronicle has its own moves, prediction and sign. Your theory's mark for a day depends on just that day and those before. | `Posting.entries` |
 
 These are **checked at run time**.
 
-- A saved game is read only if its days follow from its policy, its solution reaches peace and its treaties are at peace. The limits of 14 and 30 days, the check on alternating and past replies aren't checked again.
+- A saved game is read only if its days follow from its policy, its solution reaches peace and its treaties are at peace. The rules for a new neighbor and the ruler's past replies aren't checked again, so an older or edited save may not meet them all.
 - Each deal throws back a policy if one move, made every day for 60 days, brings the poles down or draws one response five times running. It's proved that no deal skips that check, and the check itself is only tested.
 
 These are **only tested**.
 
 - The page shows no more than the briefing. game.stet gives the views a policy or the offenses that are ruled out only at peace, and a way down only once all three articles are stolen. secrecy.tests swaps the neighbor for others who have shown the same, and compares the page's words, and each element's place, class, style, shape, position, color and title. That's after four days at each temper, and it compares words and classes with the talks open too, at a second border, at the question before an audience, and after the same dare from different neighbors.
 - test/secrecy.py compares the page's whole HTML in the same way, for neighbors, histories, theories, plans and spies that it draws. It tries each temper at four stages, at the first border and a later one, and opens the ledger, a filter and each dialog that there is before peace. Its histories have 9 days at most, and it doesn't look at timing.
-- The words of each offense, reprisal and habit name the right case, and a candid or guarded neighbor does show its signs.
+- The words of each offense, reprisal and habit name the right case.
+- A candid or guarded neighbor does show its signs, with the right one for each article. The proved rules that mention signs take that as given.
 - The dealer finds a policy, for every habit and after any two offenses, and each habit that's left is as likely. It goes by a table of which habits and offenses go together, which a test compares with the dealer's checks, trying every policy wherever the table says no. It's proved that no deal is asked for that the table rules out.
 - That the dialog for the next border quotes what's ruled out, and when a confirmed theory's clashes are explained.
 - The ruler's reply comes within a second. test/audience.py times the hardest case that we know of, after 1,000 days, which takes about half of that.
@@ -105,7 +126,7 @@ These are **only tested**.
 - The check on repeating one move agrees with 200 days of play, for every policy.
 - The numbers and signs of pencilled days, and that every tab shows the saved plan.
 - The ledger has the same pencilled days and offenses as the chart, and every column is whole at 1280 by 800.
-- A career that was saved before plans were, or before audiences were, still opens with its honors. site/src/golden has one of each. A build from before then, even in a tab that was left open, drops the plan or the audiences when it saves, and keeps the rest.
+- A career that was saved before plans were, or before audiences were, still opens with its honors. site/src/golden has one of each. A build from before then drops the plan or the audiences if it saves, and keeps the rest.
 - A career whose neighbors share an offense still opens, with its policies. site/src/golden has one of those too. A tab that's still running a build from before offenses had to be fresh may deal a repeat.
 - Everything else on the page: that it passes on the move and the prediction that were chosen and the morning that it showed, that a day needs a prediction until the talks open, the figures, the drawings, the keys, the half second between orders, saving, and two tabs at once. test/crash.py kills Chromium in the middle of a game.
 
