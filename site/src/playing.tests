@@ -44,6 +44,14 @@ pub fn saved_in(tab: BrowserTab) -> Career {
 
 pub fn text_of(tab: BrowserTab, selector: Str) -> Text { tab.texts(css(selector)).join(" | ") }
 
+// Expects all of the target to be inside a window of this size, with nothing over its middle.
+pub fn expect_in_sight(tab: BrowserTab, target: Str, window: (Int, Int)) {
+  box = tab.bounding_box(target)
+  expect 0.0 <= box.x and box.x + box.width <= F64(window.0)
+  expect 0.0 <= box.y and box.y + box.height <= F64(window.1)
+  tab.point_at(target, box.width / 2.0, box.height / 2.0)
+}
+
 // Writes the true policy in the notebook.
 pub fn write_theory(tab: BrowserTab) {
   tab.type("Days between anniversaries", "4")
