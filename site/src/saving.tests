@@ -1,6 +1,8 @@
 // While play is unsaved, the page says so.
-import test_tabs { BrowserTab, css, role }
-import ./playing { expect_in_sight, open_after, play }
+import random
+import test_tabs { BrowserTab, css, open_tab, role }
+import ./playing { expect_in_sight, open_after, pencil_in, play, present, steal, write_theory }
+import ./rules/policy { Article }
 
 with test_tabs
 
@@ -39,4 +41,45 @@ test "the warning stays in sight through eleven unsaved days, and goes once they
   expect not is_warning(tab)
   tab.reload()
   expect tab.is_visible("Morning of day 20")
+}
+
+type Step = order | write | pencil | erase | spy | audience | fill_storage | free_storage | dismiss
+
+// A step that the page doesn't offer just now is left out. No order lowers, so there's no peace.
+fn attempt(tab: BrowserTab, step: Step, pick: Int) {
+  match step {
+    :order => play(tab, ["r", "h"][pick % 2])
+    :write => if tab.is_visible("Habit") {
+      tab.type("Habit", ["copy our last move", "reverse our last move"][pick % 2])
+    }
+    :pencil => pencil_in(tab, "h")
+    :erase => if tab.is_enabled("Erase the last pencilled day") {
+      tab.click("Erase the last pencilled day")
+    }
+    :spy => {
+      article = Article.all[pick % 3].name
+      if tab.is_visible("Spy on their {article}") { steal(tab, article) }
+    }
+    :audience => if tab.is_enabled("Present your theory") { present(tab) }
+    :fill_storage => tab.set_storage_full(true)
+    :free_storage => tab.set_storage_full(false)
+    :dismiss => try_dismissing(tab)
+  }
+}
+
+// The other tab knows only what has been saved, so it shows what a reload would.
+test "there's a warning exactly when a reload would lose something, whatever was played" {
+  set_time_limit(120s)
+  var rng = random.new(Size(each(1, 2, 3))), warned = 0
+  tab = open_after("hhhhh")
+  write_theory(tab)
+  reloaded = open_tab("/")
+  for _ in 0..50 {
+    attempt(tab, Step.all[rng.below(Step.all.size)], rng.below(6))
+    is_unsaved = tab.texts(css("main")) != reloaded.texts(css("main"))
+    expect is_warning(tab) == is_unsaved and not is_warning(reloaded)
+    if is_unsaved { warned += 1 }
+  }
+
+  expect 0 < warned < 50
 }
