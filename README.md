@@ -50,6 +50,7 @@ Peace also opens the next border, where you choose how much the neighbor gives a
 - A border that was dealt before offenses had to be fresh may repeat one. So only the dialog for the next border says what's ruled out, and the notebook always offers all eight.
 - The morning's prediction isn't saved. It's dropped by a reload, or when another tab saves anything, even a pencilled day.
 - The game is saved in the browser, where it outlasts a crash, and is shared by its tabs. If another tab has already played the morning that this one shows, its order, pencilling or erasing is dropped and it catches up. Anything that it does at a border that another tab has left is dropped too.
+- While the latest save has failed, a warning stays along the bottom of the window, above any dialog, and says that a reload would lose the unsaved play. It can't be dismissed, and play goes on. The next change tries again, and the warning goes once all is saved. If another tab has saved meanwhile, this one doesn't save over it, and warns until it's reloaded.
 - The save can be read and edited, which is acceptable in a game for one. It includes the policy, so someone who reads it or clears it can cheat, and one that's been edited can give a wrong "Fewest possible", shortest way or past reply.
 - If the save can't be read, the page says so and offers a new game, or the one that an earlier version left. Playing on replaces the save, though its text stays in the browser's storage.
 
@@ -128,10 +129,11 @@ These are **only tested**.
 - The ledger has the same pencilled days and offenses as the chart, and every column is whole at 1280 by 800.
 - A career that was saved before plans were, or before audiences were, still opens with its honors. site/src/golden has one of each. A build from before then drops the plan or the audiences if it saves, and keeps the rest.
 - A career whose neighbors share an offense still opens, with its policies. site/src/golden has one of those too. A tab that's still running a build from before offenses had to be fresh may deal a repeat.
+- The warning about saving shows exactly when a reload would lose something, in drawn runs of play during which storage fills and is freed.
 - Everything else on the page: that it passes on the move and the prediction that were chosen and the morning that it showed, that a day needs a prediction until the talks open, the figures, the drawings, the keys, the half second between orders, saving, and two tabs at once. test/crash.py kills Chromium in the middle of a game.
 
 ## The code
 
 site/src/rules has the game, with no vars or views. Its proofs/ has the lemmas about the dealer's search and the ruler's. game.stet has the page's state, views/ draws it from a briefing, and clauses.stet and words.stet have the wording. saved/ records the layout of a saved game. In test/, chromium.py drives the browser for the three scripts, and neighbors.py is a plain model that writes their saves.
 
-The page uses Stet's look, icons, dialogs, tabs, shortcuts and extra/data_table. It leaves three parts that might have fitted. The chart doesn't use extra/zoomable, since it grows in one direction and only has to scroll. News of each day stays in a fixed line and not in widgets/toasts, since it's worth reading until the next move. A chart column's hint is an SVG title and not widgets/tooltips, since the ledger gives the keyboard the same facts about every day, past or pencilled. Audiences are a list and not a data table, since each is a few sentences, with nothing to sort or filter by.
+The page uses Stet's look, icons, dialogs, tabs, shortcuts and extra/data_table. It leaves three parts that might have fitted. The chart doesn't use extra/zoomable, since it grows in one direction and only has to scroll. News of each day stays in a fixed line and not in widgets/toasts, since it's worth reading until the next move. Nor is the warning about saving a toast, since those can be dismissed. A chart column's hint is an SVG title and not widgets/tooltips, since the ledger gives the keyboard the same facts about every day, past or pencilled. Audiences are a list and not a data table, since each is a few sentences, with nothing to sort or filter by.

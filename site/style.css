@@ -16,6 +16,7 @@
   --gold: #e3ac2c;
   --right: #2c7240;
   --wrong: #9a4d00;
+  --warning-height: 2.25rem;
 }
 
 html, body { background: var(--parchment); color: var(--ink) }
@@ -50,6 +51,11 @@ h3 {
 
 dialog { background: var(--paper); color: var(--ink) }
 dialog > h2 { margin-bottom: 0.9rem }
+
+/* The page and its dialogs stop short of the warning about saving, so it keeps nothing out of reach. */
+:root:has(.unsaved) { scroll-padding-bottom: var(--warning-height) }
+.page.warned { padding-bottom: calc(1.5rem + var(--warning-height)) }
+.page.warned dialog { bottom: var(--warning-height); max-height: calc(100dvh - 2rem - var(--warning-height)) }
 
 main {
   display: grid;
@@ -88,6 +94,7 @@ main {
 }
 
 @media (max-width: 34rem) {
+  :root { --warning-height: 3rem }
   .page { padding-inline: 0.5rem }
   h1 { font-size: 1.3rem }
   .gazette { min-height: 3lh; font-size: 1rem }

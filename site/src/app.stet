@@ -14,6 +14,7 @@ import ./views/notebook { Notebook }
 import ./views/planner { Planner }
 import ./views/scene { Scene }
 import ./views/treaty { Declassified, Treaty }
+import ./views/unsaved { UnsavedWarning }
 
 view Page() {
   var shows_archive = false
@@ -35,7 +36,7 @@ view Page() {
     }
   }
 
-  <div class="page light" on.keydown={hear(event)}>
+  <div class="page light" class.warned={game.is_unsaved} on.keydown={hear(event)}>
     <header>
       <h1>"The Neighbor’s Flagpole"</h1>
       if not game.treaties.is_empty() {
@@ -76,5 +77,6 @@ view Page() {
     }
     if @shows_help { <Help on.close={@shows_help = false}/> }
     <dialog.ConfirmDialog/>
+    if game.is_unsaved { <UnsavedWarning/> }
   </div>
 }

@@ -21,8 +21,16 @@ live saved_earlier = storage.slot("career", @fresh_career)
 
 // :unsent is the area that outlasts a killed browser. A prediction is for one morning, so it's
 // dropped if another tab changes things.
-live saved =
-  storage.slot("career", @saved_earlier.value, area: :unsent, on.outside_change: clear_desk())
+live saved = storage.slot(
+  "career",
+  @saved_earlier.value,
+  area: :unsent,
+  shows_notice: false,
+  on.outside_change: clear_desk(),
+)
+
+// The page warns of this itself, since the slot's own notice can be dismissed for good.
+pub live is_unsaved = @saved.has_failed
 
 pub live is_save_unreadable =
   @saved.is_unreadable or (@saved.found is none and @saved_earlier.is_unreadable)

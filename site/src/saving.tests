@@ -1,7 +1,12 @@
 // While play is unsaved, the page says so.
 import random
-import test_tabs { BrowserTab, css, open_tab, role }
-import ./playing { expect_in_sight, open_after, pencil_in, play, present, steal, write_theory }
+import test_tabs { BrowserTab, css, open_tab, role, wait }
+import ./playing {
+  career_at, expect_in_sight, open_after, open_at, pencil_in, play, present, saved_in, steal,
+  write_theory,
+}
+import ./rules/career { Career }
+import ./rules/helpers { posting_after, winning_moves }
 import ./rules/policy { Article }
 
 with test_tabs
@@ -82,4 +87,55 @@ test "there's a warning exactly when a reload would lose something, whatever was
   }
 
   expect 0 < warned < 50
+}
+
+test "the warning moves none of the desk's buttons, and covers no dialog or the end of the page" {
+  set_time_limit(120s)
+  window = each((1280, 800), (390, 800), (340, 660))
+  tab = open_at(career_at(posting_after("hhhhh"), 1))
+  tab.resize(window.0, window.1)
+  buttons = tab.bounding_boxes(css(".desk button"))
+  tab.set_storage_full(true)
+  tab.press("h")
+  bar = tab.bounding_box(role(:alert))
+  expect tab.bounding_boxes(css(".desk button")) == buttons
+
+  // A short window ends at the buttons, so they're scrolled clear.
+  if window.1 < 800 { tab.scroll_by(css(".gazette"), 0.0, bar.height) }
+  expect not tab.bounding_boxes(css(".desk button")).any(button => button.overlaps(bar))
+
+  for opener in ["How to play", "Treaties", "Spy on their habit"] {
+    tab.click(opener)
+    wait(1s)
+    expect_in_sight(tab, role(:alert), window)
+    expect not tab.bounding_box(css("dialog")).overlaps(bar)
+    tab.press("escape")
+  }
+
+  tab.scroll_by(css(".notebook"), 0.0, 2000.0)
+  expect not tab.bounding_box(css("main")).overlaps(bar)
+  expect_in_sight(tab, role(:alert), window)
+}
+
+test "peace and the next border are warned of too, and the keys still play" {
+  tab = open_after(winning_moves[..8])
+  tab.set_storage_full(true)
+  play(tab, "l")
+  expect tab.is_visible("Peace with Grumbold") and tab.texts(role(:alert)) == [warning]
+  tab.click("On to the next border")
+  tab.click("Candid")
+  tab.press("2")
+  tab.press("h")
+  expect tab.is_visible("Morning of day 2") and tab.texts(role(:alert)) == [warning]
+}
+
+test "a tab with unsaved play doesn't save it over another tab's, and goes on warning" {
+  (tab, other) = (open_after("hhhhh"), open_tab("/"))
+  tab.set_storage_full(true)
+  play(tab, "h")
+  tab.set_storage_full(false)
+  play(other, "rr", predicted: "hl")
+  play(tab, "h")
+  expect is_warning(tab) and not is_warning(other)
+  expect saved_in(tab) == Career(posting_after("hhhhhrr"))
 }
