@@ -1,5 +1,5 @@
 import test_tabs { BrowserTab, css }
-import ../playing { open_after, pencil_in, play, steal, text_of, write_theory }
+import ../playing { open_after, pencil_in, play, saved_in, steal, text_of, write_theory }
 
 with test_tabs
 
@@ -96,4 +96,19 @@ test "the score writes all of its numbers with commas" {
   expect text_of(tab, ".score") == "Fits 1,501 of 1,501 days"
   tab.type("Habit", "lower if we just held, else raise")
   expect text_of(tab, ".score") == "Fits 375 of 1,501 days, clashes with 1,126"
+}
+
+const way_back = "The game’s keys don’t play from a blank. Press Esc to get them back."
+
+test "L in the habit's blank leaves the habit alone, and plays once we've done as the page says" {
+  tab = open_after("lhlhl")
+  write_theory(tab)
+  before = saved_in(tab)
+  tab.press_in("Habit", "l")
+  expect saved_in(tab).current.theory.habit == Habit.copycat and saved_in(tab) == before
+  expect tab.is_visible(way_back)
+  tab.press("escape")
+  expect not tab.is_visible(way_back)
+  tab.press("l")
+  expect tab.is_visible("Morning of day 7") and text_of(tab, ".score") == "Fits 6 of 6 days"
 }
