@@ -1,4 +1,5 @@
 import test_tabs { BrowserTab, css }
+import ../commands { commands }
 import ../playing { open_after, pencil_in, play, saved_in, steal, text_of, write_theory }
 
 with test_tabs
@@ -111,4 +112,32 @@ test "L in the habit's blank leaves the habit alone, and plays once we've done a
   expect not tab.is_visible(way_back)
   tab.press("l")
   expect tab.is_visible("Morning of day 7") and text_of(tab, ".score") == "Fits 6 of 6 days"
+}
+
+const blanks: List<Text> = [
+  "Days between anniversaries", "Day of an anniversary", "Move on an anniversary", "Offense",
+  "Move during a grudge", "Length of a grudge", "Habit",
+]
+
+test "no key that plays changes anything from any blank, and each says how to get the keys back" {
+  set_time_limit(120s)
+  tab = open_after("lhlhl")
+  if each(false, true) { write_theory(tab) }
+  (before, screen) = (saved_in(tab), tab.screen())
+  expect tab.count(css("select")) == blanks.size
+
+  // Caps Lock gives a capital with no Shift.
+  keys = commands.filter(it => it.id != :help).map(it => it.keys.text())
+  letters = keys.filter(key => key.to_int() is none)
+  presses = keys + letters.map(key => key.upper_ascii()) + letters.map(key => "shift+{key}")
+  expect presses.size == 12
+
+  for blank in blanks {
+    for key in presses {
+      tab.press_in(blank, key)
+      expect saved_in(tab) == before and tab.is_visible(way_back)
+      tab.press("escape")
+      expect tab.screen() == screen
+    }
+  }
 }
