@@ -41,6 +41,7 @@ Peace also opens the next border, where you choose how much the neighbor gives a
 - Each offense's grudge expires, within 4 days. A neighbor may stay cross for longer, for as long as it's offended afresh.
 - Each border has one running history, and only peace ends it.
 - A tab ignores any order within half a second of the last that it took, so that a double click doesn't spend two days. The keys don't play from a blank, or while a dialog or a filter is open.
+- In a blank whose list is closed, R, H, L, 1, 2 and 3 change nothing, and the page says that Esc gets them back. Esc leaves the blank. The arrows, the other keys and an open list work as the browser has them.
 - A plan is kept with its border, so it outlasts a reload and is the same in every tab. Following it uses it up, and straying from it or making peace ends it, whichever tab gives the order. It's hidden, but kept, while the theory is unfinished, even if it's a dare.
 - A pencilled day shows the anniversary or grudge that the theory expects, even where the neighbor would hide it.
 - An audience is saved with its border, and is never lost or changed. A request for one is dropped if another tab has meanwhile changed the morning, the border or the theory, or had that morning's audience.

@@ -13,3 +13,9 @@ pub const commands: List<Command<Request>> = [
   Command { id: :order(:lower), label: "Lower ours", keys: "l" },
   Command { id: :help, label: "Show these rules", keys: "?" },
 ]
+
+// Whether this is one of the keys that predict or order, as a capital or not.
+pub fn is_for_playing(key: KeyEvent) -> Bool {
+  pressed = shortcuts.keys_of(KeyEvent { ..key, shift: false })
+  commands.any(command => command.id != :help and pressed == command.keys)
+}

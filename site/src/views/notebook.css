@@ -24,6 +24,21 @@ p { margin: 0 }
 
 .clause .quoted { padding-block: 0.2rem; color: var(--theirs); line-height: 1.4 }
 
+/* It floats, so that nothing moves under the pointer when a click elsewhere takes it away. */
+.way-back {
+  position: absolute;
+  top: 100%;
+  left: 0;
+  z-index: 1;
+  scroll-margin: 1rem;
+  padding: 0.35rem 0.6rem;
+  border-radius: 6px;
+  background: var(--ink);
+  color: var(--paper);
+  font-size: 0.85rem;
+  line-height: 1.3;
+}
+
 .spy {
   position: absolute;
   top: -0.15rem;

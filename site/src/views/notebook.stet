@@ -1,6 +1,7 @@
 // The player's theory, as a policy with blanks to fill in.
 import icons { Icon }
 import ../clauses
+import ../commands { is_for_playing }
 import ../game
 import ../rules/poles { Move }
 import ../rules/policy { Article, Date, GrudgeLength, Habit, Offense, Reprisal, YearLength }
@@ -117,7 +118,26 @@ view HabitClause() {
 }
 
 view Clause(article: Article, children: view()) {
-  <div class="clause" class.finished={@theory.has(article)}>
+  var shows_way_back = false
+
+  // A closed blank would take one of the game's keys as the first letter of a choice. An open list
+  // keeps its keys to itself, so they don't come here.
+  fn hear_in_blank(key: KeyEvent) {
+    if key.key == "Escape" {
+      Window.focus("clause-{article.name}")
+    } else if is_for_playing(key) {
+      key.prevent_default()
+      @shows_way_back = true
+      Window.scroll_into_view("way-back")
+    }
+  }
+
+  <div
+    id="clause-{article.name}"
+    class="clause"
+    class.finished={@theory.has(article)}
+    tabindex="-1"
+  >
     <h3>{clauses.heading(article)}</h3>
     if game.briefing.stolen.first_where(it => it.article() == article) is some(extract) {
       <span class="spy stolen">"Stolen"</span>
@@ -131,7 +151,14 @@ view Clause(article: Article, children: view()) {
         <Icon name={icons.binoculars}/>
         "Spy"
       </button>
-      <p>children()</p>
+      <p on.keydown={hear_in_blank(event)} on.focusout={@shows_way_back = false}>children()</p>
+      <div role="status">
+        if @shows_way_back {
+          <span id="way-back" class="way-back">
+            "The game’s keys don’t play from a blank. Press Esc to get them back."
+          </span>
+        }
+      </div>
     }
     if article == :grudge
         and @theory.offense == Offense.irreverence

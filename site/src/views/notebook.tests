@@ -1,6 +1,8 @@
 import test_tabs { BrowserTab, css }
 import ../commands { commands }
-import ../playing { open_after, pencil_in, play, saved_in, steal, text_of, write_theory }
+import ../playing {
+  expect_in_sight, open_after, pencil_in, play, saved_in, steal, text_of, write_theory,
+}
 
 with test_tabs
 
@@ -140,4 +142,26 @@ test "no key that plays changes anything from any blank, and each says how to ge
       expect tab.screen() == screen
     }
   }
+}
+
+test "the way back to the keys is in sight, even if the blank has been scrolled away" {
+  window = each((1280, 800), (390, 800))
+  tab = open_after("lhlhl")
+  tab.resize(window.0, window.1)
+  tab.focus(each("Days between anniversaries", "Habit"))
+  tab.scroll_by(css(".notebook"), 0.0, -2000.0)
+  tab.press("l")
+  expect_in_sight(tab, css(".way-back"), window)
+}
+
+test "a game's key that's held down in a blank changes nothing, and the arrow keys still choose" {
+  tab = open_after("lhlhl")
+  write_theory(tab)
+  tab.focus("Habit")
+  tab.key_down("l")
+  tab.key_repeat("l")
+  tab.key_up("l")
+  expect saved_in(tab).current.theory.habit == Habit.copycat
+  tab.press("down")
+  expect saved_in(tab).current.theory.habit == Habit.echo
 }
