@@ -1,8 +1,9 @@
 import json
-import test_tabs { css }
-import ../playing { open_after, play, text_of }
+import test_tabs { BrowserTab, css, wait }
+import ../playing { expect_in_sight, open_after, open_at, play, text_of }
 import ../rules/career { Career }
-import ../rules/helpers { spell, winning_moves }
+import ../rules/helpers { career_of, peace_with_touchy, posting_after, spell, winning_moves }
+import ../rules/nations { Nation }
 
 with test_tabs
 
@@ -31,4 +32,36 @@ test "every finished history can be read again, after any later one" {
   expect tab.count(css(".archive .day")) == 9
   tab.click("Close")
   expect tab.is_visible("Predict Vexilia’s sealed order.")
+}
+
+fn nation_of(number: Int) -> Nation { Nation.all[(number - 1) % Nation.all.size] }
+
+// Opens Treaties in a career that has met each nation in turn.
+fn open_treaties(count: Size, window: (Int, Int)) -> BrowserTab {
+  solution = peace_with_touchy().solution
+  treaties = List.filled_by(count, i => {
+    var posting = Posting(nation_of(i + 1), :candid, solution)
+    for day in solution.days { posting.play(day.ours, day.theirs) }
+    posting
+  })
+
+  tab = open_at(career_of(treaties, posting_after("")))
+  tab.resize(window.0, window.1)
+  tab.click("Treaties")
+  wait(1s)
+  tab
+}
+
+// Expects this treaty's number to be in sight as the chosen one, along with its heading.
+fn expect_on_show(tab: BrowserTab, number: Int, window: (Int, Int)) {
+  (chosen, title) = (css("[aria-label=Borders] [aria-selected=true]"), nation_of(number).title)
+  expect tab.texts(chosen) == ["{number}. {title}"]
+  expect_in_sight(tab, chosen, window)
+  expect text_of(tab, ".summary > h2") == "Peace with candid {title}"
+  expect_in_sight(tab, css(".summary > h2"), window)
+}
+
+test "with 12 treaties, Treaties opens with the newest in sight as the chosen one" {
+  window = each((1280, 800), (390, 800))
+  expect_on_show(open_treaties(12, window), 12, window)
 }
