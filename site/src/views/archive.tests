@@ -1,4 +1,5 @@
 import json
+import random
 import test_tabs { BrowserTab, css, wait }
 import ../playing { expect_in_sight, open_after, open_at, play, text_of }
 import ../rules/career { Career }
@@ -64,4 +65,19 @@ fn expect_on_show(tab: BrowserTab, number: Int, window: (Int, Int)) {
 test "with 12 treaties, Treaties opens with the newest in sight as the chosen one" {
   window = each((1280, 800), (390, 800))
   expect_on_show(open_treaties(12, window), 12, window)
+}
+
+test "at any width and with any number of treaties, no way to choose one is out of sight" {
+  set_time_limit(120s)
+  var rng = random.new(1)
+  count = Size(each(1, 4, 10, 102))
+  tab = open_treaties(count, (1280, 800))
+  for width in [320, 1920].list() + List.filled_by(3, _ => 320 + rng.below(900)) {
+    tab.resize(width, 800)
+    expect_on_show(tab, count, (width, 800))
+    dialog = tab.bounding_box(css(".archive"))
+    for box in tab.bounding_boxes(css(".archive :is(button, select):not(.papers *)")) {
+      expect dialog.x <= box.x and box.x + box.width <= dialog.x + dialog.width
+    }
+  }
 }
