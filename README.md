@@ -25,7 +25,7 @@ Once the talks are open, you can **present your theory** to their ruler, if it's
 - If it can never fail, it's **confirmed**, however it's worded. That stands for good, and there are no more audiences.
 - Otherwise you get a **dare**: the fewest moves, none making peace, after which it fails on the next day. Among equally short dares the ruler prefers hold, then lower, then raise, at the first move that differs. On that morning you can pencil the dare in, if it has any moves.
 
-Peace uncovers the policy, and which days gave offense. The treaty counts and lists the audiences, compares each article with your notebook's, and shows **the shortest way** that the game could have gone. With no article stolen, a confirmation earns the Order of the Open Book, or its Grand Cross if it came at the first audience. Finished histories are kept under **Treaties**.
+Peace uncovers the policy, and which days gave offense. The treaty counts and lists the audiences, compares each article with your notebook's, and shows **the shortest way** that the game could have gone. With no article stolen, a confirmation earns the Order of the Open Book, or its Grand Cross if it came at the first audience. Finished histories are kept under **Treaties**, which opens at the newest. Pick another from its numbered list, or step to an older or a newer one.
 
 Peace also opens the next border, where you choose how much the neighbor gives away. A new neighbor's offense is neither of the last two neighbors', and the dialog quotes those that are ruled out. An older offense may come back. The habit is any of the nine that the last neighbor didn't have, each as likely, except as below.
 
@@ -137,4 +137,4 @@ These are **only tested**.
 
 site/src/rules has the game, with no vars or views. Its proofs/ has the lemmas about the dealer's search and the ruler's. game.stet has the page's state, views/ draws it from a briefing, and clauses.stet and words.stet have the wording. saved/ records the layout of a saved game. In test/, chromium.py drives the browser for the three scripts, and neighbors.py is a plain model that writes their saves.
 
-The page uses Stet's look, icons, dialogs, tabs, shortcuts and extra/data_table. It leaves three parts that might have fitted. The chart doesn't use extra/zoomable, since it grows in one direction and only has to scroll. News of each day stays in a fixed line and not in widgets/toasts, since it's worth reading until the next move. Nor is the warning about saving a toast, since those can be dismissed. A chart column's hint is an SVG title and not widgets/tooltips, since the ledger gives the keyboard the same facts about every day, past or pencilled. Audiences are a list and not a data table, since each is a few sentences, with nothing to sort or filter by.
+The page uses Stet's look, icons, dialogs, tabs, shortcuts and extra/data_table. It leaves some parts that might have fitted. Treaties has a select and not widgets/tabs, since a career outgrows one row. The chart doesn't use extra/zoomable, since it grows in one direction and only has to scroll. News of each day stays in a fixed line and not in widgets/toasts, since it's worth reading until the next move. Nor is the warning about saving a toast, since those can be dismissed. A chart column's hint is an SVG title and not widgets/tooltips, since the ledger gives the keyboard the same facts about every day, past or pencilled. Audiences are a list and not a data table, since each is a few sentences, with nothing to sort or filter by.
