@@ -186,3 +186,28 @@ test "a tab that hasn't heard of the peace can't amend the notebook that the tre
   expect tab.stored(:unsent, "career") == signed
   expect tab.texts(css(".likeness")) == List.filled(3, "Yours was unfinished.".text())
 }
+
+const theft = "This article was stolen."
+
+test "the treaty says that a stolen article was stolen, whatever ours had been, as does Treaties" {
+  tab = open_after("lhlhl")
+  write_theory(tab)
+  tab.type("Habit", each("copy our move of two days ago", "copy our last move", "…"))
+  steal(tab, "habit")
+  play(tab, "ll", predicted: "ll")
+  remarks: List<Text> = ["Yours was the same.", "Yours was the same.", theft]
+  expect tab.texts(css(".likeness")) == remarks
+  expect text_of(tab, ".honor").starts_with("You are awarded a firm handshake")
+
+  tab.click("On to the next border")
+  tab.click("Candid")
+  tab.click("Treaties")
+  expect tab.texts(css(".likeness")) == remarks
+  expect text_of(tab, ".honor").starts_with("You are awarded a firm handshake")
+}
+
+test "the question before sending a spy says that the stolen article replaces ours" {
+  tab = open_after("lhlhl")
+  tab.click("Spy on their {each("anniversary", "grudge", "habit")}")
+  expect tab.has_text(css("dialog"), "it will replace yours in the notebook")
+}
