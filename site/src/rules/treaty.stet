@@ -44,7 +44,7 @@ fn as_written(theory: Theory, article: Article) -> Extract? {
   }
 }
 
-pub fn compare(theory: Theory, secret: Policy, article: Article) -> Likeness {
+fn compare(theory: Theory, secret: Policy, article: Article) -> Likeness {
   // Anniversaries are the same just when they have the same move and the same days. Those repeat
   // every 60 days.
   claim if article == :anniversary and theory.anniversary() is some(anniversary) {
@@ -63,6 +63,17 @@ pub fn compare(theory: Theory, secret: Policy, article: Article) -> Likeness {
   }
 
   if is_same { :same } else { :different(written) }
+}
+
+// What the treaty says under one article. The views have no other way to a comparison.
+pub fn likeness_of(posting: Posting, article: Article) -> Likeness {
+  // A spy's work is never passed off as the player's, and the player's own is always compared.
+  claim (result is :same | :different(_) | :unfinished) == not posting.stolen.has(article)
+  claim if not posting.stolen.has(article) {
+    result == compare(posting.theory, posting.history.policy, article)
+  }
+
+  compare(posting.theory, posting.history.policy, article)
 }
 
 // Whether the chronicle marks a clash against the theory that this audience confirmed. Peace

@@ -5,7 +5,7 @@ import ../game
 import ../rules/policy { Article }
 import ../rules/posting { Posting }
 import ../rules/temper { Temper }
-import ../rules/treaty { Honor, Likeness, compare, honor_of }
+import ../rules/treaty { Honor, Likeness, honor_of, likeness_of }
 import ../words
 import ./flagpole { Flag, HomeFlag }
 import ./shortest_way { ShortestWay }
@@ -61,7 +61,7 @@ pub view Declassified(posting: Posting) {
       <div>
         <h3>{clauses.heading(article)}</h3>
         <p>{clauses.sentence(posting.history.policy.extract(article))}</p>
-        <Comparison likeness={compare(posting.theory, posting.history.policy, article)}/>
+        <Comparison likeness={likeness_of(posting, article)}/>
       </div>
     }
   </section>
