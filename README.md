@@ -18,14 +18,14 @@ Pick a prediction (keys 1, 2, 3), and then your own move (R, H, L). A policy has
 2. **The grudge** follows one kind of offense, and lasts 2 to 4 days. Each new offense starts the count again.
 3. **The habit** decides any other day, from the last three days at most.
 
-The **chronicle** shows every day, as a chart or as a ledger to filter. Fill in the blanks of **your theory**, and it's checked against each of those days. Once it's finished, you can **pencil in** days ahead, and see where the theory says they lead. The ledger lists those in words, apart from its table, so no filter finds them. If you're stuck, a **spy** will steal an article, which the treaty records. With all three stolen and the talks open, the spy will also show a way down.
+The **chronicle** shows every day, as a chart or as a ledger to filter. Fill in the blanks of **your theory**, and it's checked against each of those days. Once it's finished, you can **pencil in** days ahead, and see where the theory says they lead. The ledger lists those in words, apart from its table, so no filter finds them. If you're stuck, a **spy** will steal an article, which replaces yours in the notebook, and which the treaty records. With all three stolen and the talks open, the spy will also show a way down.
 
 Once the talks are open, you can **present your theory** to their ruler, if it's whole and clashes with no day. There's one audience a morning at most, and it spends no day. The ruler considers every way that you could play on until peace. A theory fails on a day if it gets wrong their move, or a sign that their temper shows before peace.
 
 - If it can never fail, it's **confirmed**, however it's worded. That stands for good, and there are no more audiences.
 - Otherwise you get a **dare**: the fewest moves, none making peace, after which it fails on the next day. Among equally short dares the ruler prefers hold, then lower, then raise, at the first move that differs. On that morning you can pencil the dare in, if it has any moves.
 
-Peace uncovers the policy, and which days gave offense. The treaty counts and lists the audiences, compares each article with your notebook's, and shows **the shortest way** that the game could have gone. With no article stolen, a confirmation earns the Order of the Open Book, or its Grand Cross if it came at the first audience. Finished histories are kept under **Treaties**, which opens at the newest. Pick another from its numbered list, or step to an older or a newer one.
+Peace uncovers the policy, and which days gave offense. The treaty counts and lists the audiences, compares each article with your notebook's or says that it was stolen, and shows **the shortest way** that the game could have gone. With no article stolen, a confirmation earns the Order of the Open Book, or its Grand Cross if it came at the first audience. Finished histories are kept under **Treaties**, which opens at the newest. Pick another from its numbered list, or step to an older or a newer one.
 
 Peace also opens the next border, where you choose how much the neighbor gives away. A new neighbor's offense is neither of the last two neighbors', and the dialog quotes those that are ruled out. An older offense may come back. The habit is any of the nine that the last neighbor didn't have, each as likely, except as below.
 
@@ -99,7 +99,8 @@ The dealer draws policies at random, and throws back any that fails a check. So 
 | An audience records its day, your theory and the reply, and changes nothing else. | `Posting.presents_to` |
 | The ruler never lies. A confirmed theory can't fail before peace, however you play on. A dare makes no peace, and your theory fails on the day after it. It's the shortest dare, and the ruler's preferred one of that length. | `Hearing.deserves`, `Hearing.reply` |
 | You earn the Open Book exactly when a theory was confirmed and nothing was stolen, and its Grand Cross if that was at the first audience. Any other honor goes by the number of articles stolen. | `honor_of` |
-| The treaty calls your finished anniversary the same exactly when it has the true one's days and move. | `compare` |
+| The treaty says that an article was stolen exactly when it was, and then doesn't compare it with yours. | `likeness_of` |
+| Unless it was stolen, the treaty calls your finished anniversary the same exactly when it has the true one's days and move. | `likeness_of`, `compare` |
 
 The page draws a border from a *briefing*, which is a record of all that the player may know.
 

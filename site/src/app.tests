@@ -283,6 +283,9 @@ test "a career that was saved before plans were opens as it was, with no plan" {
   tab.click("Treaties")
   expect tab.is_visible("Peace with candid Grumbold")
   expect text_of(tab, ".terms dd") == "7 | 9 | 7 of 7 | 1 | 0"
+  expect text_of(tab, ".likeness")
+    == "Yours was unfinished. | Yours was unfinished. | This article was stolen."
+  expect text_of(tab, ".honor").starts_with("You are awarded a firm handshake")
 }
 
 // The page wrote this before there were audiences.

@@ -115,7 +115,8 @@ pub action send_spy(article: Article) {
   shown = @progress
   is_sure = await dialog.confirm(
     "Send a spy for their {article.name}?",
-    detail: "You’ll learn that article exactly, but the treaty will record that you stole it.",
+    detail: "You’ll learn that article exactly, and it will replace yours in the notebook. The "
+      + "treaty will record that you stole it.",
     accept: "Send the spy",
   )
 

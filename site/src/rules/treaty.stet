@@ -27,8 +27,9 @@ pub fn honor_of(posting: Posting) -> Honor {
   }
 }
 
-// How an article of the notebook compares with the true one. One that's different is quoted.
-pub type Likeness = same | different(Extract) | unfinished
+// How an article of the notebook compares with the true one. One that's different is quoted, and one
+// that a spy wrote isn't compared.
+pub type Likeness = same | different(Extract) | unfinished | stolen
 
 // What the notebook says, if none of that article's own blanks is empty. A grudge about their
 // anniversary can be compared without knowing when that is.
@@ -73,6 +74,7 @@ pub fn likeness_of(posting: Posting, article: Article) -> Likeness {
     result == compare(posting.theory, posting.history.policy, article)
   }
 
+  if posting.stolen.has(article) { return :stolen }
   compare(posting.theory, posting.history.policy, article)
 }
 

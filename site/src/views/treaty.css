@@ -29,6 +29,7 @@ dd { margin: 0; font-family: var(--font-heading); font-size: 1.45rem; font-weigh
 .likeness { color: var(--faded); font-size: 0.85rem; line-height: 1.3 }
 .same { color: var(--right) }
 .different { color: var(--wrong) }
+.stolen { color: var(--theirs) }
 
 .stamp {
   padding: 0.05rem 0.5rem;

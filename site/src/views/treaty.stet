@@ -72,6 +72,7 @@ view Comparison(likeness: Likeness) {
     match likeness {
       :same => <b class="same">"Yours was the same."</b>
       :unfinished => <b>"Yours was unfinished."</b>
+      :stolen => <b class="stolen">"This article was stolen."</b>
       :different(written) => {
         <b class="different">"Yours was different: "</b>
         "“{clauses.sentence(written)}”"
