@@ -46,6 +46,41 @@ test "a half-filled article doesn't count" {
   expect text_of(tab, ".forecast") == "This theory says nothing about today yet."
 }
 
+fn write_anniversary(tab: BrowserTab) {
+  tab.type("Days between anniversaries", "4")
+  tab.type("Day of an anniversary", "3")
+  tab.type("Move on an anniversary", "lower")
+}
+
+test "a hidden grudge is no excuse on day 1, in the chart, the count or the ledger" {
+  set_time_limit(120s)
+  tab = open_after("hhhhh", temper: :guarded)
+  write_anniversary(tab)
+  tab.type("Habit", "lower if we just held, else raise")
+  expect ticks(tab) == "✗·✓··" and text_of(tab, ".score") == "Fits 1 of 5 days, clashes with 1"
+  tab.click("Ledger")
+  expect text_of(tab, ".ledger tbody td:last-child")
+    == "unexplained | unexplained | fits | unexplained | clashes"
+}
+
+test "a hidden grudge is no excuse for a move that no grudge would make" {
+  tab = open_after("lhlhl", temper: :guarded)
+  write_anniversary(tab)
+  tab.type("Habit", "reverse our last move")
+  expect ticks(tab) == "✓✗✓✗✓"
+  tab.type("Habit", "…")
+  expect ticks(tab) == "··✓··"
+}
+
+test "a grudge that's only been begun may still be finished in any way" {
+  tab = open_after("lllh", temper: :guarded)
+  write_anniversary(tab)
+  tab.type("Habit", "copy our last move")
+  expect ticks(tab) == "✓✓✓·"
+  tab.type("Offense", "raise")
+  expect ticks(tab) == "✓✓✓·"
+}
+
 test "a spy brings back one article, in place of a wrong guess" {
   tab = open_after("llhrhhr")
   tab.type("Habit", "reverse our last move")
