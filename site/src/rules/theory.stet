@@ -144,6 +144,26 @@ pub fn Theory.answer(self, earlier: [Day]) -> Answer? {
   }
 }
 
+// Whether that policy is a way of finishing this theory. An unfinished article may become anything,
+// whatever is in its blanks so far.
+spec fn Theory.can_become(self, whole: Policy) -> Bool {
+  (@anniversary() is none or @anniversary() == whole.anniversary)
+    and (@grudge() is none or @grudge() == whole.grudge)
+    and (@habit is none or @habit == whole.habit)
+}
+
+// Whether that policy would have given this `response` and this `sign` after `earlier`.
+spec fn would_give(
+  whole: Policy,
+  earlier: [Day],
+  response: Move,
+  sign: Sign?,
+  temper: Temper,
+) -> Bool {
+  article = article_due(whole, earlier)
+  move_due(whole, article, earlier) == response and sign_of(temper, article) == sign
+}
+
 // Judges the theory by the `response` and the `sign` that followed `earlier`.
 pub fn Theory.verdict(
   self,
@@ -157,9 +177,12 @@ pub fn Theory.verdict(
 
   // A whole theory fits just the days on which it would have shown what the neighbor did.
   claim if @policy() is some(whole) {
-    article = article_due(whole, earlier)
-    (result == :fits)
-      == (move_due(whole, article, earlier) == response and sign_of(temper, article) == sign)
+    (result == :fits) == would_give(whole, earlier, response, sign, temper)
+  }
+
+  // Any theory clashes with just the days that no way of finishing it would explain.
+  claim (result != :clashes) == any whole: Policy {
+    @can_become(whole) and would_give(whole, earlier, response, sign, temper)
   }
 
   expected = @answer(earlier)

@@ -1,4 +1,5 @@
-import ./helpers { posting_after }
+import random
+import ./helpers { days_under, every_anniversary, every_grudge, posting_after, written }
 
 const right_anniversary = Theory { year: 4, date: 3, celebration: :lower }
 const right_grudge = Theory { offense: :lowering_twice, reprisal: :escalate, length: 2 }
@@ -50,4 +51,62 @@ test "a grudge about anniversaries waits for the anniversary" {
   theory = Theory { ..right_grudge, offense: :irreverence }
   expect not theory.has(:grudge)
   expect Theory { ..theory, year: 3, date: 1, celebration: :hold }.has(:grudge)
+}
+
+// Every policy that keeps the theory's finished articles.
+fn finishings(theory: Theory) -> List<Policy> {
+  var all = List<Policy>()
+  for anniversary in every_anniversary().filter(it => it == (theory.anniversary() else it)) {
+    for grudge in every_grudge().filter(it => it == (theory.grudge() else it)) {
+      for habit in Habit.all.filter(it => it == (theory.habit else it)) {
+        all.push(Policy { anniversary, grudge, habit })
+      }
+    }
+  }
+
+  all
+}
+
+test "a day gets a dot exactly when it doesn't fit, and some finishing gives its move and sign" {
+  set_time_limit(120s)
+  temper = each(Temper.all)
+  policies = finishings(Theory {})
+  var rng = random.new(1), seen = Set<Verdict>()
+  for _ in 0..200 {
+    secret = policies[rng.below(policies.size)]
+    days = days_under(secret, List.filled_by(8, _ => Move.all[rng.below(3)]))
+
+    // Each article is the true one or a guess, and may have lost one of its blanks.
+    var theory = written(policies[rng.below(policies.size)])
+    for article in Article.all {
+      if rng.below(2) == 0 { theory.copy_from(secret, article) }
+    }
+
+    if rng.below(2) == 0 { theory.date = none }
+    if rng.below(2) == 0 { theory.length = none }
+    if rng.below(2) == 0 { theory.habit = none }
+
+    ways = finishings(theory)
+    for i, day in days {
+      earlier = days[..i]
+      sign = sign_of(temper, secret.answer(earlier).reason)
+      shown = (day.theirs, sign)
+      expected: Verdict = if theory.answer(earlier) is some(own) and outward(own, temper) == shown {
+        :fits
+      } else if ways.any(whole => outward(whole.answer(earlier), temper) == shown) {
+        :unexplained
+      } else {
+        :clashes
+      }
+
+      expect theory.verdict(earlier, day.theirs, sign, temper) == expected
+      seen.add(expected)
+    }
+  }
+
+  expect seen.size == Verdict.all.size
+}
+
+fn outward(answer: Answer, temper: Temper) -> (Move, Sign?) {
+  (answer.move, sign_of(temper, answer.reason))
 }
