@@ -18,7 +18,7 @@ Pick a prediction (keys 1, 2, 3), and then your own move (R, H, L). A policy has
 2. **The grudge** follows one kind of offense, and lasts 2 to 4 days. Each new offense starts the count again.
 3. **The habit** decides any other day, from the last three days at most.
 
-The **chronicle** shows every day, as a chart or as a ledger to filter. Fill in the blanks of **your theory**, and it's checked against each of those days. Once it's finished, you can **pencil in** days ahead, and see where the theory says they lead. The ledger lists those in words, apart from its table, so no filter finds them. If you're stuck, a **spy** will steal an article, which replaces yours in the notebook, and which the treaty records. With all three stolen and the talks open, the spy will also show a way down.
+The **chronicle** shows every day, as a chart or as a ledger to filter. Fill in the blanks of **your theory**, and it's checked against each of those days. A day gets ✓ if it fits, a dot if it doesn't but some way of finishing the theory would give its move and sign, and otherwise ✗. Once it's finished, you can **pencil in** days ahead, and see where the theory says they lead. The ledger lists those in words, apart from its table, so no filter finds them. If you're stuck, a **spy** will steal an article, which replaces yours in the notebook, and which the treaty records. With all three stolen and the talks open, the spy will also show a way down.
 
 Once the talks are open, you can **present your theory** to their ruler, if it's whole and clashes with no day. There's one audience a morning at most, and it spends no day. The ruler considers every way that you could play on until peace. A theory fails on a day if it gets wrong their move, or a sign that their temper shows before peace.
 
@@ -43,6 +43,7 @@ Peace also opens the next border, where you choose how much the neighbor gives a
 - A tab ignores any order within half a second of the last that it took, so that a double click doesn't spend two days. The keys don't play from a blank, or while a dialog or a filter is open.
 - In a blank whose list is closed, R, H, L, 1, 2 and 3 change nothing, and the page says that Esc gets them back. Esc leaves the blank. The arrows, the other keys and an open list work as the browser has them.
 - A plan is kept with its border, so it outlasts a reload and is the same in every tab. Following it uses it up, and straying from it or making peace ends it, whichever tab gives the order. It's hidden, but kept, while the theory is unfinished, even if it's a dare.
+- Each day is marked by itself, so two dots may need different finishings. An unfinished article may be finished in any way, whatever is in its blanks so far. A grudge about their anniversary is unfinished until the anniversary is finished too, as the notebook says, even if it was stolen.
 - A pencilled day shows the anniversary or grudge that the theory expects, even where the neighbor would hide it.
 - An audience is saved with its border, and is never lost or changed. A request for one is dropped if another tab has meanwhile changed the morning, the border or the theory, or had that morning's audience.
 - The day that a dare names may be the one that makes peace. A sign that only peace uncovers doesn't count against a theory, so the chronicle may then show a clash for one that was confirmed. If it does, and the notebook has that theory, a line beside the confirmation says that it got every move right, and missed only hidden signs. An anniversary that's worded another way, with the same days and move, is still that theory's.
@@ -89,7 +90,8 @@ The dealer draws policies at random, and throws back any that fails a check. So 
 | The notebook keeps what you write, except over a stolen article or after peace. Filling in one blank changes no other. | `Posting.revises_to`, `Theory.filled_in` |
 | A spy copies just the article that you asked for. | `Posting.steals_to` |
 | Your theory says just what's in its blanks, and is whole once all seven are filled. | `Theory.anniversary`, `Theory.grudge`, `Theory.policy` |
-| A whole theory fits exactly the days whose move and sign it gets right. An unfinished one never clashes if its finished articles are the true ones, word for word. The rest of how an unfinished theory is marked is only tested. | `Theory.verdict`, `truth_never_clashes` |
+| A whole theory fits exactly the days whose move and sign it gets right, and gets no dots. | `Theory.verdict` |
+| Any theory clashes with exactly the days whose move and sign no way of finishing it would give. So it never clashes if its finished articles are the true ones. Any other day gets ✓ or a dot, and for an unfinished theory, which of those is only tested. | `Theory.verdict`, `truth_never_clashes` |
 | Until peace, pencilling adds a day to the end of your plan, erasing takes off the last, and a dare or the spy's way down replaces it. None of them changes anything else, and only they or an order can change the plan. | `Posting.replans_to`, `Career.carry_out` |
 | Pencilled days have just the moves and heights that your theory leads to. | `rehearse` |
 
@@ -136,6 +138,6 @@ These are **only tested**.
 
 ## The code
 
-site/src/rules has the game, with no vars or views. Its proofs/ has the lemmas about the dealer's search and the ruler's. game.stet has the page's state, views/ draws it from a briefing, and clauses.stet and words.stet have the wording. saved/ records the layout of a saved game. In test/, chromium.py drives the browser for the three scripts, and neighbors.py is a plain model that writes their saves.
+site/src/rules has the game, with no vars or views. Its proofs/ has the lemmas about the dealer's search, the ruler's, and the marks of an unfinished theory. game.stet has the page's state, views/ draws it from a briefing, and clauses.stet and words.stet have the wording. saved/ records the layout of a saved game. In test/, chromium.py drives the browser for the three scripts, and neighbors.py is a plain model that writes their saves.
 
 The page uses Stet's look, icons, dialogs, tabs, shortcuts and extra/data_table. It leaves some parts that might have fitted. Treaties has a select and not widgets/tabs, since a career outgrows one row. The chart doesn't use extra/zoomable, since it grows in one direction and only has to scroll. News of each day stays in a fixed line and not in widgets/toasts, since it's worth reading until the next move. Nor is the warning about saving a toast, since those can be dismissed. A chart column's hint is an SVG title and not widgets/tooltips, since the ledger gives the keyboard the same facts about every day, past or pencilled. Audiences are a list and not a data table, since each is a few sentences, with nothing to sort or filter by.

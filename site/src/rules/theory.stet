@@ -4,10 +4,12 @@ import json { Json }
 import ./poles { Day, Move }
 import ./policy {
   Anniversary, Answer, Article, Date, Grudge, GrudgeLength, Habit, Offense, Policy, Reprisal,
-  YearLength,
+  YearLength, longest_grudge, longest_year,
 }
 import ./promises { article_due, move_due }
 import ./temper { Sign, Temper, sign_of }
+
+part proofs/theory
 
 // An article counts only once all of its blanks are filled.
 pub data Theory {
@@ -53,7 +55,7 @@ pub fn Theory.filled_in(self, filling: Filling) -> Theory {
   }
 }
 
-// A day is unexplained if the theory misses it, but an unfinished article might be the reason.
+// A day is unexplained if the theory misses it, but some way of finishing it wouldn't.
 pub type Verdict = fits | clashes | unexplained
 
 pub fn Theory.anniversary(self) -> Anniversary? {
@@ -144,6 +146,33 @@ pub fn Theory.answer(self, earlier: [Day]) -> Answer? {
   }
 }
 
+// Whether some wording of that article would apply after `earlier`, and call for this move.
+fn Theory.could_call_for(self, article: Article, earlier: [Day], move: Move) -> Bool {
+  match article {
+    :anniversary => true
+    :grudge => @grudge_for(earlier, move) is not none
+    :habit => Habit.all.any(habit => habit.move(earlier) == move)
+  }
+}
+
+// A grudge that would call for this move after `earlier`, and the anniversary that it goes with.
+fn Theory.grudge_for(self, earlier: [Day], move: Move) -> (Grudge, Anniversary)? {
+  reprisal = try Reprisal.all.first_where(it => it.move(earlier) == move)
+
+  // The longest grudge applies whenever a shorter one would. The longest year lets an unfinished
+  // anniversary fall on any day that it goes back to, without falling on this morning too.
+  for date in 1..=longest_year {
+    anniversary = @anniversary() else Anniversary { year: longest_year, date, move }
+    if anniversary.falls_on(earlier.size + 1) { continue }
+    for offense in Offense.all {
+      grudge = Grudge { offense, length: longest_grudge, reprisal }
+      if grudge.days_left(earlier, anniversary) > 0 { return (grudge, anniversary) }
+    }
+  }
+
+  none
+}
+
 // Whether that policy is a way of finishing this theory. An unfinished article may become anything,
 // whatever is in its blanks so far.
 spec fn Theory.can_become(self, whole: Policy) -> Bool {
@@ -185,6 +214,7 @@ pub fn Theory.verdict(
     @can_become(whole) and would_give(whole, earlier, response, sign, temper)
   }
 
+  proof articles_are_enough(self, earlier, response, sign, temper)
   expected = @answer(earlier)
   if expected is some(answer)
       and answer.move == response
@@ -195,7 +225,10 @@ pub fn Theory.verdict(
   // Only an article that comes before the one that applied could have overruled it.
   rank = if expected is some(answer) { Int(answer.reason) } else { Article.all.size }
   has_excuse = Article.all.any(
-    article => Int(article) < rank and not @has(article) and sign_of(temper, article) == sign
+    article => Int(article) < rank
+      and not @has(article)
+      and sign_of(temper, article) == sign
+      and @could_call_for(article, earlier, response)
   )
   if has_excuse { :unexplained } else { :clashes }
 }

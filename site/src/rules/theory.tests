@@ -1,5 +1,5 @@
 import random
-import ./helpers { days_under, every_anniversary, every_grudge, posting_after, written }
+import ./helpers { days_of, days_under, every_anniversary, every_grudge, posting_after, written }
 
 const right_anniversary = Theory { year: 4, date: 3, celebration: :lower }
 const right_grudge = Theory { offense: :lowering_twice, reprisal: :escalate, length: 2 }
@@ -35,7 +35,8 @@ test "a wrong article clashes where it applies wrongly, and where it should have
 }
 
 test "a hidden grudge excuses a habit until the grudge is filled in" {
-  expect verdicts(Theory { habit: :echo }, temper: :guarded) == "+......"
+  // Day 2 has no excuse, since no grudge lowers on the day after we've lowered.
+  expect verdicts(Theory { habit: :echo }, temper: :guarded) == "+x....."
   expect verdicts(Theory { ..right_grudge, habit: :echo }, temper: :guarded) == "+x.+xx."
 }
 
@@ -51,6 +52,16 @@ test "a grudge about anniversaries waits for the anniversary" {
   theory = Theory { ..right_grudge, offense: :irreverence }
   expect not theory.has(:grudge)
   expect Theory { ..theory, year: 3, date: 1, celebration: :hold }.has(:grudge)
+}
+
+test "an unfinished anniversary excuses a grudge that only a move on it could have caused" {
+  // Lowering once while they hold gives no offense but that, and only a grudge would raise here.
+  (earlier, theory) = (days_of("l", "h"), Theory { habit: :copycat })
+  expect theory.verdict(earlier, :raise, none, :guarded) == :unexplained
+  for (date, expected) in [(1, Verdict.unexplained), (3, Verdict.clashes)] {
+    dated = Theory { ..theory, year: 4, date, celebration: :hold }
+    expect dated.verdict(earlier, :raise, none, :guarded) == expected
+  }
 }
 
 // Every policy that keeps the theory's finished articles.

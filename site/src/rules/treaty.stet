@@ -27,8 +27,8 @@ pub fn honor_of(posting: Posting) -> Honor {
   }
 }
 
-// How an article of the notebook compares with the true one. One that's different is quoted, and one
-// that a spy wrote isn't compared.
+// How an article of the notebook compares with the true one. One that's different is quoted, and
+// one that a spy wrote isn't compared.
 pub type Likeness = same | different(Extract) | unfinished | stolen
 
 // What the notebook says, if none of that article's own blanks is empty. A grudge about their

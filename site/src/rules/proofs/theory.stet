@@ -1,0 +1,112 @@
+// Why a day can be judged an article at a time, without trying every way of finishing a theory.
+part of theory
+
+// Whether that article calls for this move, or is unfinished and could overrule the one that
+// applies.
+spec fn Theory.allows(self, article: Article, earlier: [Day], move: Move) -> Bool {
+  expected = @answer(earlier)
+  expected == Answer { move, reason: article }
+    or ((expected is not some(answer) or Int(article) < Int(answer.reason))
+      and not @has(article)
+      and @could_call_for(article, earlier, move))
+}
+
+// An anniversary that falls on this day, and on none of the four before it or after it.
+spec fn anniversary_on(number: Int, move: Move) -> Anniversary {
+  Anniversary { year: 5, date: (number + 4).floor_mod(5) + 1, move }
+}
+
+// Nobody lowers twice and holds twice within three days, so one of these two grudges is dormant.
+spec fn dormant_grudge(earlier: [Day]) -> Grudge {
+  offense: Offense = if poles.ago(earlier, 2).ours == :hold {
+    :lowering_twice
+  } else {
+    :holding_twice
+  }
+
+  Grudge { offense, length: 2, reprisal: :sulk }
+}
+
+// The theory, finished so that its own articles decide the morning after `earlier` if they can.
+spec fn Theory.finished_quietly(self, earlier: [Day]) -> Policy {
+  Policy {
+    anniversary: @anniversary() else anniversary_on(earlier.size + 2, :hold),
+    grudge: @grudge() else dormant_grudge(earlier),
+    habit: @habit else :copycat,
+  }
+}
+
+spec fn Theory.can_give(self, article: Article, earlier: [Day], move: Move) -> Bool {
+  any whole: Policy {
+    @can_become(whole)
+      and article_due(whole, earlier) == article
+      and move_due(whole, article, earlier) == move
+  }
+}
+
+proof fn finishing_gives(theory: Theory, whole: Policy, earlier: [Day]) {
+  require theory.can_become(whole)
+
+  spec answer = whole.answer(earlier)
+  claim theory.can_give(answer.reason, earlier, answer.move)
+}
+
+proof fn allowed_can_be_given(theory: Theory, article: Article, earlier: [Day], move: Move) {
+  require theory.allows(article, earlier, move)
+  claim theory.can_give(article, earlier, move)
+
+  spec quiet = theory.finished_quietly(earlier)
+  if theory.has(article) {
+    finishing_gives(theory, quiet, earlier)
+  } else if article == :anniversary {
+    finishing_gives(
+      theory,
+      Policy { ..quiet, anniversary: anniversary_on(earlier.size + 1, move) },
+      earlier,
+    )
+  } else if article == :habit {
+    if Habit.all.first_where(it => it.move(earlier) == move) is some(habit) {
+      finishing_gives(theory, Policy { ..quiet, habit }, earlier)
+    }
+  } else if theory.grudge_for(earlier, move) is some((grudge, anniversary)) {
+    finishing_gives(theory, Policy { ..quiet, anniversary, grudge }, earlier)
+  }
+}
+
+proof fn finishing_is_allowed(theory: Theory, whole: Policy, earlier: [Day]) {
+  require theory.can_become(whole)
+
+  spec article = article_due(whole, earlier)
+  claim theory.allows(article, earlier, move_due(whole, article, earlier))
+
+  spec answer = whole.answer(earlier)
+}
+
+proof fn articles_are_enough(
+  theory: Theory,
+  earlier: [Day],
+  move: Move,
+  sign: Sign?,
+  temper: Temper,
+) {
+  claim (any whole: Policy {
+    theory.can_become(whole) and would_give(whole, earlier, move, sign, temper)
+  })
+    == any article in Article.all {
+      sign_of(temper, article) == sign and theory.allows(article, earlier, move)
+    }
+
+  prove every whole: Policy {
+    if theory.can_become(whole) and would_give(whole, earlier, move, sign, temper) {
+      theory.allows(article_due(whole, earlier), earlier, move)
+    }
+  } by {
+    finishing_is_allowed(theory, whole, earlier)
+  }
+
+  prove every article in Article.all {
+    if theory.allows(article, earlier, move) { theory.can_give(article, earlier, move) }
+  } by {
+    allowed_can_be_given(theory, article, earlier, move)
+  }
+}
