@@ -29,9 +29,11 @@ Peace uncovers the policy, and which days gave offense. The treaty counts and li
 
 Peace also opens the next border, where you choose how much the neighbor gives away. A new neighbor's offense is neither of the last two neighbors', and the dialog quotes those that are ruled out. An older offense may come back. The habit is any of the nine that the last neighbor didn't have, each as likely, except as below.
 
-## An open question
+## What the owner has settled
 
-**Should all nine habits come up when "make the same move as them that day" and "fail to hold on their anniversary" are both ruled out?** They can't, unless the deal is made less strict. Six habits have no policy with any other offense that passes the dealer's checks: the two that copy, the two that step toward a height, the one that follows the sum, and the one that lowers if our last two moves differ. The checks and the fresh offense must always hold, so after just that pair of offenses the habit is any of the other four that the last neighbor didn't have, each as likely. In a long career that's about 2 deals in 9.
+- The deal stays as strict as it is. So when "make the same move as them that day" and "fail to hold on their anniversary" are both ruled out, the habit is any of the four that can be dealt, except the last neighbor's, each as likely. Those are the one that reverses our last move, and those that lower if we just held, if our last two moves match, or if we just matched their move. The other six have no policy with another offense that passes the dealer's checks.
+- Some offenses are likelier than others, and a cycle of three moves may bring the poles down.
+- Older builds and unreadable saves stay as they are. An older build may drop a plan or the audiences, or deal a repeated offense, and any change replaces a save that can't be read.
 
 ## Where the brief was silent
 
@@ -134,7 +136,7 @@ These are **only tested**.
 - A career that was saved before plans were, or before audiences were, still opens with its honors. site/src/golden has one of each. A build from before then drops the plan or the audiences if it saves, and keeps the rest.
 - A career whose neighbors share an offense still opens, with its policies. site/src/golden has one of those too. A tab that's still running a build from before offenses had to be fresh may deal a repeat.
 - The warning about saving shows exactly when a reload would lose something, in drawn runs of play during which storage fills and is freed.
-- Everything else on the page: that it passes on the move and the prediction that were chosen and the morning that it showed, that a day needs a prediction until the talks open, the figures, the drawings, the keys, the half second between orders, saving, and two tabs at once. test/crash.py kills Chromium in the middle of a game.
+- Everything else on the page: that it passes on the move and the prediction that were chosen and the morning that it showed, that a day needs a prediction until the talks open, the figures, the drawings, the keys and what they do in a blank, choosing among the treaties, the half second between orders, saving, and two tabs at once. test/crash.py kills Chromium in the middle of a game.
 
 ## The code
 
