@@ -51,6 +51,7 @@ proof fn finishing_gives(theory: Theory, whole: Policy, earlier: [Day]) {
   claim theory.can_give(answer.reason, earlier, answer.move)
 }
 
+// Each case names a finishing that gives the move.
 proof fn allowed_can_be_given(theory: Theory, article: Article, earlier: [Day], move: Move) {
   require theory.allows(article, earlier, move)
   claim theory.can_give(article, earlier, move)
@@ -79,9 +80,11 @@ proof fn finishing_is_allowed(theory: Theory, whole: Policy, earlier: [Day]) {
   spec article = article_due(whole, earlier)
   claim theory.allows(article, earlier, move_due(whole, article, earlier))
 
+  // This brings in the claims that tie the code to the promises, which saves a long search.
   spec answer = whole.answer(earlier)
 }
 
+// Some finishing explains a day just when the theory allows an article that has that day's sign.
 proof fn articles_are_enough(
   theory: Theory,
   earlier: [Day],
