@@ -138,6 +138,11 @@ These are **only tested**.
 - The warning about saving shows exactly when a reload would lose something, in drawn runs of play during which storage fills and is freed.
 - Everything else on the page: that it passes on the move and the prediction that were chosen and the morning that it showed, that a day needs a prediction until the talks open, the figures, the drawings, the keys and what they do in a blank, choosing among the treaties, the half second between orders, saving, and two tabs at once. test/crash.py kills Chromium in the middle of a game.
 
+## Known limits
+
+- In a window 320 pixels wide, the Lower buttons stick out of the desk.
+- In a short window, the warning about saving can cover the desk's buttons until the page is scrolled.
+
 ## The code
 
 site/src/rules has the game, with no vars or views. Its proofs/ has the lemmas about the dealer's search, the ruler's, and the marks of an unfinished theory. game.stet has the page's state, views/ draws it from a briefing, and clauses.stet and words.stet have the wording. saved/ records the layout of a saved game. In test/, chromium.py drives the browser for the three scripts, and neighbors.py is a plain model that writes their saves.
