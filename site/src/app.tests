@@ -209,18 +209,11 @@ test "a tab that's behind doesn't choose the temper of a neighbor that it never 
 
 test "a tab that's behind doesn't rub out what another has written in the notebook" {
   tab = open_after("hh")
-  var newer = posting_after("hh")
-  newer.revise(Theory { year: 4, date: 3, celebration: :lower })
+  newer = posting_after("hh", theory: Theory { year: 4, date: 3, celebration: :lower })
   save_unheard(tab, Career(newer))
   tab.type("Habit", "copy our last move")
   expect saved_in(tab).current.theory
     == Theory { year: 4, date: 3, celebration: :lower, habit: :copycat }
-}
-
-fn with_theory(theory: Theory) -> Career {
-  var posting = posting_after("hh")
-  posting.revise(theory)
-  Career(posting)
 }
 
 test "a choice in the notebook changes its own blank, whatever the others hold by then" {
@@ -246,10 +239,10 @@ test "a choice in the notebook changes its own blank, whatever the others hold b
     ("Habit", "…", Theory { ..newer, habit: none }),
   )
 
-  tab = open_at(with_theory(Theory { year: 5, offense: :mimicry, habit: :echo }))
-  save_unheard(tab, with_theory(newer))
+  tab = open_after("hh", theory: Theory { year: 5, offense: :mimicry, habit: :echo })
+  save_unheard(tab, Career(posting_after("hh", theory: newer)))
   tab.type(blank, choice)
-  expect saved_in(tab) == with_theory(expected)
+  expect saved_in(tab) == Career(posting_after("hh", theory: expected))
 }
 
 test "the game goes on when it can't be saved" {

@@ -1,10 +1,12 @@
-// Helpers for the page's tests. They all play against the policy `touchy`.
+// Helpers for the page's tests, which open it at a saved game, play it and read it back.
 import json
 import test_tabs { BrowserTab, css, open_tab, wait }
 import ./rules/career { Career }
-import ./rules/helpers { career_of, moves, posting_after, winning_moves }
+import ./rules/helpers { career_of, moves, posting_after, touchy, winning_moves }
+import ./rules/policy { Policy }
 import ./rules/posting { Posting }
 import ./rules/temper { Temper }
+import ./rules/theory { Theory }
 import ./words
 
 pub fn open_at(career: Career) -> BrowserTab {
@@ -19,9 +21,17 @@ pub fn career_at(current: Posting, treaties: Size) -> Career {
   career_of(List.filled(treaties, posting_after(winning_moves)), current)
 }
 
-// Opens the page on a saved game in which these moves have been made.
-pub fn open_after(ours: Str, misses: Str = "", temper: Temper = :candid) -> BrowserTab {
-  open_at(Career(posting_after(ours, misses: misses, temper: temper)))
+// Opens the page at the border that `posting_after` builds.
+pub fn open_after(
+  ours: Str,
+  predicted: Str = "",
+  secret: Policy = touchy,
+  temper: Temper = :candid,
+  theory: Theory = Theory {},
+) -> BrowserTab {
+  posting =
+    posting_after(ours, predicted: predicted, secret: secret, temper: temper, theory: theory)
+  open_at(Career(posting))
 }
 
 pub fn play(tab: BrowserTab, ours: Str, predicted: Str = "") {
@@ -52,7 +62,7 @@ pub fn expect_in_sight(tab: BrowserTab, target: Str, window: (Int, Int)) {
   tab.point_at(target, box.width / 2.0, box.height / 2.0)
 }
 
-// Writes the true policy in the notebook.
+// Writes the policy `touchy` in the notebook.
 pub fn write_theory(tab: BrowserTab) {
   tab.type("Days between anniversaries", "4")
   tab.type("Day of an anniversary", "3")

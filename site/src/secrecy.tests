@@ -2,10 +2,12 @@
 // swapping the neighbor for others who have shown just the same, and looking for any difference.
 import json
 import test_tabs { BrowserTab, css }
-import ./playing { career_at, open_at, pencil_in, present, steal, text_of, write_theory }
+import ./playing {
+  career_at, open_after, open_at, pencil_in, present, steal, text_of, write_theory,
+}
 import ./rules/career { Career }
 import ./rules/helpers {
-  days_under, lookalikes, moves, posting_under, touchy, with_length, written,
+  allows_peace, days_under, lookalikes, moves, posting_after, touchy, with_length, written,
 }
 import ./rules/policy { Anniversary, Article, Grudge, Policy }
 import ./rules/posting { Posting }
@@ -15,6 +17,9 @@ with test_tabs
 
 // Under `touchy`, these draw a habit, a habit, an anniversary and a grudge.
 const opening = "llhr"
+
+// Of these predictions for the opening, only the first is right.
+const guesses = "hhhh"
 
 // The things about a policy that a page might let slip.
 fn secrets_of(secret: Policy) -> List<Text> {
@@ -38,18 +43,13 @@ fn stand_ins(policies: [Policy], temper: Temper) -> List<Posting> {
   var seen = Set.of(secrets_of(touchy)), chosen = List<Posting>()
   for other in policies {
     secrets = secrets_of(other)
-    if secrets.all(it => seen.has(it)) { continue }
-    chosen.push(posting_under(other, opening, temper) else continue)
+    if secrets.all(it => seen.has(it)) or not allows_peace(other) { continue }
+    chosen.push(posting_after(opening, predicted: guesses, secret: other, temper: temper))
     for it in secrets { seen.add(it) }
   }
 
   if chosen.size < 3 { panic("there are too few lookalikes to show anything") }
   chosen
-}
-
-fn open_at_touchy(temper: Temper) -> BrowserTab {
-  posting = posting_under(touchy, opening, temper) else panic("touchy allows peace")
-  open_at(Career(posting))
 }
 
 // Puts the other neighbor in the save, with the notebook, the plan and the spies that the player
@@ -87,7 +87,7 @@ fn pin_down(tab: BrowserTab, path: Str, names: [Text]) -> List<Text> {
 test "the page's words and drawings are the same for any neighbor who has shown the same" {
   set_time_limit(120s)
   temper = each(Temper.all)
-  tab = open_at_touchy(temper)
+  tab = open_after(opening, predicted: guesses, temper: temper)
   write_theory(tab)
   pencil_in(tab, "llh")
   (screen, pins) = (tab.screen(), pin_down(tab, ".page", pinned))
@@ -108,7 +108,7 @@ test "the page's words and drawings are the same for any neighbor who has shown 
 test "the ledger and a spy's question give nothing away" {
   set_time_limit(120s)
   temper = each(Temper.all)
-  tab = open_at_touchy(temper)
+  tab = open_after(opening, predicted: guesses, temper: temper)
   tab.type("Habit", "copy our last move")
   tab.click("Ledger")
   ledger = tab.screen()
@@ -127,7 +127,7 @@ test "the ledger and a spy's question give nothing away" {
 
 test "a spy gives away one article, and nothing of the others" {
   article = each(Article.all)
-  tab = open_at_touchy(:inscrutable)
+  tab = open_after(opening, predicted: guesses, temper: :inscrutable)
   steal(tab, article.name)
   screen = tab.screen()
   rivals = lookalikes(opening, :inscrutable)
@@ -150,11 +150,8 @@ const hasty = Policy { ..touchy, anniversary: Anniversary { year: 3, date: 3, mo
 test "the page keeps the secret with the talks closed or open, at the first border or a later one" {
   set_time_limit(120s)
   (temper, holds, treaties) = (each(Temper.all), each(3, 5), Size(each(0, 1)))
-  neighbors = [touchy, hasty].map(secret => {
-    posting_under(secret, "h".repeat(holds), temper, predicted: "hhlhh")
-      else panic("it allows peace")
-  })
-
+  neighbors =
+    [touchy, hasty].map(it => posting_after("h".repeat(holds), secret: it, temper: temper))
   tab = open_at(career_at(neighbors[0], treaties))
   expect tab.is_visible("Peace talks are open!") == (holds == 5)
   for i, opener in ["Chart", "Ledger", "Treaties"][..2 + treaties] {
@@ -167,23 +164,16 @@ test "the page keeps the secret with the talks closed or open, at the first bord
   }
 }
 
-fn at_opening(secret: Policy, temper: Temper, theory: Policy) -> Posting {
-  var posting =
-    posting_under(secret, "hhhhh", temper, predicted: "hhlhh") else panic("it allows peace")
-  posting.revise(written(theory))
-  posting
-}
-
 test "nothing hints at the reply, up to and including the question that's asked first" {
   set_time_limit(120s)
   temper = each(Temper.all)
-  tab = open_at(Career(at_opening(touchy, temper, touchy)))
+  tab = open_after("hhhhh", temper: temper, theory: written(touchy))
   screen = tab.screen()
   tab.click("Present your theory")
   (question, pins) = (tab.screen(), pin_down(tab, ".page", ["class", "title", "disabled"]))
   tab.press("escape")
 
-  swap_in(tab, at_opening(with_length(touchy, 3), temper, touchy))
+  swap_in(tab, posting_after("hhhhh", secret: with_length(touchy, 3), temper: temper))
   expect tab.screen() == screen
   tab.click("Present your theory")
   expect tab.screen() == question
@@ -203,15 +193,15 @@ test "a dare doesn't say what the neighbor will do, or which article is wrong" {
     Policy { ..touchy, habit: :echo },
     Policy { ..touchy, habit: :contrary },
     Policy { ..touchy, grudge: Grudge { ..touchy.grudge, offense: :irreverence } },
-  ]
+  ].map(it => Career(posting_after("hhhhh", secret: it, theory: written(touchy))))
 
-  tab = open_at(Career(at_opening(neighbors[0], :candid, touchy)))
+  tab = open_at(neighbors[0])
   present(tab)
   tab.click("Pencil in the dare")
   expect text_of(tab, ".reply .ruling").starts_with("A dare: hold, lower.")
   (screen, pins) = (tab.screen(), pin_down(tab, ".page", ["class"]))
   for other in neighbors[1..] {
-    tab.store(:unsent, "career", json.encode(Career(at_opening(other, :candid, touchy))))
+    tab.store(:unsent, "career", json.encode(other))
     present(tab)
     tab.click("Pencil in the dare")
     expect tab.screen() == screen

@@ -25,8 +25,7 @@ test "there's no audience while anything stands in its way, and the briefing say
 }
 
 test "an audience is recorded, changes nothing else, and is filed with the treaty" {
-  var posting = posting_after("hhhhh")
-  posting.revise(written(too_long))
+  var posting = posting_after("hhhhh", theory: written(too_long))
   posting.replan(moves("rr"))
   var career = Career(posting)
   career.carry_out(:present(too_long), career.progress())
@@ -47,9 +46,7 @@ test "an audience is recorded, changes nothing else, and is filed with the treat
 }
 
 test "a request is dropped if the morning or the theory has changed, or it's been heard already" {
-  var posting = posting_after("hhhhh")
-  posting.revise(written(too_long))
-  var career = Career(posting)
+  var career = Career(posting_after("hhhhh", theory: written(too_long)))
   shown = career.progress()
   meanwhile = each(Deed.order(:hold, none), Deed.fill_in(:length(4)), Deed.present(too_long))
   career.carry_out(meanwhile, shown)

@@ -1,4 +1,4 @@
-import ./helpers { lookalikes, posting_under, touchy }
+import ./helpers { allows_peace, lookalikes, posting_after, touchy }
 
 fn briefing_with(theory: Theory, take posting: Posting) -> Briefing {
   posting.revise(theory)
@@ -8,23 +8,23 @@ fn briefing_with(theory: Theory, take posting: Posting) -> Briefing {
 // This shows that there really are neighbors whom `keeps_secret` is about.
 test "neighbors who have shown the same get the same briefing, whichever the theory describes" {
   temper = each(Temper.all)
-  real = posting_under(touchy, "llhr", temper) else panic("touchy allows peace")
+  real = posting_after("llhr", predicted: "hhhh", temper: temper)
   rivals = lookalikes("llhr", temper).filter(it => it != touchy)
-  others =
-    rivals.chunks(rivals.size.ceil_div(30)).filter_map(it => posting_under(it[0], "llhr", temper))
-  expect others.size >= 10
+  sample = rivals.chunks(rivals.size.ceil_div(30)).map(it => it[0]).filter(allows_peace)
+  expect sample.size >= 10
 
-  for other in others {
+  for secret in sample {
+    other = posting_after("llhr", predicted: "hhhh", secret: secret, temper: temper)
     var theory = Theory {}
     for article in Article.all {
-      theory.copy_from(other.history.policy, article)
+      theory.copy_from(secret, article)
       expect briefing_with(theory, other) == briefing_with(theory, real)
     }
   }
 }
 
 test "a briefing has an article only once it's been stolen" {
-  var posting = posting_under(touchy, "llhr", :inscrutable) else panic("touchy allows peace")
+  var posting = posting_after("llhr", predicted: "hhhh", temper: :inscrutable)
   expect Briefing(posting).stolen.is_empty() and Briefing(posting).theory == Theory {}
   posting.steal(:grudge)
   expect Briefing(posting).stolen == [Extract.grudge(touchy.grudge)]

@@ -2,6 +2,7 @@
 import json
 import ./career { Career }
 import ./history { History }
+import ./nations { Nation }
 import ./poles { Day, Move }
 import ./policy { Anniversary, Article, Grudge, GrudgeLength, Habit, Offense, Policy, Reprisal }
 import ./posting { Posting }
@@ -77,39 +78,35 @@ pub const winning_moves = "lhlhlhlhl"
 // No game under `touchy` is shorter than this.
 pub const fewest_moves = "lhlhlll"
 
-// A posting under `touchy` in which these moves have been made. Those at the positions of an "x" in
-// `misses` were wrongly predicted, and the rest rightly.
-pub fn posting_after(ours: Str, misses: Str = "", temper: Temper = :candid) -> Posting {
-  solution = played_out(fewest_moves)
-  if not solution.is_at_peace() { panic("the solution doesn't make peace") }
-  var made = Posting(:grumbold, temper, solution)
-  for i, move in moves(ours) {
-    response = touchy.answer(made.history.days).move
-    wrong: Move = if response == :raise { :hold } else { :raise }
-    made.play(move, if misses.bytes.get(i) == 'x' { wrong } else { response })
-  }
+pub fn allows_peace(secret: Policy) -> Bool { Survey(secret, []).route() is not none }
 
-  made
+// The fewest moves that bring both poles down from here.
+pub fn way_down(history: History) -> List<Move> {
+  Survey(history.policy, history.days).route() else panic("there's no way down")
 }
 
-fn played_out(ours: Str) -> History {
-  var game = History(touchy)
-  for move in moves(ours) { game.play(move, touchy.answer(game.days).move) }
-  game
-}
-
-// A posting under any policy, in which these moves have been made, and "hold" was predicted unless
-// `predicted` says otherwise. It's none if the policy allows no peace.
-pub fn posting_under(secret: Policy, ours: Str, temper: Temper, predicted: Str = "") -> Posting? {
+// A border at which these moves have been made, with this theory in the notebook. `predicted` has
+// the predictions for the first days, and every day after those was predicted rightly.
+pub fn posting_after(
+  ours: Str,
+  predicted: Str = "",
+  secret: Policy = touchy,
+  temper: Temper = :candid,
+  theory: Theory = Theory {},
+  nation: Nation = :grumbold,
+) -> Posting {
   var solution = History(secret)
-  for move in try Survey(secret, []).route() {
-    solution.play(move, secret.answer(solution.days).move)
+  for move in way_down(solution) { solution.play(move, secret.answer(solution.days).move) }
+  if not solution.is_at_peace() { panic("the solution doesn't make peace") }
+
+  var posting = Posting(nation, temper, solution)
+  posting.revise(theory)
+  predictions = moves(predicted)
+  for i, move in moves(ours) {
+    posting.play(move, predictions.get(i) else secret.answer(posting.history.days).move)
   }
 
-  if not solution.is_at_peace() { return none }
-  var made = Posting(:grumbold, temper, solution)
-  for i, move in moves(ours) { made.play(move, moves(predicted).get(i) else :hold) }
-  made
+  posting
 }
 
 // Every policy that would have shown just what `touchy` showed, in answer to these moves.
@@ -179,18 +176,11 @@ pub const aloof = Policy {
   habit: :echo,
 }
 
-// A posting in which these moves have been made, and every day was rightly predicted.
-pub fn foreseen(secret: Policy, ours: Str, temper: Temper = :candid) -> Posting {
-  predicted = spell(days_under(secret, moves(ours)).map(day => day.theirs))
-  posting_under(secret, ours, temper, predicted: predicted)
-    else panic("this policy allows no peace")
-}
-
 // One border for each of these four neighbors, played to peace.
-pub fn peace_with_touchy() -> Posting { foreseen(touchy, fewest_moves) }
-pub fn peace_with_spiteful() -> Posting { foreseen(spiteful, "hhhhhrhhhrrllllllll") }
-pub fn peace_with_prickly() -> Posting { foreseen(prickly, "lrlhlhhhlll") }
-pub fn peace_with_aloof() -> Posting { foreseen(aloof, "hhhhhhlhhlrhhllhll") }
+pub fn peace_with_touchy() -> Posting { posting_after(fewest_moves) }
+pub fn peace_with_spiteful() -> Posting { posting_after("hhhhhrhhhrrllllllll", secret: spiteful) }
+pub fn peace_with_prickly() -> Posting { posting_after("lrlhlhhhlll", secret: prickly) }
+pub fn peace_with_aloof() -> Posting { posting_after("hhhhhhlhhlrhhllhll", secret: aloof) }
 
 pub fn career_of(treaties: List<Posting>, current: Posting) -> Career {
   json.decode<Career>("\{\"treaties\":{json.encode(treaties)},\"current\":{json.encode(current)}}")

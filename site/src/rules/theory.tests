@@ -6,8 +6,7 @@ const right_grudge = Theory { offense: :lowering_twice, reprisal: :escalate, len
 
 // The neighbor responds "hllrrhl", by habit, habit, anniversary, grudge, habit, habit, anniversary.
 fn verdicts(theory: Theory, temper: Temper = :candid) -> Text {
-  var posting = posting_after("llhrhhr", temper: temper)
-  posting.revise(theory)
+  posting = posting_after("llhrhhr", temper: temper, theory: theory)
   marks = posting.entries().map(entry => match entry.verdict {
     :fits => "+"
     :clashes => "x"

@@ -1,11 +1,10 @@
 import random
 import ./helpers {
-  every_grudge, foreseen, moves, presenting, spiteful, touchy, with_length, written,
+  every_grudge, moves, posting_after, presenting, spiteful, touchy, way_down, with_length, written,
 }
 import ./policy { Anniversary }
 import ./poles { Move }
 import ./ruler { Reply }
-import ./survey { Survey }
 import ./temper { Temper, sign_of }
 
 fn with_anniversary(year: policy.YearLength, date: policy.Date, move: Move) -> Policy {
@@ -76,13 +75,14 @@ test "clashes are explained only if they're the confirmed theory's, however its 
     (written(spiteful), false),
   )
 
-  posting = foreseen(spiteful, "hhhhh", temper: each(Temper.guarded, Temper.inscrutable))
+  posting =
+    posting_after("hhhhh", secret: spiteful, temper: each(Temper.guarded, Temper.inscrutable))
   expect explained_after(presenting(posting, confirmed), kept, "rhhhrrllllllll") == [is_explained]
 }
 
 test "a dared theory's clashes aren't explained" {
   theory = with_length(spiteful, 3)
-  dared = presenting(foreseen(spiteful, "hhhhh"), theory)
+  dared = presenting(posting_after("hhhhh", secret: spiteful), theory)
   expect explained_after(dared, written(theory), "rhhhrrllllllll") == [false]
 }
 
@@ -93,11 +93,10 @@ test "a confirmed theory got every move right, and clashes only over signs that 
   var rng = random.new(1), explained = 0
   for grudge in every_grudge().filter(it => it.reprisal == :spite) {
     theory = Policy { ..spiteful, grudge }
-    var posting = presenting(foreseen(spiteful, "hhhhh", temper: temper), theory)
+    var posting = presenting(posting_after("hhhhh", secret: spiteful, temper: temper), theory)
     if posting.audiences.last()?.reply != Reply.confirmed { continue }
     for _ in 0..20 { posting.play(Move.all[rng.below(3)], none) }
-    route = Survey(spiteful, posting.history.days).route() else panic("there's a way down")
-    for move in route { posting.play(move, none) }
+    for move in way_down(posting.history) { posting.play(move, none) }
 
     days = posting.history.days
     for i, day in days {

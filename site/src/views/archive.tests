@@ -11,7 +11,7 @@ import ../rules/nations { Nation }
 with test_tabs
 
 test "every finished history can be read again, after any later one" {
-  tab = open_after(winning_moves, misses: "xx")
+  tab = open_after(winning_moves, predicted: "rr")
   expect not tab.is_visible("Treaties")
   tab.click("On to the next border")
   tab.click("Inscrutable")

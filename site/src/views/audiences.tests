@@ -4,9 +4,7 @@ import ../playing {
   career_at, open_after, open_at, pencil_in, play, present, text_of, write_theory,
 }
 import ../rules/career { Career }
-import ../rules/helpers {
-  foreseen, posting_after, posting_under, presenting, spiteful, touchy, with_length, written,
-}
+import ../rules/helpers { posting_after, presenting, spiteful, touchy, with_length, written }
 import ../rules/policy { GrudgeLength }
 
 with test_tabs
@@ -19,13 +17,6 @@ fn dare_of(moves: Str, day: Int) -> Text {
 
 fn check_closed(tab: BrowserTab, why: Str) {
   expect tab.is_disabled("Present your theory") and text_of(tab, ".petition p") == why
-}
-
-// Five holds, all rightly predicted, and the true theory.
-fn open_at_opening() -> BrowserTab {
-  var posting = posting_after("hhhhh")
-  posting.revise(written(touchy))
-  open_at(Career(posting))
 }
 
 test "an audience needs open talks, and a whole theory that clashes with no day" {
@@ -42,7 +33,7 @@ test "an audience needs open talks, and a whole theory that clashes with no day"
 }
 
 test "an audience is asked about first, spends no day, and its confirmation stands for good" {
-  tab = open_at_opening()
+  tab = open_after("hhhhh", theory: written(touchy))
   pencil_in(tab, "rr")
   before = tab.stored(:unsent, "career")
   tab.click("Present your theory")
@@ -64,7 +55,7 @@ test "an audience is asked about first, spends no day, and its confirmation stan
 }
 
 test "there's one audience a morning, which is listed with the theory as it was presented" {
-  tab = open_at_opening()
+  tab = open_after("hhhhh", theory: written(touchy))
   tab.type("Length of a grudge", "3")
   present(tab)
   tab.type("Length of a grudge", "2")
@@ -97,7 +88,7 @@ test "a dare names its moves and its day, even if there are no moves" {
     ("Habit", "copy our move of two days ago", dare_of("hold, lower", 8)),
   )
 
-  tab = open_at_opening()
+  tab = open_after("hhhhh", theory: written(touchy))
   tab.type(blank, choice)
   present(tab)
   expect text_of(tab, ".reply .ruling") == ruling
@@ -114,10 +105,7 @@ test "a dare goes round peace" {
 }
 
 test "a candid neighbor dares a theory that gets only a sign wrong, and the dare fits a phone" {
-  var posting = posting_under(spiteful, "hhhhh", :candid, predicted: "lhhlh")
-    else panic("this policy allows peace")
-  posting.revise(written(with_length(spiteful, 3)))
-  tab = open_at(Career(posting))
+  tab = open_after("hhhhh", secret: spiteful, theory: written(with_length(spiteful, 3)))
   tab.resize(360, 740)
   present(tab)
   expect text_of(tab, ".reply .ruling") == dare_of("raise, hold, hold", 9)
@@ -127,7 +115,7 @@ test "a candid neighbor dares a theory that gets only a sign wrong, and the dare
 }
 
 test "a request is dropped if another tab gives an order, changes a blank or has the audience" {
-  (one, other) = (open_at_opening(), open_tab("/"))
+  (one, other) = (open_after("hhhhh", theory: written(touchy)), open_tab("/"))
   one.click("Present your theory")
   meanwhile = each("order", "blank", "audience", "pencil")
   match meanwhile {
@@ -148,15 +136,14 @@ test "a request is dropped if another tab gives an order, changes a blank or has
 }
 
 test "a request is dropped even if the tab hasn't heard what another has done" {
-  var (later, same) = (posting_after("hhhhhh"), posting_after("hhhhh"))
-  later.revise(written(touchy))
-  same.revise(written(touchy))
-  var (rewritten, heard) = (copy same, presenting(same, with_length(touchy, 3)))
-  rewritten.revise(written(with_length(touchy, 3)))
+  same = posting_after("hhhhh", theory: written(touchy))
+  later = posting_after("hhhhhh", theory: written(touchy))
+  rewritten = posting_after("hhhhh", theory: written(with_length(touchy, 3)))
+  var heard = presenting(same, with_length(touchy, 3))
   heard.revise(written(touchy))
   newer = json.encode(each(Career(later), career_at(same, 1), Career(rewritten), Career(heard)))
 
-  tab = open_at_opening()
+  tab = open_after("hhhhh", theory: written(touchy))
   tab.click("Present your theory")
   tab.store(:unsent, "career", newer, is_heard: false)
   tab.click("Go to the audience")
@@ -164,7 +151,7 @@ test "a request is dropped even if the tab hasn't heard what another has done" {
 }
 
 test "a dare can be pencilled in on its morning, and following it makes just the named day clash" {
-  tab = open_at_opening()
+  tab = open_after("hhhhh", theory: written(touchy))
   tab.type("Length of a grudge", "3")
   pencil_in(tab, "rrrrrr")
   present(tab)
@@ -195,9 +182,8 @@ const explanation = "The chronicle marks ✗ against this theory, but it got eve
 
 // A guarded `spiteful` has had five holds, and has confirmed its policy with a grudge this long.
 fn open_at_confirmation(length: GrudgeLength) -> BrowserTab {
-  var posting = foreseen(spiteful, "hhhhh", temper: :guarded)
-  posting.revise(written(with_length(spiteful, length)))
-  tab = open_at(Career(posting))
+  theory = written(with_length(spiteful, length))
+  tab = open_after("hhhhh", secret: spiteful, temper: :guarded, theory: theory)
   present(tab)
   expect text_of(tab, ".reply .ruling") == confirmation
   tab

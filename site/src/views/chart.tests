@@ -22,7 +22,7 @@ test "an empty chart says what it's for" {
 }
 
 test "each day's moves, prediction and sign are in that day's column" {
-  tab = open_after("llhrhh", misses: "x")
+  tab = open_after("llhrhh", predicted: "r")
   play(tab, "r")
   expect marks(tab, "ours") == "llhrhhr"
   expect marks(tab, "theirs") == "hllrrhl"

@@ -1,16 +1,15 @@
 import test_tabs { BrowserTab, css, role }
 import ../playing { open_after, open_at, pencil_in, play, text_of, write_theory }
 import ../rules/career { Career }
-import ../rules/helpers { posting_after, posting_under, touchy }
+import ../rules/helpers { posting_after, touchy, way_down }
 import ../rules/policy { Article, Grudge, Offense, Policy }
-import ../rules/survey { Survey }
 import ../rules/temper { Temper }
 import ../rules/theory { Theory }
 
 with test_tabs
 
 test "the ledger lists each day, newest first" {
-  tab = open_after("llhr", misses: "x")
+  tab = open_after("llhr", predicted: "r")
   tab.type("Habit", "copy our move of two days ago")
   tab.click("Ledger")
   expect tab.texts(css("tbody td")).chunks(9).map(cells => cells.join(" ")) == [
@@ -73,13 +72,10 @@ test "every column is whole at 1280 by 800, however it's sorted, before peace an
   set_time_limit(120s)
 
   // These days have each column's longest word, and numbers of three digits.
-  var posting = posting_after("rrrr".repeat(25) + "llhl")
-  posting.revise(Theory { habit: :echo })
+  var posting = posting_after("rrrr".repeat(25) + "llhl", theory: Theory { habit: :echo })
   place = each("before peace", "at peace", "under Treaties")
   if place != "before peace" {
-    for move in Survey(touchy, posting.history.days).route() else panic("touchy allows peace") {
-      posting.play(move, :lower)
-    }
+    for move in way_down(posting.history) { posting.play(move, :lower) }
   }
 
   var career = Career(posting)
@@ -205,14 +201,12 @@ test "whatever the offense, the ledger names just the days that the chart rings"
 
   // These moves give every kind of offense.
   var posting =
-    posting_under(secret, "rlhhllll", :inscrutable) else panic("this policy allows peace")
+    posting_after("rlhhllll", predicted: "hhhhhhhh", secret: secret, temper: :inscrutable)
   for _ in 0..5 {
     posting.play(:hold, secret.answer(posting.history.days).move)
   }
 
-  for move in Survey(secret, posting.history.days).route() else panic("there's a way down") {
-    posting.play(move, none)
-  }
+  for move in way_down(posting.history) { posting.play(move, none) }
 
   tab = open_at(Career(posting))
   ringed = tab.texts(css(".day:has(.offense) .date"))

@@ -24,7 +24,7 @@ test "a guarded neighbor's grudge doesn't show" {
 }
 
 test "a pole of height 3 comes just to the sensible line" {
-  tab = open_after("lllll", misses: "xxxxx")
+  tab = open_after("lllll", predicted: "rrrhh")
   expect (tab.attribute(css(".ours .masthead"), "style") else "").contains(" 266px")
   expect tab.attribute(css(".sensible"), "d") == "M 250 266 H 620"
 }

@@ -6,9 +6,8 @@ import ../playing {
 import ../rules/career { Career }
 import ../rules/helpers {
   career_of, moves, peace_with_prickly, peace_with_spiteful, peace_with_touchy, posting_after,
-  posting_under, presenting, spell, spiteful, touchy, winning_moves, with_length, written,
+  presenting, spell, spiteful, touchy, way_down, winning_moves, with_length, written,
 }
-import ../rules/survey { Survey }
 import ../rules/theory { Theory }
 
 with test_tabs
@@ -36,7 +35,7 @@ test "a whole game ends in a treaty that reports it" {
 }
 
 test "low poles alone don't make peace, and offenses stay secret until it's made" {
-  tab = open_after(winning_moves + "ll", misses: "xxxxxxxxxxx")
+  tab = open_after(winning_moves + "ll", predicted: "r".repeat(11))
   expect text_of(tab, ".heights") == "1 and 1" and tab.count(css(".treaty")) == 0
   expect tab.count(css(".offense")) == 0
 }
@@ -142,9 +141,7 @@ test "a dare earns nothing, and costs nothing" {
 }
 
 test "the treaty compares each article with the notebook's, and so does Treaties" {
-  var posting = posting_after("lhlhlhl")
-  posting.revise(Theory { ..written(with_length(touchy, 3)), habit: none })
-  tab = open_at(Career(posting))
+  tab = open_after("lhlhlhl", theory: Theory { ..written(with_length(touchy, 3)), habit: none })
   play(tab, "l", predicted: "l")
   expect text_of(tab, ".terms dd") == "8 | 7 | 8 of 8 | 0 | 0"
   expect text_of(tab, ".honor").contains("the Order of the Modest Flag")
@@ -163,13 +160,11 @@ test "the treaty compares each article with the notebook's, and so does Treaties
 }
 
 test "a theory that differs only in a hidden sign earns the Grand Cross, and is still quoted" {
-  var posting = posting_under(spiteful, "hhhhh", :guarded, predicted: "lhhlh")
-    else panic("this policy allows peace")
-  posting.revise(written(with_length(spiteful, 3)))
+  theory = written(with_length(spiteful, 3))
+  posting = posting_after("hhhhh", secret: spiteful, temper: :guarded, theory: theory)
   tab = open_at(Career(posting))
   present(tab)
-  route = Survey(spiteful, posting.history.days).route() else panic("there's a way down")
-  play(tab, spell(route))
+  play(tab, spell(way_down(posting.history)))
   expect text_of(tab, ".honor").contains("the Grand Cross")
   expect tab.texts(css(".likeness")) == [
     "Yours was the same.",
