@@ -1,6 +1,5 @@
 #!/usr/bin/env python3
 """Checks that the ruler replies within a second after 1,000 days, in the hardest case known."""
-import json
 import os
 import random
 import sys
@@ -49,10 +48,7 @@ def long_career(audiences):
 
 
 def time_reply(browser, address, career):
-    browser.visit(address + "flag.svg")
-    browser.call("Storage.clearDataForOrigin", origin=address.rstrip("/"), storageTypes="all")
-    browser.run(f"localStorage.setItem('career', {json.dumps(json.dumps(career))})")
-    browser.visit(address)
+    browser.open_at(address, career)
     reply, milliseconds = browser.run(PRESENT)
     if not reply.startswith("Day 1001") or "Confirmed." not in reply:
         sys.exit(f"the reply was {reply!r}")

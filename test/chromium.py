@@ -69,6 +69,15 @@ class Browser:
                 sys.exit(f"{address} didn't load")
             time.sleep(0.01)
 
+    def open_at(self, address, career):
+        """Loads the page with this career as its only save."""
+        self.visit(address + "flag.svg")
+        self.call("Storage.clearDataForOrigin", origin=address.rstrip("/"), storageTypes="all")
+
+        # The save goes where the first version kept it, from which the page carries it over.
+        self.run(f"localStorage.setItem('career', {json.dumps(json.dumps(career))})")
+        self.visit(address)
+
 
 class QuietHandler(http.server.SimpleHTTPRequestHandler):
     def log_message(self, *_):

@@ -136,11 +136,7 @@ def draw_careers(rng, temper, treaties, stage):
 
 def tour(browser, address, career, prediction, move):
     """Plays one morning, reloads, and opens all that can be opened. It gives each page that it saw."""
-    # The save goes where the first version kept it, from which the page carries it over.
-    browser.visit(address + "flag.svg")
-    browser.call("Storage.clearDataForOrigin", origin=address.rstrip("/"), storageTypes="all")
-    browser.run(f"localStorage.setItem('career', {json.dumps(json.dumps(career))})")
-    browser.visit(address)
+    browser.open_at(address, career)
     order = f"{move.title()} our pole"
     pages = browser.run(f"({CLICK_ALL})({['Pencil in the dare', f'Predict {prediction}', order]})")
 

@@ -3,7 +3,8 @@ import random
 import test_tabs { BrowserTab, TabStorageArea, css, open_blank_tab, open_tab, wait }
 import ./clauses
 import ./playing {
-  open_after, open_at, play, present, quotes_in_dialog, saved_in, text_of, write_theory,
+  open_after, open_at, play, present, quotes_in_dialog, save_unheard, saved_in, text_of,
+  write_theory,
 }
 import ./rules/career { Career }
 import ./rules/helpers {
@@ -151,11 +152,6 @@ test "two tabs share one history, and a prediction doesn't carry over to another
   expect other.is_visible("Morning of day 2") and other.count(css("[aria-pressed=true]")) == 0
   play(other, "h", predicted: "r")
   expect one.is_visible("Morning of day 3") and one.count(css(".seal.earned")) == 2
-}
-
-// Another tab saves this, and the tab doesn't hear of it in time.
-fn save_unheard(tab: BrowserTab, career: Career) {
-  tab.store(:unsent, "career", json.encode(career), is_heard: false)
 }
 
 fn at_next_border() -> Career {

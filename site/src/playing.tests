@@ -9,9 +9,21 @@ import ./rules/temper { Temper }
 import ./rules/theory { Theory }
 import ./words
 
+pub fn saved_in(tab: BrowserTab) -> Career {
+  json.decode<Career>(tab.stored(:unsent, "career") else "")
+}
+
+// Another tab saves this, and the tab hears of it at once.
+pub fn save(tab: BrowserTab, career: Career) { tab.store(:unsent, "career", json.encode(career)) }
+
+// Another tab saves this, and the tab doesn't hear of it in time.
+pub fn save_unheard(tab: BrowserTab, career: Career) {
+  tab.store(:unsent, "career", json.encode(career), is_heard: false)
+}
+
 pub fn open_at(career: Career) -> BrowserTab {
   tab = open_tab("/")
-  tab.store(:unsent, "career", json.encode(career))
+  save(tab, career)
   tab.reload()
   tab
 }
@@ -48,10 +60,6 @@ pub fn quotes_in_dialog(tab: BrowserTab) -> List<Text> {
   text_of(tab, "dialog").split_text("“").list()[1..].map(it => it.cut_text("”").0.text())
 }
 
-pub fn saved_in(tab: BrowserTab) -> Career {
-  json.decode<Career>(tab.stored(:unsent, "career") else "")
-}
-
 pub fn text_of(tab: BrowserTab, selector: Str) -> Text { tab.texts(css(selector)).join(" | ") }
 
 // Expects all of the target to be inside a window of this size, with nothing over its middle.
@@ -62,11 +70,16 @@ pub fn expect_in_sight(tab: BrowserTab, target: Str, window: (Int, Int)) {
   tab.point_at(target, box.width / 2.0, box.height / 2.0)
 }
 
-// Writes the policy `touchy` in the notebook.
-pub fn write_theory(tab: BrowserTab) {
+// Writes the anniversary of `touchy` in the notebook.
+pub fn write_anniversary(tab: BrowserTab) {
   tab.type("Days between anniversaries", "4")
   tab.type("Day of an anniversary", "3")
   tab.type("Move on an anniversary", "lower")
+}
+
+// Writes all of `touchy` in the notebook.
+pub fn write_theory(tab: BrowserTab) {
+  write_anniversary(tab)
   tab.type("Offense", "lower two days running")
   tab.type("Move during a grudge", "raise")
   tab.type("Length of a grudge", "2")

@@ -1,9 +1,8 @@
 // A briefing is proved to keep the secret. These tests check that the page doesn't go round it, by
 // swapping the neighbor for others who have shown just the same, and looking for any difference.
-import json
 import test_tabs { BrowserTab, css }
 import ./playing {
-  career_at, open_after, open_at, pencil_in, present, steal, text_of, write_theory,
+  career_at, open_after, open_at, pencil_in, present, save, saved_in, steal, text_of, write_theory,
 }
 import ./rules/career { Career }
 import ./rules/helpers {
@@ -55,12 +54,12 @@ fn stand_ins(policies: [Policy], temper: Temper) -> List<Posting> {
 // Puts the other neighbor in the save, with the notebook, the plan and the spies that the player
 // had.
 fn swap_in(tab: BrowserTab, take other: Posting) {
-  saved = json.decode<Career>(tab.stored(:unsent, "career") else "")
+  saved = saved_in(tab)
   played = saved.current
   for article in played.stolen { other.steal(article) }
   other.revise(played.theory)
   other.replan(played.pencilled)
-  tab.store(:unsent, "career", json.encode(career_at(other, saved.treaties.size)))
+  save(tab, career_at(other, saved.treaties.size))
 }
 
 // The attributes that can change how an element looks, or what it says when it's pointed at.
@@ -84,13 +83,26 @@ fn pin_down(tab: BrowserTab, path: Str, names: [Text]) -> List<Text> {
   selectors
 }
 
+// The page's words, and a pin for each of its elements.
+data Snapshot { screen: Text, pins: List<Text> }
+
+fn snapshot_of(tab: BrowserTab, attributes: [Text]) -> Snapshot {
+  Snapshot { screen: tab.screen(), pins: pin_down(tab, ".page", attributes) }
+}
+
+fn expect_same_page(tab: BrowserTab, snapshot: Snapshot) {
+  expect tab.screen() == snapshot.screen
+  expect tab.count(css(".page, .page *")) == snapshot.pins.size
+  expect tab.count(css(snapshot.pins.join(", "))) == snapshot.pins.size
+}
+
 test "the page's words and drawings are the same for any neighbor who has shown the same" {
   set_time_limit(120s)
   temper = each(Temper.all)
   tab = open_after(opening, predicted: guesses, temper: temper)
   write_theory(tab)
   pencil_in(tab, "llh")
-  (screen, pins) = (tab.screen(), pin_down(tab, ".page", pinned))
+  before = snapshot_of(tab, pinned)
 
   for other in stand_ins(lookalikes(opening, temper), temper) {
     tab.press("1")
@@ -99,9 +111,7 @@ test "the page's words and drawings are the same for any neighbor who has shown 
 
     // The prediction is dropped, which shows that the page has taken in the new neighbor.
     expect tab.count(css("[aria-pressed=true]")) == 0 and tab.count(css(".prospect")) == 3
-    expect tab.screen() == screen
-    expect tab.count(css(".page, .page *")) == pins.size
-    expect tab.count(css(pins.join(", "))) == pins.size
+    expect_same_page(tab, before)
   }
 }
 
@@ -156,11 +166,9 @@ test "the page keeps the secret with the talks closed or open, at the first bord
   expect tab.is_visible("Peace talks are open!") == (holds == 5)
   for i, opener in ["Chart", "Ledger", "Treaties"][..2 + treaties] {
     tab.click(opener)
-    (screen, pins) = (tab.screen(), pin_down(tab, ".page", ["class"]))
+    before = snapshot_of(tab, ["class"])
     swap_in(tab, neighbors[(i + 1) % 2])
-    expect tab.screen() == screen
-    expect tab.count(css(".page, .page *")) == pins.size
-    expect tab.count(css(pins.join(", "))) == pins.size
+    expect_same_page(tab, before)
   }
 }
 
@@ -170,15 +178,13 @@ test "nothing hints at the reply, up to and including the question that's asked 
   tab = open_after("hhhhh", temper: temper, theory: written(touchy))
   screen = tab.screen()
   tab.click("Present your theory")
-  (question, pins) = (tab.screen(), pin_down(tab, ".page", ["class", "title", "disabled"]))
+  question = snapshot_of(tab, ["class", "title", "disabled"])
   tab.press("escape")
 
   swap_in(tab, posting_after("hhhhh", secret: with_length(touchy, 3), temper: temper))
   expect tab.screen() == screen
   tab.click("Present your theory")
-  expect tab.screen() == question
-  expect tab.count(css(".page, .page *")) == pins.size
-  expect tab.count(css(pins.join(", "))) == pins.size
+  expect_same_page(tab, question)
 
   // `touchy` would have confirmed it.
   tab.click("Go to the audience")
@@ -199,13 +205,11 @@ test "a dare doesn't say what the neighbor will do, or which article is wrong" {
   present(tab)
   tab.click("Pencil in the dare")
   expect text_of(tab, ".reply .ruling").starts_with("A dare: hold, lower.")
-  (screen, pins) = (tab.screen(), pin_down(tab, ".page", ["class"]))
+  before = snapshot_of(tab, ["class"])
   for other in neighbors[1..] {
-    tab.store(:unsent, "career", json.encode(other))
+    save(tab, other)
     present(tab)
     tab.click("Pencil in the dare")
-    expect tab.screen() == screen
-    expect tab.count(css(".page, .page *")) == pins.size
-    expect tab.count(css(pins.join(", "))) == pins.size
+    expect_same_page(tab, before)
   }
 }

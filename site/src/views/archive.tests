@@ -1,8 +1,6 @@
-import json
 import random
 import test_tabs { BrowserTab, css, wait }
-import ../playing { expect_in_sight, open_after, open_at, play, text_of }
-import ../rules/career { Career }
+import ../playing { expect_in_sight, open_after, open_at, play, saved_in, text_of }
 import ../rules/helpers {
   career_of, moves, peace_with_touchy, posting_after, presenting, spell, touchy, winning_moves,
 }
@@ -17,8 +15,7 @@ test "every finished history can be read again, after any later one" {
   tab.click("Inscrutable")
 
   // This plays the neighbor that was really dealt, by the solution that came with it.
-  career = json.decode<Career>(tab.stored(:unsent, "career") else "")
-  solution = career.current.solution.days
+  solution = saved_in(tab).current.solution.days
   (ours, theirs) = (solution.map(day => day.ours), solution.map(day => day.theirs))
   play(tab, spell(ours), predicted: spell(theirs))
   expect tab.is_visible("Peace with Upper Snood")

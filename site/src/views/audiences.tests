@@ -1,7 +1,7 @@
-import json
 import test_tabs { BrowserTab, css, open_tab }
 import ../playing {
-  career_at, open_after, open_at, pencil_in, play, present, text_of, write_theory,
+  career_at, open_after, open_at, pencil_in, play, present, save_unheard, saved_in, text_of,
+  write_theory,
 }
 import ../rules/career { Career }
 import ../rules/helpers { posting_after, presenting, spiteful, touchy, with_length, written }
@@ -35,11 +35,11 @@ test "an audience needs open talks, and a whole theory that clashes with no day"
 test "an audience is asked about first, spends no day, and its confirmation stands for good" {
   tab = open_after("hhhhh", theory: written(touchy))
   pencil_in(tab, "rr")
-  before = tab.stored(:unsent, "career")
+  before = saved_in(tab)
   tab.click("Present your theory")
   expect tab.is_visible("Present your theory to Duke Osric?")
   tab.click("Cancel")
-  expect tab.stored(:unsent, "career") == before and tab.count(css(".audiences")) == 0
+  expect saved_in(tab) == before and tab.count(css(".audiences")) == 0
 
   present(tab)
   expect text_of(tab, ".reply .ruling") == confirmation and tab.is_focused(css(".reply"))
@@ -125,11 +125,11 @@ test "a request is dropped if another tab gives an order, changes a blank or has
     else => pencil_in(other, "h")
   }
 
-  newer = other.stored(:unsent, "career")
+  newer = saved_in(other)
   one.click("Go to the audience")
 
   // A plan is no part of the request.
-  expect (one.stored(:unsent, "career") == newer) == (meanwhile != "pencil")
+  expect (saved_in(one) == newer) == (meanwhile != "pencil")
   for tab in [one, other] {
     expect tab.count(css(".reply")) == if meanwhile is "order" | "blank" { 0 } else { 1 }
   }
@@ -141,13 +141,13 @@ test "a request is dropped even if the tab hasn't heard what another has done" {
   rewritten = posting_after("hhhhh", theory: written(with_length(touchy, 3)))
   var heard = presenting(same, with_length(touchy, 3))
   heard.revise(written(touchy))
-  newer = json.encode(each(Career(later), career_at(same, 1), Career(rewritten), Career(heard)))
+  newer = each(Career(later), career_at(same, 1), Career(rewritten), Career(heard))
 
   tab = open_after("hhhhh", theory: written(touchy))
   tab.click("Present your theory")
-  tab.store(:unsent, "career", newer, is_heard: false)
+  save_unheard(tab, newer)
   tab.click("Go to the audience")
-  expect tab.stored(:unsent, "career") == newer
+  expect saved_in(tab) == newer
 }
 
 test "a dare can be pencilled in on its morning, and following it makes just the named day clash" {
@@ -171,10 +171,10 @@ test "a tab that's a morning behind doesn't pencil in yesterday's dare" {
   var posting = presenting(posting_after("hhhhh"), with_length(touchy, 3))
   tab = open_at(Career(posting))
   posting.play(:raise, none)
-  newer = json.encode(Career(posting))
-  tab.store(:unsent, "career", newer, is_heard: false)
+  newer = Career(posting)
+  save_unheard(tab, newer)
   tab.click("Pencil in the dare")
-  expect tab.stored(:unsent, "career") == newer and tab.is_visible("Morning of day 7")
+  expect saved_in(tab) == newer and tab.is_visible("Morning of day 7")
 }
 
 const explanation = "The chronicle marks ✗ against this theory, but it got every move right, and "

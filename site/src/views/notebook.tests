@@ -1,7 +1,8 @@
 import test_tabs { BrowserTab, css }
 import ../commands { commands }
 import ../playing {
-  expect_in_sight, open_after, pencil_in, play, saved_in, steal, text_of, write_theory,
+  expect_in_sight, open_after, pencil_in, play, saved_in, steal, text_of, write_anniversary,
+  write_theory,
 }
 
 with test_tabs
@@ -44,12 +45,6 @@ test "a half-filled article doesn't count" {
   tab.type("Move on an anniversary", "lower")
   expect ticks(tab) == "··✓" and tab.count(css(".finished")) == 1
   expect text_of(tab, ".forecast") == "This theory says nothing about today yet."
-}
-
-fn write_anniversary(tab: BrowserTab) {
-  tab.type("Days between anniversaries", "4")
-  tab.type("Day of an anniversary", "3")
-  tab.type("Move on an anniversary", "lower")
 }
 
 test "a hidden grudge is no excuse on day 1, in the chart, the count or the ledger" {

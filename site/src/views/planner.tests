@@ -1,8 +1,9 @@
-import json
 import random
 import test_tabs { BrowserTab, css, open_tab }
-import ../playing { career_at, open_after, open_at, pencil_in, play, steal, text_of, write_theory }
-import ../rules/career { Career }
+import ../playing {
+  career_at, open_after, open_at, pencil_in, play, save_unheard, saved_in, steal, text_of,
+  write_theory,
+}
 import ../rules/helpers { moves, posting_after, spell }
 import ../rules/policy { Article }
 
@@ -114,8 +115,7 @@ test "whatever two tabs do in turn, both show the plan that was left, and only o
       expect plan_in(shown) == planned and shown.is_visible("Morning of day {played.size + 1}")
     }
 
-    saved = json.decode<Career>(tab.stored(:unsent, "career") else "")
-    expect saved.current.history.days.map(day => day.ours) == moves(played)
+    expect saved_in(tab).current.history.days.map(day => day.ours) == moves(played)
   }
 }
 
@@ -130,20 +130,20 @@ fn open_with_plan(plan: Str, after: Str = "hhhhh", treaties: Size = 0) -> Browse
 
 // A tab that shows "ll" pencilled in after five holds, and hasn't heard what `ahead` has saved.
 fn open_behind(ahead: BrowserTab) -> BrowserTab {
-  newer = ahead.stored(:unsent, "career")
+  newer = saved_in(ahead)
   ahead.close()
   tab = open_with_plan("ll")
-  tab.store(:unsent, "career", newer, is_heard: false)
+  save_unheard(tab, newer)
   tab
 }
 
 test "pencilling in a tab that's a morning or a border behind is dropped, and it catches up" {
   (after, treaties) = each(("hhhhhl", 0), ("hhhhh", 1))
   tab = open_behind(open_with_plan("hr", after: after, treaties: Size(treaties)))
-  newer = tab.stored(:unsent, "career")
+  newer = saved_in(tab)
   tab.click("Predict raise")
   tab.click(each("Pencil in lower", "Erase the last pencilled day", "Ask the spy"))
-  expect plan_in(tab) == "hr" and tab.stored(:unsent, "career") == newer
+  expect plan_in(tab) == "hr" and saved_in(tab) == newer
   expect tab.is_visible("Morning of day {after.size + 1}")
   expect tab.count(css("[aria-pressed=true]")) == 0
 }

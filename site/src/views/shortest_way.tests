@@ -1,5 +1,5 @@
 import test_tabs { css }
-import ../playing { open_after, text_of }
+import ../playing { open_after, saved_in, text_of }
 import ../rules/helpers { fewest_moves, touchy }
 import ../rules/survey { Survey }
 
@@ -17,7 +17,7 @@ test "the shortest way is a chart or a ledger of its own, at peace and under Tre
     tab.click("Treaties")
   }
 
-  saved = tab.stored(:unsent, "career")
+  saved = saved_in(tab)
   tab.click("The shortest way")
   expect text_of(tab, ".shortest > p")
     == "This isn’t the real history. It’s how someone who knew the policy could have made peace "
@@ -37,5 +37,5 @@ test "the shortest way is a chart or a ledger of its own, at peace and under Tre
   // Closing it leaves Treaties open, and the real chronicle as it was.
   if each(true, false) { tab.press("escape") } else { tab.click(css(".shortest > header button")) }
   expect tab.count(css(".shortest")) == 0 and tab.count(css("{within} .day")) == 8
-  expect tab.stored(:unsent, "career") == saved
+  expect saved_in(tab) == saved
 }

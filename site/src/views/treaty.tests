@@ -1,7 +1,7 @@
-import json
 import test_tabs { css, open_tab }
 import ../playing {
-  open_after, open_at, play, present, quotes_in_dialog, saved_in, steal, text_of, write_theory,
+  open_after, open_at, play, present, quotes_in_dialog, save_unheard, saved_in, steal, text_of,
+  write_theory,
 }
 import ../rules/career { Career }
 import ../rules/helpers {
@@ -175,10 +175,10 @@ test "a theory that differs only in a hidden sign earns the Grand Cross, and is 
 
 test "a tab that hasn't heard of the peace can't amend the notebook that the treaty reports" {
   tab = open_after(winning_moves[..8])
-  signed = json.encode(Career(posting_after(winning_moves)))
-  tab.store(:unsent, "career", signed, is_heard: false)
+  signed = Career(posting_after(winning_moves))
+  save_unheard(tab, signed)
   tab.type("Habit", "copy our last move")
-  expect tab.stored(:unsent, "career") == signed
+  expect saved_in(tab) == signed
   expect tab.texts(css(".likeness")) == List.filled(3, "Yours was unfinished.".text())
 }
 
