@@ -1,4 +1,18 @@
-import ./helpers { allows_peace, lookalikes, posting_after, touchy }
+import ./helpers { allows_peace, lookalikes, posting_after, touchy, winning_moves }
+
+fn signs_seen(ours: Str, temper: Temper) -> Text {
+  posting_after(ours, temper: temper).signs().map(sign => sign?.name else "-").join(" ")
+}
+
+test "a neighbor's temper decides which signs can be seen" {
+  expect signs_seen("llhhh", :candid) == "- - bunting cloud -"
+  expect signs_seen("llhhh", :guarded) == "- - bunting - -"
+  expect signs_seen("llhhh", :inscrutable) == "- - - - -"
+}
+
+test "peace uncovers the signs" {
+  expect signs_seen(winning_moves, :inscrutable) == "- - bunting - - - bunting - -"
+}
 
 fn briefing_with(theory: Theory, take posting: Posting) -> Briefing {
   posting.revise(theory)

@@ -4,20 +4,6 @@ import ./helpers {
   posting_after, winning_moves,
 }
 
-fn signs_seen(ours: Str, temper: Temper) -> Text {
-  posting_after(ours, temper: temper).signs().map(sign => sign?.name else "-").join(" ")
-}
-
-test "a neighbor's temper decides which signs can be seen" {
-  expect signs_seen("llhhh", :candid) == "- - bunting cloud -"
-  expect signs_seen("llhhh", :guarded) == "- - bunting - -"
-  expect signs_seen("llhhh", :inscrutable) == "- - - - -"
-}
-
-test "peace uncovers the signs" {
-  expect signs_seen(winning_moves, :inscrutable) == "- - bunting - - - bunting - -"
-}
-
 test "there's no leaving a border before peace" {
   var career = Career(posting_after("rrr"))
   career.move_on(:candid, 1)

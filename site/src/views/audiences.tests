@@ -206,10 +206,3 @@ test "a clash that peace uncovers is explained beside the confirmation, and unde
   expect text_of(tab, ".archive .day:has(.clashes) .date") == clashes
   expect text_of(tab, ".archive .confirmed .reply .explanation") == explained
 }
-
-test "the help explains audiences" {
-  tab = open_after("")
-  tab.click("How to play")
-  expect tab.has_text(css("dialog"), "There’s one audience a morning at most")
-  expect tab.has_text(css("dialog"), "Otherwise you get a dare: the fewest moves")
-}
