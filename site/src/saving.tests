@@ -1,17 +1,133 @@
-// While play is unsaved, the page says so.
+// Saves that are old, saves that are damaged, and play that can't be saved.
+import json
 import random
-import test_tabs { BrowserTab, css, open_tab, role, wait }
+import test_tabs { BrowserTab, TabStorageArea, css, open_blank_tab, open_tab, role, wait }
+import ./clauses
 import ./playing {
-  career_at, expect_in_sight, open_after, open_at, pencil_in, play, present, saved_in, steal,
-  write_theory,
+  career_at, expect_in_sight, open_after, open_at, pencil_in, play, present, quotes_in_dialog,
+  saved_in, steal, text_of, write_theory,
 }
 import ./rules/career { Career }
-import ./rules/helpers { posting_after, winning_moves }
-import ./rules/policy { Article }
+import ./rules/helpers {
+  aloof, at_next_treaty, peace_with_aloof, peace_with_prickly, posting_after, spell, winning_moves,
+}
+import ./rules/policy { Article, Offense }
 
 with test_tabs
 
-const warning = "Your game couldn’t be saved. A reload would lose the unsaved play."
+const unreadable_warning =
+  "Your saved game couldn’t be read, so this isn’t where you left off. Playing on will replace it."
+
+test "a game that an earlier version saved goes on where it left off" {
+  tab = open_blank_tab()
+  tab.store(:local, "career", json.encode(Career(posting_after("hhhhh"))))
+  tab.visit("/")
+  expect tab.is_visible("Morning of day 6")
+  play(tab, "r", predicted: "h")
+  tab.reload()
+  expect tab.is_visible("Morning of day 7") and saved_in(tab) == Career(posting_after("hhhhhr"))
+}
+
+// The page wrote this before it saved plans.
+const career_without_plans: Str = embed "golden/career_without_plans.json"
+
+test "a career that was saved before plans were opens as it was, with no plan" {
+  tab = open_tab("/")
+  tab.store(each(TabStorageArea.unsent, TabStorageArea.local), "career", career_without_plans)
+  tab.reload()
+  expect tab.is_visible("Morning of day 6") and text_of(tab, ".heights") == "8 and 7"
+  expect tab.is_visible("Predict Upper Snood’s sealed order. Optional")
+  expect text_of(tab, ".score") == "Fits 5 of 5 days" and tab.count(css(".finished")) == 3
+  expect tab.count(css(".prospect")) == 0 and not tab.is_visible(unreadable_warning)
+  tab.click("Treaties")
+  expect tab.is_visible("Peace with candid Grumbold")
+  expect text_of(tab, ".terms dd") == "7 | 9 | 7 of 7 | 1 | 0"
+  expect text_of(tab, ".likeness")
+    == "Yours was unfinished. | Yours was unfinished. | This article was stolen."
+  expect text_of(tab, ".honor").starts_with("You are awarded a firm handshake")
+}
+
+// The page wrote this before there were audiences.
+const career_without_audiences: Str = embed "golden/career_without_audiences.json"
+
+test "a career that was saved before audiences were opens as it was, with its honors" {
+  tab = open_tab("/")
+  tab.store(each(TabStorageArea.unsent, TabStorageArea.local), "career", career_without_audiences)
+  tab.reload()
+  expect tab.is_visible("Morning of day 6") and not tab.is_visible(unreadable_warning)
+  expect text_of(tab, ".score") == "Fits 5 of 5 days" and text_of(tab, ".prospect .date") == "6 | 7"
+  present(tab)
+  expect text_of(tab, ".reply .ruling").starts_with("Confirmed.")
+  tab.click("Treaties")
+  expect text_of(tab, ".terms dd") == "8 | 7 | 8 of 8 | 0 | 0"
+  expect text_of(tab, ".honor").contains("the Order of the Modest Flag")
+  expect tab.count(css(".archive .audiences")) == 0
+}
+
+// This was written before offenses had to be fresh, and both of its neighbors have the same one.
+const career_with_repeated_offense: Str = embed "golden/career_with_repeated_offense.json"
+
+test "a career that was saved with a repeated offense opens as it was, with its policies" {
+  tab = open_tab("/")
+  area = each(TabStorageArea.unsent, TabStorageArea.local)
+  tab.store(area, "career", career_with_repeated_offense)
+  tab.reload()
+  expect tab.is_visible("Morning of day 6") and text_of(tab, ".heights") == "8 and 9"
+  expect not tab.is_visible(unreadable_warning)
+  expect tab.texts(css("[aria-label=Offense] option"))
+    == ["…".text()] + Offense.all.map(clauses.offense)
+
+  tab.click("How to play")
+  expect not ["fresh grievance", "ruled out"].any(it => tab.screen().contains(it))
+  tab.click("Close")
+
+  rest = peace_with_aloof().history.days[5..]
+  play(tab, spell(rest.map(day => day.ours)), predicted: spell(rest.map(day => day.theirs)))
+  expect tab.is_visible("Peace with Upper Snood") and tab.count(css(".day")) == 18
+  expect saved_in(tab).treaties == [peace_with_prickly()]
+  expect saved_in(tab).current.history.policy == aloof
+
+  tab.click("On to the next border")
+  expect quotes_in_dialog(tab) == ["make the same move as them that day"]
+  tab.click("Candid")
+  expect saved_in(tab).current.history.policy.grudge.offense != :mimicry
+}
+
+test "a damaged save gives a new game, and says so until that's been played" {
+  tab = open_after("rr")
+  expect not tab.is_visible(unreadable_warning)
+  tab.store(:unsent, "career", "oops")
+  tab.reload()
+  expect tab.is_visible("Morning of day 1") and tab.is_visible(unreadable_warning)
+  play(tab, "r", predicted: "h")
+  expect tab.is_visible("Morning of day 2") and not tab.is_visible(unreadable_warning)
+  expect tab.stored(:unsent, "career.unread") == "oops"
+}
+
+test "whatever is wrong with a save, and wherever it's kept, the player is told" {
+  whole = json.encode(at_next_treaty())
+  text = each(
+    whole,
+    "",
+    whole.first_bytes(whole.size / 2),
+    whole.replace(`"our_height":7`, `"our_height":6`),
+    whole.replace("copycat", "from_a_later_version"),
+    whole.replace(`"predictions":[`, `"predictions":[null,`),
+  )
+
+  tab = open_tab("/")
+  tab.store(each(TabStorageArea.unsent, TabStorageArea.local), "career", text)
+  tab.reload()
+  expect tab.is_visible("Peace with Upper Snood") == (text == whole)
+  expect tab.is_visible(unreadable_warning) == (text != whole)
+
+  // Whichever game is showing can be saved, and then there's nothing more to warn of.
+  if text != whole { play(tab, "r", predicted: "h") }
+  tab.reload()
+  expect not tab.is_visible(unreadable_warning)
+}
+
+const unsaved_warning = "Your game couldn’t be saved. A reload would lose the unsaved play."
 
 fn is_warning(tab: BrowserTab) -> Bool { tab.screen().contains("be saved") }
 
@@ -34,7 +150,8 @@ test "the warning stays in sight through eleven unsaved days, and goes once they
     play(tab, "h")
     try_dismissing(tab)
     expect is_warning(tab)
-    expect tab.texts(role(:alert)) == [warning] and tab.count(css("[role=alert] button")) == 0
+    expect tab.texts(role(:alert)) == [unsaved_warning]
+      and tab.count(css("[role=alert] button")) == 0
     for distance in [500.0, -2000.0] {
       tab.scroll_by(css(".desk"), 0.0, distance)
       expect_in_sight(tab, role(:alert), window)
@@ -121,12 +238,12 @@ test "peace and the next border are warned of too, and the keys still play" {
   tab = open_after(winning_moves[..8])
   tab.set_storage_full(true)
   play(tab, "l")
-  expect tab.is_visible("Peace with Grumbold") and tab.texts(role(:alert)) == [warning]
+  expect tab.is_visible("Peace with Grumbold") and tab.texts(role(:alert)) == [unsaved_warning]
   tab.click("On to the next border")
   tab.click("Candid")
   tab.press("2")
   tab.press("h")
-  expect tab.is_visible("Morning of day 2") and tab.texts(role(:alert)) == [warning]
+  expect tab.is_visible("Morning of day 2") and tab.texts(role(:alert)) == [unsaved_warning]
 }
 
 test "a tab with unsaved play doesn't save it over another tab's, and goes on warning" {

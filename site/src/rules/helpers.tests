@@ -185,3 +185,20 @@ pub fn peace_with_aloof() -> Posting { posting_after("hhhhhhlhhlrhhllhll", secre
 pub fn career_of(treaties: List<Posting>, current: Posting) -> Career {
   json.decode<Career>("\{\"treaties\":{json.encode(treaties)},\"current\":{json.encode(current)}}")
 }
+
+// A career that has made peace with `touchy`, and has just been dealt its second neighbor.
+pub fn at_next_border() -> Career {
+  var career = Career(posting_after(winning_moves))
+  career.carry_out(:move_on(:candid, 1), career.progress())
+  career
+}
+
+// The next border, played to peace by the solution that was dealt with it.
+pub fn at_next_treaty() -> Career {
+  var career = at_next_border()
+  for day in copy career.current.solution.days {
+    career.carry_out(:order(day.ours, day.theirs), career.progress())
+  }
+
+  career
+}
