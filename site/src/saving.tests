@@ -104,6 +104,17 @@ test "a damaged save gives a new game, and says so until that's been played" {
   expect tab.stored(:unsent, "career.unread") == "oops"
 }
 
+test "a damaged save gives the game that an earlier version left, if there is one" {
+  tab = open_tab("/")
+  tab.store(:local, "career", json.encode(Career(posting_after("hhhhh"))))
+  tab.store(:unsent, "career", "oops")
+  tab.reload()
+  expect tab.is_visible("Morning of day 6") and tab.is_visible(unreadable_warning)
+  play(tab, "h", predicted: "h")
+  tab.reload()
+  expect tab.is_visible("Morning of day 7") and not tab.is_visible(unreadable_warning)
+}
+
 test "whatever is wrong with a save, and wherever it's kept, the player is told" {
   whole = json.encode(at_next_treaty())
   text = each(

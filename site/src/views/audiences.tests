@@ -104,6 +104,19 @@ test "a dare goes round peace" {
   expect text_of(tab, ".reply .ruling") == dare_of("raise, lower, lower", 10)
 }
 
+test "the day that a dare names may be the one that makes peace" {
+  tab = open_after("lhlhll", theory: written(touchy))
+  tab.type("Days between anniversaries", "5")
+  present(tab)
+  expect text_of(tab, ".reply .ruling")
+    == "A dare, with no moves. This theory fails on day 7, whatever you do that day."
+
+  play(tab, "l", predicted: "l")
+  expect tab.is_visible("Peace with Grumbold") and text_of(tab, ".day:has(.clashes) .date") == "7"
+  expect text_of(tab, ".terms dd") == "7 | 7 | 7 of 7 | 0 | 1"
+  expect text_of(tab, ".honor").starts_with("You are awarded the Order of the Modest Flag")
+}
+
 test "a candid neighbor dares a theory that gets only a sign wrong, and the dare fits a phone" {
   tab = open_after("hhhhh", secret: spiteful, theory: written(with_length(spiteful, 3)))
   tab.resize(360, 740)

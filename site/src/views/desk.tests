@@ -25,6 +25,18 @@ test "no day passes without a prediction until the talks are open" {
   expect tab.count(css(".seal.earned")) == 5 and text_of(tab, ".outcome") == ""
 }
 
+test "a prediction outlasts writing in the notebook, but not a reload" {
+  tab = open_after("hh")
+  tab.click("Predict lower")
+  tab.type("Habit", "copy our last move")
+  expect text_of(tab, "[aria-pressed=true]") == "Lower"
+  tab.reload()
+  expect tab.count(css("[aria-pressed=true]")) == 0
+  play(tab, "h")
+  expect tab.is_visible("Morning of day 3")
+  expect text_of(tab, ".outcome") == "Make a prediction first. A guess will do."
+}
+
 test "a double click spends one day" {
   tab = open_after("hhhhh")
   tab.double_click("Raise our pole")

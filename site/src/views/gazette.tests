@@ -21,3 +21,9 @@ test "the gazette says when a pole had nowhere to go, and keeps an inscrutable n
   expect text_of(tab, ".gazette")
     == "Day 7. We raised in vain, and stayed at 12. Grumbold lowered to 10."
 }
+
+test "the gazette says when a pole could go no lower" {
+  expect text_of(open_after("llllllll"), ".gazette")
+    == "Day 8. We lowered in vain, and stayed at 1. Grumbold raised to 9. Duke Osric was nursing "
+      + "a grudge."
+}

@@ -4,6 +4,7 @@ import ../playing {
   expect_in_sight, open_after, pencil_in, play, saved_in, steal, text_of, write_anniversary,
   write_theory,
 }
+import ../rules/policy { Anniversary, Grudge, Policy }
 
 with test_tabs
 
@@ -45,6 +46,21 @@ test "a half-filled article doesn't count" {
   tab.type("Move on an anniversary", "lower")
   expect ticks(tab) == "··✓" and tab.count(css(".finished")) == 1
   expect text_of(tab, ".forecast") == "This theory says nothing about today yet."
+}
+
+test "a stolen grudge about their anniversary counts once the anniversary is known too" {
+  secret = Policy {
+    anniversary: Anniversary { year: 3, date: 2, move: :hold },
+    grudge: Grudge { offense: :irreverence, length: 3, reprisal: :escalate },
+    habit: :patient,
+  }
+
+  note = "This counts once the anniversary is filled in."
+  tab = open_after("hrhh", secret: secret)
+  steal(tab, "grudge")
+  expect ticks(tab) == "····" and tab.is_visible(note)
+  steal(tab, "anniversary")
+  expect ticks(tab) == "·✓✓✓" and not tab.is_visible(note)
 }
 
 test "a hidden grudge is no excuse on day 1, in the chart, the count or the ledger" {

@@ -48,6 +48,21 @@ test "a plan is used up as it's followed, and dropped when it isn't" {
   expect tab.count(css(".prospect")) == 0 and tab.is_disabled("Erase the last pencilled day")
 }
 
+test "a plan is hidden while the theory is unfinished, and is still used up as it's followed" {
+  tab = open_after("hhhhh")
+  write_theory(tab)
+  pencil_in(tab, "lh")
+  tab.type("Habit", "…")
+  expect tab.count(css(".prospect")) == 0 and tab.count(css(".planned")) == 0
+  expect tab.is_visible("Finish your theory to pencil in days ahead.")
+
+  play(tab, "l", predicted: "h")
+  tab.type("Habit", "copy our last move")
+  expect text_of(tab, ".prospect .date") == "7" and tab.count(css(".planned")) == 1
+  expect text_of(tab, "[aria-label='Hold our pole'] .planned") == "planned"
+  expect text_of(tab, ".planner .note") == "In theory, 7 and 6 on day 7."
+}
+
 test "a plan outlasts a reload, is the same in every tab, and ends in all of them" {
   one = open_after("hhhhh")
   write_theory(one)

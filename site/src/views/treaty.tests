@@ -53,6 +53,16 @@ test "the next border starts a new history, with the temper that was chosen" {
   expect tab.is_visible("This neighbor hides its grudges.") and tab.count(css(".day")) == 0
 }
 
+test "after the last of the eight nations comes the first again" {
+  tab = open_at(Career(posting_after("lhlhll", nation: :umbrage)))
+  play(tab, "l", predicted: "l")
+  expect tab.is_visible("Peace with Umbrage")
+  tab.click("On to the next border")
+  expect text_of(tab, "dialog h2") == "Trouble with Grumbold"
+  tab.click("Candid")
+  expect tab.has_text(css(".gazette"), "Duke Osric’s pole follows a secret policy.")
+}
+
 test "the dialog for the second border quotes just the first neighbor's offense" {
   tab = open_at(Career(peace_with_prickly()))
   expect tab.count(css(".fresh")) == 0
@@ -199,6 +209,17 @@ test "the treaty says that a stolen article was stolen, whatever ours had been, 
   tab.click("Treaties")
   expect tab.texts(css(".likeness")) == remarks
   expect text_of(tab, ".honor").starts_with("You are awarded a firm handshake")
+}
+
+test "two stolen articles earn a long look, and the third is still compared" {
+  tab = open_after("lhlhl")
+  steal(tab, "habit")
+  steal(tab, "grudge")
+  play(tab, "ll", predicted: "ll")
+  expect text_of(tab, ".terms dd") == "7 | 7 | 7 of 7 | 2 | 0"
+  expect text_of(tab, ".honor")
+    == "You are awarded a long look. Their filing cabinet is returned, with apologies."
+  expect tab.texts(css(".likeness")) == ["Yours was unfinished.", theft, theft]
 }
 
 test "the question before sending a spy says that the stolen article replaces ours" {
