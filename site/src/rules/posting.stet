@@ -10,7 +10,8 @@ import ./policy { Article, Policy }
 import ./promises { after_move, article_due, day_at, gave_offense, move_due }
 import ./ruler { Hearing }
 import ./temper { Sign, Temper, sign_of }
-import ./theory { Theory, Verdict }
+import ./theory { Theory }
+import ./verdict { Verdict, verdict_of }
 
 pub type Posting {
   pub readonly nation: Nation,
@@ -83,7 +84,7 @@ spec fn Posting.is_recorded_as(self, index: Int, entry: Entry) -> Bool {
     and entry.our_last == day_at(days, index).ours
     and entry.prediction == @history.predictions[index]
     and entry.sign == sign_of(temper, article_due(secret, days[..index]))
-    and entry.verdict == @theory.verdict(days[..index], entry.day.theirs, entry.sign, temper)
+    and entry.verdict == verdict_of(@theory, days[..index], entry.day.theirs, entry.sign, temper)
     and entry.is_known_offense == (is_over and gave_offense(secret, days, index + 1))
 }
 
@@ -99,7 +100,7 @@ pub fn Posting.entries(self) -> List<Entry> {
     our_last: poles.latest(days[..i]).ours,
     prediction: @history.predictions[i],
     sign: signs[i],
-    verdict: @theory.verdict(days[..i], days[i].theirs, signs[i], temper),
+    verdict: verdict_of(@theory, days[..i], days[i].theirs, signs[i], temper),
     is_known_offense: is_over and @history.policy.is_offended(days[..i + 1]),
   })
 }

@@ -3,6 +3,7 @@ import ./helpers {
   days_under, every_anniversary, every_grudge, moves, spell, spiteful, touchy, with_length,
 }
 import ./policy { Anniversary, Grudge, Habit }
+import ./verdict { verdict_of }
 
 fn reply_after(
   ours: Str,
@@ -54,7 +55,7 @@ test "a long history gets the same reply as a short one that ends alike" {
 fn clashes_next(hearing: Hearing, days: [Day]) -> Bool {
   real = hearing.secret.answer(days)
   sign = sign_of(hearing.temper, real.reason)
-  helpers.written(hearing.theory).verdict(days, real.move, sign, hearing.temper) == :clashes
+  verdict_of(helpers.written(hearing.theory), days, real.move, sign, hearing.temper) == :clashes
 }
 
 // The slow way to a dare of just this many moves. It tries every list, in the ruler's order.

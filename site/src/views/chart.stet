@@ -4,7 +4,7 @@ import ../rules/plan { Prospect }
 import ../rules/poles { Day, Move, highest, sensible_height }
 import ../rules/posting { Entry }
 import ../rules/temper { Sign }
-import ../rules/theory { Verdict }
+import ../rules/verdict { Verdict }
 import ../words
 import ./symbols { SignShape, shape }
 

@@ -1,14 +1,14 @@
 // Why a day can be judged an article at a time, without trying every way of finishing a theory.
-part of theory
+part of verdict
 
 // Whether that article calls for this move, or is unfinished and could overrule the one that
 // applies.
-spec fn Theory.allows(self, article: Article, earlier: [Day], move: Move) -> Bool {
-  expected = @answer(earlier)
+spec fn allows(theory: Theory, article: Article, earlier: [Day], move: Move) -> Bool {
+  expected = theory.answer(earlier)
   expected == Answer { move, reason: article }
     or ((expected is not some(answer) or Int(article) < Int(answer.reason))
-      and not @has(article)
-      and @could_call_for(article, earlier, move))
+      and not theory.has(article)
+      and could_call_for(theory, article, earlier, move))
 }
 
 // An anniversary that falls on this day, and on none of the four before it or after it.
@@ -28,35 +28,35 @@ spec fn dormant_grudge(earlier: [Day]) -> Grudge {
 }
 
 // The theory, finished so that its own articles decide the morning after `earlier` if they can.
-spec fn Theory.finished_quietly(self, earlier: [Day]) -> Policy {
+spec fn finished_quietly(theory: Theory, earlier: [Day]) -> Policy {
   Policy {
-    anniversary: @anniversary() else anniversary_on(earlier.size + 2, :hold),
-    grudge: @grudge() else dormant_grudge(earlier),
-    habit: @habit else :copycat,
+    anniversary: theory.anniversary() else anniversary_on(earlier.size + 2, :hold),
+    grudge: theory.grudge() else dormant_grudge(earlier),
+    habit: theory.habit else :copycat,
   }
 }
 
-spec fn Theory.can_give(self, article: Article, earlier: [Day], move: Move) -> Bool {
+spec fn can_give(theory: Theory, article: Article, earlier: [Day], move: Move) -> Bool {
   any whole: Policy {
-    @can_become(whole)
+    can_become(theory, whole)
       and article_due(whole, earlier) == article
       and move_due(whole, article, earlier) == move
   }
 }
 
 proof fn finishing_gives(theory: Theory, whole: Policy, earlier: [Day]) {
-  require theory.can_become(whole)
+  require can_become(theory, whole)
 
   spec answer = whole.answer(earlier)
-  claim theory.can_give(answer.reason, earlier, answer.move)
+  claim can_give(theory, answer.reason, earlier, answer.move)
 }
 
 // Each case names a finishing that gives the move.
 proof fn allowed_can_be_given(theory: Theory, article: Article, earlier: [Day], move: Move) {
-  require theory.allows(article, earlier, move)
-  claim theory.can_give(article, earlier, move)
+  require allows(theory, article, earlier, move)
+  claim can_give(theory, article, earlier, move)
 
-  spec quiet = theory.finished_quietly(earlier)
+  spec quiet = finished_quietly(theory, earlier)
   if theory.has(article) {
     finishing_gives(theory, quiet, earlier)
   } else if article == :anniversary {
@@ -69,16 +69,16 @@ proof fn allowed_can_be_given(theory: Theory, article: Article, earlier: [Day], 
     if Habit.all.first_where(it => it.move(earlier) == move) is some(habit) {
       finishing_gives(theory, Policy { ..quiet, habit }, earlier)
     }
-  } else if theory.grudge_for(earlier, move) is some((grudge, anniversary)) {
+  } else if grudge_for(theory, earlier, move) is some((grudge, anniversary)) {
     finishing_gives(theory, Policy { ..quiet, anniversary, grudge }, earlier)
   }
 }
 
 proof fn finishing_is_allowed(theory: Theory, whole: Policy, earlier: [Day]) {
-  require theory.can_become(whole)
+  require can_become(theory, whole)
 
   spec article = article_due(whole, earlier)
-  claim theory.allows(article, earlier, move_due(whole, article, earlier))
+  claim allows(theory, article, earlier, move_due(whole, article, earlier))
 
   // This brings in the claims that tie the code to the promises, which saves a long search.
   spec answer = whole.answer(earlier)
@@ -93,22 +93,22 @@ proof fn articles_are_enough(
   temper: Temper,
 ) {
   claim (any whole: Policy {
-    theory.can_become(whole) and would_give(whole, earlier, move, sign, temper)
+    can_become(theory, whole) and would_give(whole, earlier, move, sign, temper)
   })
     == any article in Article.all {
-      sign_of(temper, article) == sign and theory.allows(article, earlier, move)
+      sign_of(temper, article) == sign and allows(theory, article, earlier, move)
     }
 
   prove every whole: Policy {
-    if theory.can_become(whole) and would_give(whole, earlier, move, sign, temper) {
-      theory.allows(article_due(whole, earlier), earlier, move)
+    if can_become(theory, whole) and would_give(whole, earlier, move, sign, temper) {
+      allows(theory, article_due(whole, earlier), earlier, move)
     }
   } by {
     finishing_is_allowed(theory, whole, earlier)
   }
 
   prove every article in Article.all {
-    if theory.allows(article, earlier, move) { theory.can_give(article, earlier, move) }
+    if allows(theory, article, earlier, move) { can_give(theory, article, earlier, move) }
   } by {
     allowed_can_be_given(theory, article, earlier, move)
   }
