@@ -48,8 +48,16 @@ pub type Habit =
 pub data Policy { anniversary: Anniversary, grudge: Grudge, habit: Habit }
 pub Policy is Json
 
+// The page lists the articles in this order.
 pub type Article = anniversary | grudge | habit
 pub Article is Json
+
+// Whether this article, and not the other, decides a day on which both apply.
+pub table Article.overrules(self, other: Article) -> Bool {
+  :anniversary | :grudge or :habit => true
+  :grudge      | :habit            => true
+  _            | _                 => false
+}
 
 // What one article says.
 pub type Extract = anniversary(Anniversary) | grudge(Grudge) | habit(Habit)

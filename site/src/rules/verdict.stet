@@ -17,6 +17,7 @@ pub type Verdict = fits | clashes | unexplained
 // Whether some wording of that article would apply after `earlier`, and call for this move.
 fn could_call_for(theory: Theory, article: Article, earlier: [Day], move: Move) -> Bool {
   match article {
+    // An anniversary can be put on any day and given any move, and no article overrules it.
     :anniversary => true
     :grudge => grudge_for(theory, earlier, move) is not none
     :habit => Habit.all.any(habit => habit.move(earlier) == move)
@@ -70,14 +71,14 @@ pub fn verdict_of(
   temper: Temper,
 ) -> Verdict {
   claim if result == :fits { theory.answer(earlier)?.move == response }
-  claim if theory.policy() is not none { result != :unexplained }
 
   // A whole theory fits just the days on which it would have shown what the neighbor did.
   claim if theory.policy() is some(whole) {
     (result == :fits) == would_give(whole, earlier, response, sign, temper)
   }
 
-  // Any theory clashes with just the days that no way of finishing it would explain.
+  // Any theory clashes with just the days that no way of finishing it would explain. A whole
+  // theory is its own only finishing, so it leaves no day unexplained.
   claim (result != :clashes) == any whole: Policy {
     can_become(theory, whole) and would_give(whole, earlier, response, sign, temper)
   }
@@ -90,10 +91,9 @@ pub fn verdict_of(
     return :fits
   }
 
-  // Only an article that comes before the one that applied could have overruled it.
-  rank = if expected is some(answer) { Int(answer.reason) } else { Article.all.size }
+  // An unfinished article excuses the miss if, once finished, it could decide the day as it went.
   has_excuse = Article.all.any(
-    article => Int(article) < rank
+    article => (expected is not some(answer) or article.overrules(answer.reason))
       and not theory.has(article)
       and sign_of(temper, article) == sign
       and could_call_for(theory, article, earlier, response)

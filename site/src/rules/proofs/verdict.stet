@@ -6,7 +6,7 @@ part of verdict
 spec fn allows(theory: Theory, article: Article, earlier: [Day], move: Move) -> Bool {
   expected = theory.answer(earlier)
   expected == Answer { move, reason: article }
-    or ((expected is not some(answer) or Int(article) < Int(answer.reason))
+    or ((expected is not some(answer) or article.overrules(answer.reason))
       and not theory.has(article)
       and could_call_for(theory, article, earlier, move))
 }
