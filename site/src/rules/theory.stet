@@ -2,11 +2,13 @@
 import json { Json }
 import ./poles { Day, Move }
 import ./policy {
-  Anniversary, Answer, Article, Date, Grudge, GrudgeLength, Habit, Offense, Policy, Reprisal,
-  YearLength,
+  Anniversary, Answer, Article, Date, Extract, Grudge, GrudgeLength, Habit, Offense, Policy,
+  Reprisal, YearLength,
 }
 
-// An article counts only once all of its blanks are filled.
+// An article is "filled" once none of its own blanks is empty, which is enough for the treaty to
+// compare it. It's "checkable" once days can be judged by it, which is when the notebook calls it
+// finished. The two differ only for a grudge that awaits the anniversary.
 pub data Theory {
   year: YearLength? = none,
   date: Date? = none,
@@ -60,7 +62,16 @@ pub fn Theory.anniversary(self) -> Anniversary? {
   Anniversary { year: try @year, date: try @date, move: try @celebration }
 }
 
-pub fn Theory.grudge(self) -> Grudge? {
+fn Theory.grudge_if_filled(self) -> Grudge? {
+  Grudge { offense: try @offense, length: try @length, reprisal: try @reprisal }
+}
+
+// Nobody can tell who moved on an anniversary without knowing when those are.
+pub fn Theory.grudge_awaits_anniversary(self) -> Bool {
+  @offense == Offense.irreverence and @anniversary() is none
+}
+
+pub fn Theory.grudge_if_checkable(self) -> Grudge? {
   claim if result is some(it) {
     @offense == it.offense and @length == it.length and @reprisal == it.reprisal
   } else {
@@ -70,9 +81,15 @@ pub fn Theory.grudge(self) -> Grudge? {
       or (@offense == Offense.irreverence and @anniversary() is none)
   }
 
-  // Nobody can tell who moved on an anniversary without knowing when those are.
-  if @offense == Offense.irreverence and @anniversary() is none { return none }
-  Grudge { offense: try @offense, length: try @length, reprisal: try @reprisal }
+  if @grudge_awaits_anniversary() { none } else { @grudge_if_filled() }
+}
+
+pub fn Theory.extract_if_filled(self, article: Article) -> Extract? {
+  match article {
+    :anniversary => :anniversary(try @anniversary())
+    :grudge => :grudge(try @grudge_if_filled())
+    :habit => :habit(try @habit)
+  }
 }
 
 pub fn Theory.policy(self) -> Policy? {
@@ -81,13 +98,13 @@ pub fn Theory.policy(self) -> Policy? {
     (result == secret) == @is_corrected(self, secret, [:anniversary, :grudge, :habit])
   }
 
-  Policy { anniversary: try @anniversary(), grudge: try @grudge(), habit: try @habit }
+  Policy { anniversary: try @anniversary(), grudge: try @grudge_if_checkable(), habit: try @habit }
 }
 
-pub fn Theory.has(self, article: Article) -> Bool {
+pub fn Theory.is_checkable(self, article: Article) -> Bool {
   match article {
     :anniversary => @anniversary() is not none
-    :grudge => @grudge() is not none
+    :grudge => @grudge_if_checkable() is not none
     :habit => @habit is not none
   }
 }
@@ -131,7 +148,8 @@ pub fn Theory.answer(self, earlier: [Day]) -> Answer? {
 
   if @anniversary() is some(anniversary) and anniversary.falls_on(earlier.size + 1) {
     Answer { move: anniversary.move, reason: :anniversary }
-  } else if @grudge() is some(grudge) and grudge.days_left(earlier, @anniversary()) > 0 {
+  } else if @grudge_if_checkable() is some(grudge)
+      and grudge.days_left(earlier, @anniversary()) > 0 {
     Answer { move: grudge.reprisal.move(earlier), reason: :grudge }
   } else {
     Answer { move: (try @habit).move(earlier), reason: :habit }

@@ -1,7 +1,7 @@
 // What a treaty says of the player's work.
 import ./audience { Audience }
 import ./briefing { Briefing }
-import ./policy { Article, Extract, Grudge, Policy }
+import ./policy { Article, Extract, Policy }
 import ./posting { Posting }
 import ./promises { is_anniversary }
 import ./theory { Theory }
@@ -31,20 +31,6 @@ pub fn honor_of(posting: Posting) -> Honor {
 // one that a spy wrote isn't compared.
 pub type Likeness = same | different(Extract) | unfinished | stolen
 
-// What the notebook says, if none of that article's own blanks is empty. A grudge about their
-// anniversary can be compared without knowing when that is.
-fn as_written(theory: Theory, article: Article) -> Extract? {
-  match article {
-    :anniversary => :anniversary(try theory.anniversary())
-    :grudge => :grudge(Grudge {
-      offense: try theory.offense,
-      length: try theory.length,
-      reprisal: try theory.reprisal,
-    })
-    :habit => :habit(try theory.habit)
-  }
-}
-
 fn compare(theory: Theory, secret: Policy, article: Article) -> Likeness {
   // Anniversaries are the same just when they have the same move and the same days. Those repeat
   // every 60 days.
@@ -55,7 +41,7 @@ fn compare(theory: Theory, secret: Policy, article: Article) -> Likeness {
         and every day in 1..=60 { is_anniversary(guess, day) == is_anniversary(secret, day) })
   }
 
-  written = as_written(theory, article) else return :unfinished
+  written = theory.extract_if_filled(article) else return :unfinished
   is_same = if written is :anniversary(guess) {
     real = secret.anniversary
     guess.move == real.move and guess.year == real.year and real.falls_on(guess.date)

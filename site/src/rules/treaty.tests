@@ -2,7 +2,7 @@ import random
 import ./helpers {
   every_grudge, moves, posting_after, presenting, spiteful, touchy, way_down, with_length, written,
 }
-import ./policy { Anniversary }
+import ./policy { Anniversary, Grudge }
 import ./poles { Move }
 import ./ruler { Reply }
 import ./temper { Temper, sign_of }

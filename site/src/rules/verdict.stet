@@ -46,7 +46,7 @@ fn grudge_for(theory: Theory, earlier: [Day], move: Move) -> (Grudge, Anniversar
 // whatever is in its blanks so far.
 spec fn can_become(theory: Theory, whole: Policy) -> Bool {
   (theory.anniversary() is none or theory.anniversary() == whole.anniversary)
-    and (theory.grudge() is none or theory.grudge() == whole.grudge)
+    and (theory.grudge_if_checkable() is none or theory.grudge_if_checkable() == whole.grudge)
     and (theory.habit is none or theory.habit == whole.habit)
 }
 
@@ -94,7 +94,7 @@ pub fn verdict_of(
   // An unfinished article excuses the miss if, once finished, it could decide the day as it went.
   has_excuse = Article.all.any(
     article => (expected is not some(answer) or article.overrules(answer.reason))
-      and not theory.has(article)
+      and not theory.is_checkable(article)
       and sign_of(temper, article) == sign
       and could_call_for(theory, article, earlier, response)
   )
@@ -105,7 +105,7 @@ pub fn verdict_of(
 // day clashes, however much is still blank or hidden.
 pub proof fn truth_never_clashes(theory: Theory, secret: Policy, earlier: [Day], temper: Temper) {
   require theory.anniversary() is none or theory.anniversary() == secret.anniversary
-  require theory.grudge() is none or theory.grudge() == secret.grudge
+  require theory.grudge_if_checkable() is none or theory.grudge_if_checkable() == secret.grudge
   require theory.habit is none or theory.habit == secret.habit
 
   spec real = secret.answer(earlier)

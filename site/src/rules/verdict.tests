@@ -61,7 +61,7 @@ test "an unfinished anniversary excuses a grudge that only a move on it could ha
 fn finishings(theory: Theory) -> List<Policy> {
   var all = List<Policy>()
   for anniversary in every_anniversary().filter(it => it == (theory.anniversary() else it)) {
-    for grudge in every_grudge().filter(it => it == (theory.grudge() else it)) {
+    for grudge in every_grudge().filter(it => it == (theory.grudge_if_checkable() else it)) {
       for habit in Habit.all.filter(it => it == (theory.habit else it)) {
         all.push(Policy { anniversary, grudge, habit })
       }

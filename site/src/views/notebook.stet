@@ -33,7 +33,7 @@ view Score() {
   live clashing = @verdicts.count(verdict => verdict == :clashes)
 
   <p class="score" role="status">
-    if not @verdicts.is_empty() and Article.all.any(article => @theory.has(article)) {
+    if not @verdicts.is_empty() and Article.all.any(article => @theory.is_checkable(article)) {
       <span class="fits">
         "Fits {@fitting.with_commas()} of {@verdicts.size.with_noun("day", "days")}"
       </span>
@@ -135,7 +135,7 @@ view Clause(article: Article, children: view()) {
   <div
     id="clause-{article.name}"
     class="clause"
-    class.finished={@theory.has(article)}
+    class.finished={@theory.is_checkable(article)}
     tabindex="-1"
   >
     <h3>{clauses.heading(article)}</h3>
@@ -160,9 +160,7 @@ view Clause(article: Article, children: view()) {
         }
       </div>
     }
-    if article == :grudge
-        and @theory.offense == Offense.irreverence
-        and not @theory.has(:anniversary) {
+    if article == :grudge and @theory.grudge_awaits_anniversary() {
       <small>"This counts once the anniversary is filled in."</small>
     }
   </div>
@@ -194,7 +192,7 @@ view Forecast() {
       "By its {answer.reason.name}, this theory says they’ll "
       <b>{answer.move.name}</b>
       " today."
-    } else if Article.all.any(article => @theory.has(article)) {
+    } else if Article.all.any(article => @theory.is_checkable(article)) {
       "This theory says nothing about today yet."
     } else {
       "They follow the first article that applies. Fill one in, and it’s checked against the chronicle."

@@ -7,7 +7,7 @@ spec fn allows(theory: Theory, article: Article, earlier: [Day], move: Move) -> 
   expected = theory.answer(earlier)
   expected == Answer { move, reason: article }
     or ((expected is not some(answer) or article.overrules(answer.reason))
-      and not theory.has(article)
+      and not theory.is_checkable(article)
       and could_call_for(theory, article, earlier, move))
 }
 
@@ -31,7 +31,7 @@ spec fn dormant_grudge(earlier: [Day]) -> Grudge {
 spec fn finished_quietly(theory: Theory, earlier: [Day]) -> Policy {
   Policy {
     anniversary: theory.anniversary() else anniversary_on(earlier.size + 2, :hold),
-    grudge: theory.grudge() else dormant_grudge(earlier),
+    grudge: theory.grudge_if_checkable() else dormant_grudge(earlier),
     habit: theory.habit else :copycat,
   }
 }
@@ -57,7 +57,7 @@ proof fn allowed_can_be_given(theory: Theory, article: Article, earlier: [Day], 
   claim can_give(theory, article, earlier, move)
 
   spec quiet = finished_quietly(theory, earlier)
-  if theory.has(article) {
+  if theory.is_checkable(article) {
     finishing_gives(theory, quiet, earlier)
   } else if article == :anniversary {
     finishing_gives(
