@@ -74,6 +74,14 @@ proof fn allowed_can_be_given(theory: Theory, article: Article, earlier: [Day], 
   }
 }
 
+// If a finishing's grudge decides the morning, then the search finds one that makes the same move.
+proof fn grudge_is_found(theory: Theory, whole: Policy, earlier: [Day]) {
+  require theory.anniversary() is none or theory.anniversary() == whole.anniversary
+  require not whole.anniversary.falls_on(earlier.size + 1)
+  require whole.grudge.days_left(earlier, whole.anniversary) > 0
+  claim grudge_for(theory, earlier, whole.grudge.reprisal.move(earlier)) is not none
+}
+
 proof fn finishing_is_allowed(theory: Theory, whole: Policy, earlier: [Day]) {
   require can_become(theory, whole)
 
@@ -82,6 +90,7 @@ proof fn finishing_is_allowed(theory: Theory, whole: Policy, earlier: [Day]) {
 
   // This brings in the claims that tie the code to the promises, which saves a long search.
   spec answer = whole.answer(earlier)
+  if answer.reason == :grudge { grudge_is_found(theory, whole, earlier) }
 }
 
 // Some finishing explains a day just when the theory allows an article that has that day's sign.
