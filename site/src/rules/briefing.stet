@@ -1,6 +1,6 @@
 // All that the player may know of a posting. A briefing has no policy in it, so whatever is drawn
 // from one can't give the secret away.
-import ./audience { Audience, Obstacle }
+import ./audience { Audience, Circumstances, Obstacle }
 import ./nations { Nation }
 import ./poles { Day, Move }
 import ./policy { Article, Extract, Policy }
@@ -62,12 +62,21 @@ pub fn Briefing.new(posting: Posting) -> Briefing {
 
 // This goes by the briefing alone, so it can't hint at the reply.
 pub fn Briefing.obstacle(self) -> Obstacle? {
-  if @is_at_peace { return :peace }
-  if @audiences.any(past => past.reply == :confirmed) { return :confirmed }
-  if @audiences.any(past => past.day == @days.size + 1) { return :heard_today }
-  if not @are_talks_open { return :closed_talks }
-  if @theory.policy() is none { return :unfinished }
-  :clash((try @entries.first_where(entry => entry.verdict == :clashes)).number)
+  circumstances = Circumstances {
+    today: @days.size + 1,
+    is_at_peace: @is_at_peace,
+    are_talks_open: @are_talks_open,
+    audiences: @audiences,
+    is_theory_whole: @theory.policy() is not none,
+    first_clash: @entries.first_where(entry => entry.verdict == :clashes)?.number,
+  }
+
+  circumstances.obstacle()
+}
+
+// The player is told of an obstacle exactly when an audience would be refused.
+pub proof fn tells_of_obstacle(posting: Posting) {
+  claim (Briefing(posting).obstacle() is none) == posting.grants_audience()
 }
 
 // Whether the two policies gave the same signs on the morning after `earlier`.

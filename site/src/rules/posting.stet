@@ -1,7 +1,6 @@
 // One tour of duty, at one border.
 import json { Json }
-import ./audience { Audience }
-import ./briefing { Briefing }
+import ./audience { Audience, Circumstances }
 import ./history { History }
 import ./nations { Nation }
 import ./plan { rest_after }
@@ -236,10 +235,33 @@ fn Posting.hearing_of(self, whole: Policy) -> Hearing {
   Hearing { secret: @history.policy, theory: whole, temper: @temper, days: @history.days }
 }
 
+// The number of the first day that the theory clashes with, going by the signs that the temper
+// shows.
+fn Posting.first_clash(self) -> Int? {
+  for i, day in @history.days {
+    earlier = @history.days[..i]
+    sign = sign_of(@temper, @history.policy.answer(earlier).reason)
+    if verdict_of(@theory, earlier, day.theirs, sign, @temper) == :clashes { return i + 1 }
+  }
+
+  none
+}
+
+fn Posting.circumstances(self) -> Circumstances {
+  Circumstances {
+    today: @history.days.size + 1,
+    is_at_peace: @history.is_at_peace(),
+    are_talks_open: @history.are_talks_open(),
+    audiences: @audiences,
+    is_theory_whole: @theory.policy() is not none,
+    first_clash: @first_clash(),
+  }
+}
+
 pub fn Posting.present(edit self, whole: Policy) {
   claim (old self).presents_to(self, whole)
 
-  if Briefing(self).obstacle() is not none or @theory.policy() != whole { return }
+  if @circumstances().obstacle() is not none or @theory.policy() != whole { return }
   reply = @hearing_of(whole).reply()
   @audiences.push(Audience { day: @history.days.size + 1, theory: whole, reply })
 }
