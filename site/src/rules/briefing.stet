@@ -4,10 +4,11 @@ import ./audience { Audience, Circumstances, Obstacle }
 import ./nations { Nation }
 import ./poles { Day, Move }
 import ./policy { Article, Extract, Policy }
-import ./posting { Entry, Posting }
-import ./promises { article_due }
-import ./temper { Temper }
+import ./posting { Posting }
+import ./promises { article_due, day_at, gave_offense }
+import ./temper { Sign, Temper, sign_of }
 import ./theory { Theory }
+import ./verdict { Verdict, verdict_of }
 
 pub data Briefing {
   nation: Nation,
@@ -23,6 +24,60 @@ pub data Briefing {
   audiences: List<Audience>,
 }
 
+// All that the player may know about one day. Whether it gave offense is secret until there's
+// peace.
+pub data Entry {
+  key number: Int,
+  day: Day,
+  our_last: Move,
+  prediction: Move?,
+  sign: Sign?,
+  verdict: Verdict,
+  is_known_offense: Bool,
+}
+
+// Peace opens the archives, and then every day's reason can be seen.
+fn openness_of(posting: Posting) -> Temper {
+  if posting.history.is_at_peace() { :candid } else { posting.temper }
+}
+
+// An entry is about its own day, and its verdict comes from just the sign that it shows.
+spec fn is_recorded_as(posting: Posting, index: Int, entry: Entry) -> Bool {
+  require 0 <= index < posting.history.days.size
+
+  (secret, days) = (posting.history.policy, posting.history.days[..])
+  is_over = posting.history.is_at_peace()
+  temper = if is_over { Temper.candid } else { posting.temper }
+  entry.number == index + 1
+    and entry.day == days[index]
+    and entry.our_last == day_at(days, index).ours
+    and entry.prediction == posting.history.predictions[index]
+    and entry.sign == sign_of(temper, article_due(secret, days[..index]))
+    and entry.verdict
+      == verdict_of(posting.theory, days[..index], entry.day.theirs, entry.sign, temper)
+    and entry.is_known_offense == (is_over and gave_offense(secret, days, index + 1))
+}
+
+fn entries_of(posting: Posting) -> List<Entry> {
+  claim result.size == posting.history.days.size
+  claim every i, entry in result { is_recorded_as(posting, i, entry) }
+
+  (secret, days) = (posting.history.policy, posting.history.days[..])
+  (temper, is_over) = (openness_of(posting), posting.history.is_at_peace())
+  List.filled_by(days.size, i => {
+    sign = sign_of(temper, secret.answer(days[..i]).reason)
+    Entry {
+      number: i + 1,
+      day: days[i],
+      our_last: poles.latest(days[..i]).ours,
+      prediction: posting.history.predictions[i],
+      sign,
+      verdict: verdict_of(posting.theory, days[..i], days[i].theirs, sign, temper),
+      is_known_offense: is_over and secret.is_offended(days[..i + 1]),
+    }
+  })
+}
+
 // Whether the extract is that article of the policy, unaltered.
 spec fn quotes(extract: Extract, secret: Policy, article: Article) -> Bool {
   match extract {
@@ -34,7 +89,7 @@ spec fn quotes(extract: Extract, secret: Policy, article: Article) -> Bool {
 
 pub fn Briefing.new(posting: Posting) -> Briefing {
   // An empty briefing would keep the secret too, so these say that it tells the truth.
-  claim result.days == posting.history.days and result.entries == posting.entries()
+  claim result.days == posting.history.days and result.entries == entries_of(posting)
   claim result.streak == posting.history.streak()
     and result.are_talks_open == posting.history.are_talks_open()
     and result.is_at_peace == posting.history.is_at_peace()
@@ -47,9 +102,9 @@ pub fn Briefing.new(posting: Posting) -> Briefing {
 
   Briefing {
     nation: posting.nation,
-    openness: posting.openness(),
+    openness: openness_of(posting),
     days: posting.history.days,
-    entries: posting.entries(),
+    entries: entries_of(posting),
     streak: posting.history.streak(),
     are_talks_open: posting.history.are_talks_open(),
     is_at_peace: posting.history.is_at_peace(),

@@ -1,7 +1,8 @@
 import ./helpers { allows_peace, lookalikes, posting_after, touchy, winning_moves }
 
 fn signs_seen(ours: Str, temper: Temper) -> Text {
-  posting_after(ours, temper: temper).signs().map(sign => sign?.name else "-").join(" ")
+  briefing = Briefing(posting_after(ours, temper: temper))
+  briefing.entries.map(entry => entry.sign?.name else "-").join(" ")
 }
 
 test "a neighbor's temper decides which signs can be seen" {

@@ -1,16 +1,17 @@
-// One tour of duty, at one border.
+// One tour of duty, at one border, and all that the player can do there. briefing.stet has what
+// they're told.
 import json { Json }
 import ./audience { Audience, Circumstances }
 import ./history { History }
 import ./nations { Nation }
 import ./plan { rest_after }
-import ./poles { Day, Move }
+import ./poles { Move }
 import ./policy { Article, Policy }
-import ./promises { after_move, article_due, day_at, gave_offense, move_due }
+import ./promises { after_move, article_due, move_due }
 import ./ruler { Hearing }
-import ./temper { Sign, Temper, sign_of }
+import ./temper { Temper, sign_of }
 import ./theory { Theory }
-import ./verdict { Verdict, verdict_of }
+import ./verdict { verdict_of }
 
 pub type Posting {
   pub readonly nation: Nation,
@@ -46,62 +47,6 @@ pub fn Posting.shortest_way(self) -> Posting {
   var theory = Theory {}
   for article in Article.all { theory.copy_from(@history.policy, article) }
   Posting { nation: @nation, temper: @temper, history: @solution, solution: @solution, theory }
-}
-
-// Peace opens the archives, and then every day's reason can be seen.
-pub fn Posting.openness(self) -> Temper {
-  if @history.is_at_peace() { :candid } else { @temper }
-}
-
-// What was seen on each day so far.
-pub fn Posting.signs(self) -> List<Sign?> {
-  temper = @openness()
-  days = @history.days[..]
-  List.filled_by(days.size, i => sign_of(temper, @history.policy.answer(days[..i]).reason))
-}
-
-// All that the player may know about one day. Whether it gave offense is secret until there's
-// peace.
-pub data Entry {
-  key number: Int,
-  day: Day,
-  our_last: Move,
-  prediction: Move?,
-  sign: Sign?,
-  verdict: Verdict,
-  is_known_offense: Bool,
-}
-
-// An entry is about its own day, and its verdict comes from just the sign that it shows.
-spec fn Posting.is_recorded_as(self, index: Int, entry: Entry) -> Bool {
-  require 0 <= index < @history.days.size
-
-  (secret, days, is_over) = (@history.policy, @history.days[..], @history.is_at_peace())
-  temper = if is_over { Temper.candid } else { @temper }
-  entry.number == index + 1
-    and entry.day == days[index]
-    and entry.our_last == day_at(days, index).ours
-    and entry.prediction == @history.predictions[index]
-    and entry.sign == sign_of(temper, article_due(secret, days[..index]))
-    and entry.verdict == verdict_of(@theory, days[..index], entry.day.theirs, entry.sign, temper)
-    and entry.is_known_offense == (is_over and gave_offense(secret, days, index + 1))
-}
-
-pub fn Posting.entries(self) -> List<Entry> {
-  claim result.size == @history.days.size
-  claim every i, entry in result { @is_recorded_as(i, entry) }
-
-  (days, signs, temper) = (@history.days[..], @signs(), @openness())
-  is_over = @history.is_at_peace()
-  List.filled_by(days.size, i => Entry {
-    number: i + 1,
-    day: days[i],
-    our_last: poles.latest(days[..i]).ours,
-    prediction: @history.predictions[i],
-    sign: signs[i],
-    verdict: verdict_of(@theory, days[..i], days[i].theirs, signs[i], temper),
-    is_known_offense: is_over and @history.policy.is_offended(days[..i + 1]),
-  })
 }
 
 // Whether `later` is this posting, with all that has happened in it and perhaps more.

@@ -1,4 +1,5 @@
 import random
+import ./briefing { Briefing }
 import ./helpers { days_of, days_under, every_anniversary, every_grudge, posting_after, written }
 
 const right_anniversary = Theory { year: 4, date: 3, celebration: :lower }
@@ -7,7 +8,7 @@ const right_grudge = Theory { offense: :lowering_twice, reprisal: :escalate, len
 // The neighbor responds "hllrrhl", by habit, habit, anniversary, grudge, habit, habit, anniversary.
 fn verdicts(theory: Theory, temper: Temper = :candid) -> Text {
   posting = posting_after("llhrhhr", temper: temper, theory: theory)
-  marks = posting.entries().map(entry => match entry.verdict {
+  marks = Briefing(posting).entries.map(entry => match entry.verdict {
     :fits => "+"
     :clashes => "x"
     :unexplained => "."

@@ -1,8 +1,7 @@
 // The whole history as one strip, with a column for each day: the two heights, and then the moves.
-import ../rules/briefing { Briefing }
+import ../rules/briefing { Briefing, Entry }
 import ../rules/plan { Prospect }
 import ../rules/poles { Day, Move, highest, sensible_height }
-import ../rules/posting { Entry }
 import ../rules/temper { Sign }
 import ../rules/verdict { Verdict }
 import ../words

@@ -1,8 +1,8 @@
 // The history as a table, for sorting and filtering, and for those who can't see the chart.
 import fields
 import extra/data_table { column }
+import ../rules/briefing { Entry }
 import ../rules/plan { Prospect }
-import ../rules/posting { Entry }
 import ../words
 
 data Line {
