@@ -47,6 +47,13 @@ pub type Deed =
   | present(Policy)
   | move_on(temper: Temper, seed: Size)
 
+// Whether the deed is meant for the morning that the player saw, and not just for that border.
+table Deed.belongs_to_morning(self) -> Bool {
+  :order(_, _) or :present(_)                 => true
+  :pencil_in(_) or :erase or :pencil_route(_) => true
+  :fill_in(_) or :steal(_) or :move_on(_, _)  => false
+}
+
 // How far a career has got. A tab may show less than has been saved, until it hears from the
 // others.
 pub data Progress { treaties: Int, days: Int }
@@ -89,15 +96,15 @@ pub fn Career.carry_out(edit self, deed: Deed, shown: Progress) {
   }
 
   if shown.treaties != @treaties.size { return }
-  is_same_morning = shown == @progress()
+  if deed.belongs_to_morning() and shown != @progress() { return }
   match deed {
-    :order(move, prediction) => if is_same_morning { @current.play(move, prediction) }
-    :pencil_in(move) => if is_same_morning { @current.replan(@current.pencilled + [move]) }
-    :erase => if is_same_morning { @current.replan(plan.without_last(@current.pencilled)) }
-    :pencil_route(route) => if is_same_morning { @current.replan(route) }
+    :order(move, prediction) => @current.play(move, prediction)
+    :pencil_in(move) => @current.replan(@current.pencilled + [move])
+    :erase => @current.replan(plan.without_last(@current.pencilled))
+    :pencil_route(route) => @current.replan(route)
     :fill_in(filling) => @current.revise(@current.theory.filled_in(filling))
     :steal(article) => @current.steal(article)
-    :present(whole) => if is_same_morning { @current.present(whole) }
+    :present(whole) => @current.present(whole)
     :move_on(temper, seed) => @move_on(temper, seed)
   }
 }
