@@ -180,9 +180,10 @@ fn Posting.hearing_of(self, whole: Policy) -> Hearing {
   Hearing { secret: @history.policy, theory: whole, temper: @temper, days: @history.days }
 }
 
-// The number of the first day that the theory clashes with, going by the signs that the temper
-// shows.
+// The first day that the theory clashes with, going by the signs that the temper shows.
 fn Posting.first_clash(self) -> Int? {
+  claim if @theory.policy() is some(whole) { (result is none) == @bears_out(whole) }
+
   for i, day in @history.days {
     earlier = @history.days[..i]
     sign = sign_of(@temper, @history.policy.answer(earlier).reason)
