@@ -28,6 +28,9 @@ view Page() {
     // Nor must one that's meant for an open list, such as a filter's. Dialogs keep their own keys.
     // The :is() keeps a browser that has no popovers from rejecting the selector.
     if not Window.find("main :is(:popover-open)", "id").is_empty() { return }
+
+    // The listener ignores a key that's pressed in a blank. `KeyGuard` in views/notebook.stet hears
+    // those instead.
     request = @listener.press(key, commands) else return
     match request {
       :predict(move) => game.predict(move)

@@ -74,7 +74,13 @@ view AnniversaryClause() {
 }
 
 view GrudgeClause() {
-  <Clause article={:grudge}>
+  live caveat: Str? = if @theory.grudge_awaits_anniversary() {
+    "This counts once the anniversary is filled in."
+  } else {
+    none
+  }
+
+  <Clause article={:grudge} caveat={@caveat}>
     "After we "
     <Blank
       label="Offense"
@@ -117,21 +123,8 @@ view HabitClause() {
   </Clause>
 }
 
-view Clause(article: Article, children: view()) {
-  var shows_way_back = false
-
-  // A closed blank would take one of the game's keys as the first letter of a choice. An open list
-  // keeps its keys to itself, so they don't come here.
-  fn hear_in_blank(key: KeyEvent) {
-    if key.key == "Escape" {
-      Window.focus("clause-{article.name}")
-    } else if is_for_playing(key) {
-      key.prevent_default()
-      @shows_way_back = true
-      Window.scroll_into_view("way-back")
-    }
-  }
-
+// One article, as the spy stole it or else as its blanks, which are the children.
+view Clause(article: Article, caveat: Str? = none, children: view()) {
   <div
     id="clause-{article.name}"
     class="clause"
@@ -143,25 +136,46 @@ view Clause(article: Article, children: view()) {
       <span class="spy stolen">"Stolen"</span>
       <p class="quoted">{clauses.sentence(extract)}</p>
     } else {
-      <button
-        class="spy link"
-        aria-label="Spy on their {article.name}"
-        on.click={game.send_spy(article)}
-      >
-        <Icon name={icons.binoculars}/>
-        "Spy"
-      </button>
-      <p on.keydown={hear_in_blank(event)} on.focusout={@shows_way_back = false}>children()</p>
-      <div role="status">
-        if @shows_way_back {
-          <span id="way-back" class="way-back">
-            "The game’s keys don’t play from a blank. Press Esc to get them back."
-          </span>
-        }
-      </div>
+      <SpyButton article={article}/>
+      <KeyGuard on.leave={Window.focus("clause-{article.name}")}>children()</KeyGuard>
     }
-    if article == :grudge and @theory.grudge_awaits_anniversary() {
-      <small>"This counts once the anniversary is filled in."</small>
+    if caveat is some(text) { <small>{text}</small> }
+  </div>
+}
+
+view SpyButton(article: Article) {
+  <button
+    class="spy link"
+    aria-label="Spy on their {article.name}"
+    on.click={game.send_spy(article)}
+  >
+    <Icon name={icons.binoculars}/>
+    "Spy"
+  </button>
+}
+
+// This is the other half of `hear` in app.stet, which doesn't play the game's keys from a blank. A
+// closed blank would take one as the first letter of a choice, so this stops that, and shows the
+// way back. An open list keeps its keys to itself, so they don't come here.
+view KeyGuard(on.leave, children: view()) {
+  var shows_way_back = false
+
+  fn hear_in_blank(key: KeyEvent) {
+    if key.key == "Escape" {
+      on.leave()
+    } else if is_for_playing(key) {
+      key.prevent_default()
+      @shows_way_back = true
+      Window.scroll_into_view("way-back")
+    }
+  }
+
+  <p on.keydown={hear_in_blank(event)} on.focusout={@shows_way_back = false}>children()</p>
+  <div role="status">
+    if @shows_way_back {
+      <span id="way-back" class="way-back">
+        "The game’s keys don’t play from a blank. Press Esc to get them back."
+      </span>
     }
   </div>
 }
