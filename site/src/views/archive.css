@@ -1,9 +1,7 @@
 /* It hangs from the top, so that the chooser stays under the pointer from one treaty to the next. */
 .archive { width: min(60rem, 100vw - 1rem); max-width: none; margin-top: 1rem; background: var(--parchment) }
 
-header { display: flex; align-items: center; justify-content: space-between }
-
-.chooser { display: flex; gap: 0.4rem; max-width: 27rem; margin: 0.6rem auto 0.8rem }
+.chooser { display: flex; gap: 0.4rem; max-width: 27rem; margin: 1rem auto 0.8rem }
 .chooser button { flex: none; padding-inline: 0.6rem; border: 1px solid var(--rule); background: var(--paper) }
 .chooser select { flex: 1; min-width: 0; font-weight: 600 }
 

@@ -5,6 +5,7 @@ import ../rules/briefing { Briefing }
 import ../rules/posting { Posting }
 import ./audiences { Audiences }
 import ./chronicle { Chronicle }
+import ./dialog_header { DialogHeader }
 import ./shortest_way { ShortestWay }
 import ./treaty { Declassified, Terms }
 
@@ -12,10 +13,7 @@ pub view Archive(treaties: [Posting], on.close) {
   var chosen = treaties.size - 1
 
   <dialog.Dialog class="archive" aria-label="Treaties" on.close={on.close()}>
-    <header>
-      <h2>"Treaties"</h2>
-      <button class="ghost" on.click={on.close()}>"Close"</button>
-    </header>
+    <DialogHeader title="Treaties" on.close={on.close()}/>
     <Chooser treaties={treaties} chosen={edit @chosen}/>
     if treaties.get(@chosen) is some(posting) {
       briefing = Briefing(posting)

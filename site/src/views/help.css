@@ -1,7 +1,5 @@
 .help { width: min(44rem, 100vw - 1rem); max-width: none }
 
-header { display: flex; align-items: center; justify-content: space-between; margin: 0 }
-
 h3 { margin: 1rem 0 0.3rem }
 p, ol, ul { margin: 0 }
 ol, ul { padding-left: 1.4rem }

@@ -5,14 +5,12 @@ import ../commands { commands }
 import ../rules/dealer { longest_solution }
 import ../rules/poles { highest, lowest, sensible_height, starting_height }
 import ../rules/policy { longest_grudge, longest_year, shortest_grudge, shortest_year }
+import ./dialog_header { DialogHeader }
 import ./symbols { SignIcon }
 
 pub view Help(on.close) {
   <dialog.Dialog class="help" aria-label="How to play" on.close={on.close()}>
-    <header>
-      <h2>"How to play"</h2>
-      <button class="ghost" on.click={on.close()}>"Close"</button>
-    </header>
+    <DialogHeader title="How to play" on.close={on.close()}/>
     <p>
       "Each morning, both countries raise, hold or lower their poles by one step. Predict the "
       "neighbor’s move "

@@ -3,6 +3,7 @@ import widgets/dialog
 import ../rules/briefing { Briefing }
 import ../rules/posting { Posting }
 import ./chronicle { Chronicle }
+import ./dialog_header { DialogHeader }
 
 pub view ShortestWay(posting: Posting) {
   var is_open = false
@@ -10,10 +11,7 @@ pub view ShortestWay(posting: Posting) {
   <button on.click={@is_open = true}>"The shortest way"</button>
   if @is_open {
     <dialog.Dialog class="shortest" aria-label="The shortest way" on.close={@is_open = false}>
-      <header>
-        <h2>"The shortest way"</h2>
-        <button class="ghost" on.click={@is_open = false}>"Close"</button>
-      </header>
+      <DialogHeader title="The shortest way" on.close={@is_open = false}/>
       <p>
         <b>"This isn’t the real history. "</b>
         "It’s how someone who knew the policy could have made peace with {posting.nation.title} in "

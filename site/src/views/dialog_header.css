@@ -1,0 +1,1 @@
+header { display: flex; align-items: center; justify-content: space-between; margin: 0 }
