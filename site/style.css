@@ -1,5 +1,6 @@
 @import "stet/look";
 
+/* The build works the palette out from this color, so it's written here as well as in --ours. */
 @palette { color: #27599b; gray: warm }
 
 :root {
@@ -12,8 +13,10 @@
   --parchment: #f1e6cd;
   --rule: #e2d5b7;
   --ours: #27599b;
+  --ours-hover: color-mix(in srgb, var(--ours) 9.4%, transparent);
   --theirs: #b23a28;
   --gold: #e3ac2c;
+  --pale-gold: #f0c24f;
   --right: #2c7240;
   --wrong: #9a4d00;
   --warning-height: 2.25rem;

@@ -15,7 +15,7 @@ button {
   font-weight: 600;
 }
 
-button:hover:enabled { background: #27599b18 }
+button:hover:enabled { background: var(--ours-hover) }
 
 .audiences { grid-column: 1 / -1; padding: 0.7rem 1.1rem 0.2rem }
 

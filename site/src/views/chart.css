@@ -20,7 +20,7 @@ text { fill: var(--side, var(--faded)); text-anchor: middle; dominant-baseline: 
 .day:nth-of-type(even) .backing { fill: #2f2a2606 }
 .day[data-sign="bunting"] .backing { fill: #e3ac2c30 }
 .day[data-sign="cloud"] .backing { fill: #4b4c5c22 }
-.day:hover .backing { fill: #27599b22 }
+.day:hover .backing { fill: color-mix(in srgb, var(--ours) 13.3%, transparent) }
 .today .backing { stroke: var(--faded); stroke-dasharray: 3 3; rx: 6px; scale: 0.94 0.995 }
 .today .date, .unknown { font-weight: 700 }
 .unknown { font-size: 16px }
@@ -35,7 +35,7 @@ polyline.theirs { stroke-width: 4; stroke-opacity: 0.55 }
 
 .mark.predictions { scale: 0.62 }
 .hit { --side: #4a3505 }
-.hit .seal { fill: #f0c24f }
+.hit .seal { fill: var(--pale-gold) }
 .miss { --side: #a79c8b }
 .miss .seal { fill: none }
 

@@ -23,5 +23,5 @@ header :global([role="tab"]) { min-height: 0; padding-block: 0.2rem }
 
 .key li { display: flex; align-items: center; gap: 0.35rem; margin: 0 }
 .seal, .ring { width: 0.9rem; height: 0.9rem; border-radius: 50% }
-.seal { background: #f0c24f }
+.seal { background: var(--pale-gold) }
 .ring { border: 1.5px solid var(--theirs) }

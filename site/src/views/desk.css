@@ -99,7 +99,7 @@
   bottom: -0.5rem;
   padding: 0 0.4rem;
   border-radius: 1rem;
-  background: #f0c24f;
+  background: var(--pale-gold);
   color: var(--ink);
   font-size: 0.7rem;
   line-height: 1rem;

@@ -62,7 +62,7 @@ select {
   border: 0;
   border-bottom: 1.5px solid var(--ours);
   border-radius: 4px 4px 0 0;
-  background-color: #27599b12;
+  background-color: color-mix(in srgb, var(--ours) 7.06%, transparent);
   background-position: right 10px center, right 5px center;
   background-size: 5px 5px;
   box-shadow: none;

@@ -17,7 +17,7 @@ button {
   font-size: 0.85rem;
 }
 
-button:hover:enabled { background: #27599b18 }
+button:hover:enabled { background: var(--ours-hover) }
 
 .note { margin-left: 0.2rem; color: var(--faded) }
 .note b { color: var(--right) }

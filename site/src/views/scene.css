@@ -1,6 +1,6 @@
 .scene { display: block; flex: 1 1 auto; width: 100%; max-height: max(19rem, 42vh); min-height: 0 }
 
-.level { stroke: #27599b; stroke-opacity: 0.14; stroke-dasharray: 2 4 }
+.level { stroke: var(--ours); stroke-opacity: 0.14; stroke-dasharray: 2 4 }
 .sensible { stroke: var(--right); stroke-width: 1.5; stroke-dasharray: 7 5 }
 
 .sensible-label, .country { font-family: var(--font-heading); text-anchor: middle }
