@@ -20,7 +20,15 @@ pub table past_tense(move: Move) -> Str {
   :lower => "lowered"
 }
 
-fn deed(move: Move, from: Height, to: Height) -> Text {
+// What a sign is called in the chart's key, in a cell of the ledger, and in a sentence.
+pub data SignNames { label: Str, cell: Str, phrase: Str }
+
+pub table sign_names(sign: Sign) -> SignNames {
+  :bunting => SignNames { label: "Anniversary", cell: "anniversary", phrase: "an anniversary" }
+  :cloud   => SignNames { label: "Grudge", cell: "grudge", phrase: "a grudge" }
+}
+
+fn movement(move: Move, from: Height, to: Height) -> Text {
   if move == :hold { return "held at {to}" }
   if from == to { return "{past_tense(move)} in vain, and stayed at {to}" }
   "{past_tense(move)} to {to}"
@@ -29,8 +37,8 @@ fn deed(move: Move, from: Height, to: Height) -> Text {
 // What happened on the last of these days.
 pub fn report(days: [Day], sign: Sign?, nation: Nation) -> Text {
   (before, day) = (poles.ago(days, 2), poles.latest(days))
-  ours = deed(day.ours, before.our_height, day.our_height)
-  theirs = deed(day.theirs, before.their_height, day.their_height)
+  ours = movement(day.ours, before.our_height, day.our_height)
+  theirs = movement(day.theirs, before.their_height, day.their_height)
   circumstance = match sign {
     some(:bunting) => ", on the anniversary of {nation.holiday}"
     some(:cloud) => ". {nation.ruler} was nursing a grudge"
@@ -44,14 +52,9 @@ pub fn summary(day: Day) -> Text {
   "we {past_tense(day.ours)} ({day.our_height}), and they {past_tense(day.theirs)} ({day.their_height})"
 }
 
-pub fn forecast(prospect: Prospect) -> Text {
+pub fn pencilled_day(prospect: Prospect) -> Text {
   day = prospect.day
-  sign = match prospect.sign() {
-    some(:bunting) => "an anniversary"
-    some(:cloud) => "a grudge"
-    none => "no sign"
-  }
-
+  sign = if prospect.sign() is some(expected) { sign_names(expected).phrase } else { "no sign" }
   "Day {prospect.number}, pencilled: we {day.ours.name} and they {day.theirs.name}, with ours at "
     + "{day.our_height} and theirs at {day.their_height}. The theory expects {sign}."
 }

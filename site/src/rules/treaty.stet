@@ -14,7 +14,7 @@ pub fn honor_of(posting: Posting) -> Honor {
   claim (result == :grand_cross)
     == (posting.stolen.is_empty() and is_confirmed and posting.audiences[0].reply == :confirmed)
 
-  // Any other treaty has the honor that it had before there were audiences.
+  // Any other honor goes by the number of articles stolen: none, one, or more.
   claim (result == :modest_flag) == (posting.stolen.is_empty() and not is_confirmed)
   claim (result == :handshake) == (posting.stolen.size == 1)
 

@@ -32,6 +32,12 @@ test "each day's moves, prediction and sign are in that day's column" {
   expect text_of(tab, "[data-sign=cloud] .date") == "4"
 }
 
+test "the key names just the signs that the neighbor shows" {
+  expect text_of(open_after(""), ".key li") == "Predicted rightly | Anniversary | Grudge"
+  expect text_of(open_after("", temper: :guarded), ".key li")
+    == "Predicted rightly | Anniversary | This neighbor hides its grudges."
+}
+
 test "the lines pass through each day's heights" {
   tab = open_after("llhr")
 

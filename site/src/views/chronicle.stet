@@ -2,7 +2,8 @@
 import widgets/tabs
 import ../rules/plan { Prospect }
 import ../rules/briefing { Briefing }
-import ../rules/temper { Temper }
+import ../rules/temper { Sign, Temper }
+import ../words
 import ./chart { Chart }
 import ./ledger { Ledger, PencilledDays }
 import ./symbols { SignIcon }
@@ -54,12 +55,16 @@ pub view Chronicle(
 view Key(temper: Temper, shows_offenses: Bool) {
   <ul class="key">
     <li><span class="seal"></span>"Predicted rightly"</li>
-    if temper != :inscrutable { <li><SignIcon sign={:bunting}/>"Anniversary"</li> }
-    if temper == :candid { <li><SignIcon sign={:cloud}/>"Grudge"</li> }
+    if temper != :inscrutable { <KeyToSign sign={:bunting}/> }
+    if temper == :candid { <KeyToSign sign={:cloud}/> }
     if shows_offenses { <li><span class="ring"></span>"Gave offense"</li> }
     if temper == :guarded { <li>"This neighbor hides its grudges."</li> }
     if temper == :inscrutable {
       <li>"This neighbor hides its anniversaries and its grudges."</li>
     }
   </ul>
+}
+
+view KeyToSign(sign: Sign) {
+  <li><SignIcon sign={sign}/>{words.sign_names(sign).label}</li>
 }

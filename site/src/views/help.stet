@@ -21,7 +21,7 @@ pub view Help(on.close) {
     </p>
     <Articles/>
     <Promises/>
-    <Audiences/>
+    <AudienceRules/>
     <h3>"If you’re stuck"</h3>
     <p>
       "Fill in your theory, and the chronicle marks each day ✓ if it fits and ✗ if it clashes. A "
@@ -71,7 +71,7 @@ view Promises() {
   </ul>
 }
 
-view Audiences() {
+view AudienceRules() {
   <h3>"An audience with their ruler"</h3>
   <p>
     "Once the talks are open, you can present a whole theory that clashes with no day. There’s one "

@@ -23,11 +23,7 @@ Line is fields.Fields
 fn line_for(entry: Entry) -> Line {
   Line {
     day: entry.number,
-    seen: match entry.sign {
-      some(:bunting) => "anniversary"
-      some(:cloud) => "grudge"
-      none => "nothing"
-    },
+    seen: if entry.sign is some(sign) { words.sign_names(sign).cell } else { "nothing" },
     our_last: words.past_tense(entry.our_last),
     ours: words.past_tense(entry.day.ours),
     theirs: words.past_tense(entry.day.theirs),
@@ -76,6 +72,6 @@ pub view Ledger(entries: [Entry], shows_offenses: Bool) {
 // These aren't evidence, so they're kept out of the table, where a filter would find them.
 pub view PencilledDays(prospects: [Prospect]) {
   <ul class="pencilled" tabindex="0" aria-label="Pencilled days">
-    for prospect in prospects { <li>{words.forecast(prospect)}</li> }
+    for prospect in prospects { <li>{words.pencilled_day(prospect)}</li> }
   </ul>
 }
