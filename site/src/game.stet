@@ -10,6 +10,7 @@ import ./rules/posting { Posting }
 import ./rules/survey { Survey }
 import ./rules/temper { Temper }
 import ./rules/theory { Filling }
+import ./words { Question }
 
 const longest_double_click = 500ms
 
@@ -108,18 +109,16 @@ pub fn pencil_in_dare() {
   if @todays_audience?.reply is some(:dare(moves)) { carry_out(:pencil_route(moves), @progress) }
 }
 
+fn ask(question: Question) -> Bool {
+  await dialog.confirm(question.title, detail: question.detail, accept: question.accept)
+}
+
 pub action send_spy(article: Article) {
   skip if running
 
   // Another tab may move on to the next border while the question is open.
   shown = @progress
-  is_sure = await dialog.confirm(
-    "Send a spy for their {article.name}?",
-    detail: "You’ll learn that article exactly, and it will replace yours in the notebook. The "
-      + "treaty will record that you stole it.",
-    accept: "Send the spy",
-  )
-
+  is_sure = await ask(words.spy_question(article))
   if is_sure { carry_out(:steal(article), shown) }
 }
 
@@ -129,13 +128,7 @@ pub action present_theory() {
   // Another tab may change the morning or the theory while the question is open.
   shown = @progress
   whole = @briefing.theory.policy() else return
-  is_sure = await dialog.confirm(
-    "Present your theory to {@briefing.nation.ruler}?",
-    detail: "It will be confirmed, or you’ll get a dare that shows it up. That spends no day, but "
-      + "there’s only one audience a morning, and the treaty will record it.",
-    accept: "Go to the audience",
-  )
-
+  is_sure = await ask(words.audience_question(@briefing.nation))
   if not is_sure { return }
   carry_out(:present(whole), shown)
   await next_draw()

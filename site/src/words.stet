@@ -1,12 +1,14 @@
-// The sentences that the page builds from the game.
+// The words for what happens in the game. clauses.stet has those for a policy, and each view has
+// its own labels and remarks.
 import ./clauses
 import ./rules/audience { Audience, Obstacle }
 import ./rules/nations { Nation }
 import ./rules/plan { Prospect }
 import ./rules/poles { Day, Height, Move }
-import ./rules/policy { Offense }
+import ./rules/policy { Article, Offense }
 import ./rules/ruler { Reply }
-import ./rules/temper { Sign }
+import ./rules/temper { Sign, Temper }
+import ./rules/treaty { Honor }
 
 pub table order_name(move: Move) -> Str {
   :raise => "Raise"
@@ -100,4 +102,40 @@ pub fn ruling(audience: Audience) -> Text {
   failure = "fails on day {audience.day + dare.size}, whatever you do that day."
   if dare.is_empty() { return "A dare, with no moves. This theory {failure}" }
   "A dare: {dare.map(move => move.name).join(", ")}. Then this theory {failure}"
+}
+
+pub table citation(honor: Honor) -> Str {
+  :grand_cross => "You are awarded the Grand Cross of the Order of the Open Book, for being right the first time."
+  :open_book   => "You are awarded the Order of the Open Book, for reading their ruler like one."
+  :modest_flag => "You are awarded the Order of the Modest Flag, for work done without a single spy."
+  :handshake   => "You are awarded a firm handshake. The one stolen article is not mentioned at dinner."
+  :long_look   => "You are awarded a long look. Their filing cabinet is returned, with apologies."
+}
+
+// A temper's name and what it means, as they're offered for the next border.
+pub table temper_choice(temper: Temper) -> (Str, Str) {
+  :candid      => ("Candid", "You’ll see their anniversaries and their grudges.")
+  :guarded     => ("Guarded", "You’ll see their anniversaries, but not their grudges.")
+  :inscrutable => ("Inscrutable", "You’ll see nothing but their pole.")
+}
+
+// What's asked before a deed that the treaty will record. `accept` is the label of its button.
+pub data Question { title: Text, detail: Text, accept: Text }
+
+pub fn spy_question(article: Article) -> Question {
+  Question {
+    title: "Send a spy for their {article.name}?",
+    detail: "You’ll learn that article exactly, and it will replace yours in the notebook. The "
+      + "treaty will record that you stole it.",
+    accept: "Send the spy",
+  }
+}
+
+pub fn audience_question(nation: Nation) -> Question {
+  Question {
+    title: "Present your theory to {nation.ruler}?",
+    detail: "It will be confirmed, or you’ll get a dare that shows it up. That spends no day, but "
+      + "there’s only one audience a morning, and the treaty will record it.",
+    accept: "Go to the audience",
+  }
 }

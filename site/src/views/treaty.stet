@@ -5,7 +5,7 @@ import ../game
 import ../rules/policy { Article }
 import ../rules/posting { Posting }
 import ../rules/temper { Temper }
-import ../rules/treaty { Honor, Likeness, honor_of, likeness_of }
+import ../rules/treaty { Likeness, honor_of, likeness_of }
 import ../words
 import ./flagpole { Flag, HomeFlag }
 import ./shortest_way { ShortestWay }
@@ -29,14 +29,6 @@ pub view Treaty(posting: Posting) {
   </section>
 }
 
-table citation(honor: Honor) -> Str {
-  :grand_cross => "You are awarded the Grand Cross of the Order of the Open Book, for being right the first time."
-  :open_book   => "You are awarded the Order of the Open Book, for reading their ruler like one."
-  :modest_flag => "You are awarded the Order of the Modest Flag, for work done without a single spy."
-  :handshake   => "You are awarded a firm handshake. The one stolen article is not mentioned at dinner."
-  :long_look   => "You are awarded a long look. Their filing cabinet is returned, with apologies."
-}
-
 pub view Terms(posting: Posting) {
   <dl class="terms">
     <div><dt>"Days taken"</dt><dd>{posting.history.days.size}</dd></div>
@@ -48,7 +40,7 @@ pub view Terms(posting: Posting) {
     <div><dt>"Articles stolen"</dt><dd>{posting.stolen.size}</dd></div>
     <div><dt>"Audiences"</dt><dd>{posting.audiences.size}</dd></div>
   </dl>
-  <p class="honor">{citation(honor_of(posting))}</p>
+  <p class="honor">{words.citation(honor_of(posting))}</p>
 }
 
 pub view Declassified(posting: Posting) {
@@ -81,12 +73,6 @@ view Comparison(likeness: Likeness) {
   </div>
 }
 
-table describe(temper: Temper) -> (Str, Str) {
-  :candid      => ("Candid", "You’ll see their anniversaries and their grudges.")
-  :guarded     => ("Guarded", "You’ll see their anniversaries, but not their grudges.")
-  :inscrutable => ("Inscrutable", "You’ll see nothing but their pole.")
-}
-
 view NextBorder(on.close) {
   live nation = game.briefing.nation.next()
 
@@ -97,7 +83,7 @@ view NextBorder(on.close) {
     <p>"How much do they give away?"</p>
     <div class="tempers">
       for temper in Temper.all {
-        (name, detail) = describe(temper)
+        (name, detail) = words.temper_choice(temper)
         <button aria-label={name} on.click={game.move_on(temper)}>
           <b>{name}</b>
           <span>{detail}</span>
