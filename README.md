@@ -1,8 +1,10 @@
 # The Neighbor's Flagpole
 
-A game of deduction across a very small border. Each morning you raise, hold or lower your telescoping flagpole, and the neighbor answers by a secret policy. Work the policy out, predict five responses in a row, and then get both poles down to 3 or lower. There's no reset, so every experiment stays in the history.
+This is a game of deduction across a very small border. Each morning you raise, hold or lower your telescoping flagpole, and the neighbor moves theirs by a secret policy. Work the policy out, predict five of their moves in a row, and then get both poles down to 3 or lower. There's no reset, so every experiment stays in the history.
 
-It's a web page of HTML and SVG, written in Stet. Stet's pages are experimental, and this one has been tried only in Chromium. It needs Node 22.15 or later to build.
+## Starting it
+
+The game is a web page of HTML and SVG, written in Stet. Building it needs Node 22.15 or later.
 
     stet run --watch    # serves it at http://127.0.0.1:8080
     stet test           # runs the tests, some of them in Chromium
@@ -10,141 +12,173 @@ It's a web page of HTML and SVG, written in Stet. Stet's pages are experimental,
     stet prove          # proves the claims
     stet release        # writes the site to site/dist
 
-## How to play
+## Your first mornings
 
-Pick a prediction (keys 1, 2, 3), and then your own move (R, H, L). A policy has three articles, and the first that applies decides the day:
+Each morning, first predict that they'll raise, hold or lower, with the buttons or the keys 1, 2 and 3. Then give your own order, with R, H or L, which ends the day.
+
+Your first neighbor is always candid Grumbold, but its policy is dealt at random. Try this in a new game, reading the news under the picture after each day.
+
+| Press | To | The news begins |
+|-|-|-|
+| 2, then L | predict a hold, and lower | Day 1. We lowered to 7. |
+| 2, then H | predict a hold, and hold | Day 2. We held at 7. |
+| 3, then R | predict a lowering, and raise | Day 3. We raised to 8. |
+
+The rest of the news is what Grumbold did, and the desk says whether you predicted it. The **chronicle** keeps every day, as a chart or as a ledger to filter.
+
+By day 5 you'll have seen bunting, which marks an anniversary. A cloud marks a grudge, and any other day shows their habit. Fill in your guesses under **Your theory**, and the chronicle marks the days that they fit. The notebook then says what your theory expects today, so predict that. If you're stuck, a **spy** will steal an article.
+
+## The rules
+
+A rule that's proved ends with the names of its claims, which are in site/src/rules. Take any other as only tested. [A later section](#what-is-proved-and-what-is-only-tested) says more about both.
+
+### Days and peace
+
+- Poles start at 8, and move one whole step as ordered, from 1 to 12. A move past either end counts as that move, though the pole stays put, so you predict an order and not a height. (Proved: `latest`, `moved`, `Day.followed_by`, `moves_in_steps`.)
+- Until peace, an order adds one day, with your move and your prediction. It changes nothing else but your plan. (Proved: `Posting.plays_to`, `Career.carry_out`.)
+- Five right predictions in a row open the talks for good. There's peace exactly when they're open and both poles are at 3 or lower, so if the poles are already low, the fifth makes peace at once. (Proved: `History.are_talks_open`, `History.is_at_peace`.)
+- Each day needs a prediction until the talks open, and after that it's optional.
+- Each border has one running history, which you can't leave before peace. Nothing that you do removes or changes a past day, a prediction, an audience or a treaty. (Proved: `Career`, `Posting`, `Career.moves_on_to`.)
+
+### The neighbor's policy
+
+A policy has three articles.
 
 1. **The anniversary** comes every 3 to 5 days, and always brings the same move.
-2. **The grudge** follows one kind of offense, and lasts 2 to 4 days. Each new offense starts the count again.
+2. **The grudge** follows one kind of offense, and lasts 2 to 4 days.
 3. **The habit** decides any other day, from the last three days at most.
 
-The **chronicle** shows every day, as a chart or as a ledger to filter. Fill in the blanks of **your theory**, and it's checked against each of those days. A day gets ✓ if it fits, a dot if it doesn't but some way of finishing the theory would give its move and sign, and otherwise ✗. Once it's finished, you can **pencil in** days ahead, and see where the theory says they lead. The ledger lists those in words, apart from its table, so no filter finds them. If you're stuck, a **spy** will steal an article, which replaces yours in the notebook, and which the treaty records. With all three stolen and the talks open, the spy will also show a way down.
+The neighbor keeps to these rules.
 
-Once the talks are open, you can **present your theory** to their ruler, if it's whole and clashes with no day. There's one audience a morning at most, and it spends no day. The ruler considers every way that you could play on until peace. A theory fails on a day if it gets wrong their move, or a sign that their temper shows before peace.
+- It follows the first article that applies. A grudge lasts exactly its own length after the latest offense, so a neighbor stays cross for over 4 days only if it's offended afresh. (Proved: `Policy.answer`.)
+- It decides from earlier days alone, so your move and your prediction can't change that morning's response. (Proved: `History`, `cannot_peek`.)
+- It forgets any move made more than 5 days ago, though the heights remain. It's 5 because some offenses take two days to give. (Proved: `forgets`.)
 
-- If it can never fail, it's **confirmed**, however it's worded. That stands for good, and there are no more audiences.
-- Otherwise you get a **dare**: the fewest moves, none making peace, after which it fails on the next day. Among equally short dares the ruler prefers hold, then lower, then raise, at the first move that differs. On that morning you can pencil the dare in, if it has any moves.
+### What you're told
 
-Peace uncovers the policy, and which days gave offense. The treaty counts and lists the audiences, compares each article with your notebook's or says that it was stolen, and shows **the shortest way** that the game could have gone. With no article stolen, a confirmation earns the Order of the Open Book, or its Grand Cross if it came at the first audience. Finished histories are kept under **Treaties**, which opens at the newest. Pick another from its numbered list, or step to an older or a newer one.
+The page draws a border from a *briefing*, which is a record of all that you may know.
 
-Peace also opens the next border, where you choose how much the neighbor gives away. A new neighbor's offense is neither of the last two neighbors', and the dialog quotes those that are ruled out. An older offense may come back. The habit is any of the nine that the last neighbor didn't have, each as likely, except as below.
+- A neighbor's *temper* decides its signs. A candid one shows which past days were anniversaries and which were grudges, a guarded one shows only the anniversaries, and an inscrutable one shows neither.
+- Until peace, the briefing tells you nothing of the policy beyond the neighbor's moves, those signs, the ruler's replies and what you've stolen. (Proved: `keeps_secret`.)
+- The briefing has the border's real days, streak, talks, peace, theory, plan and audiences, and each stolen article exactly. Each day has its own moves, prediction and sign. (Proved: `Briefing.new`, `entries_of`.)
+- Peace uncovers the policy, every sign, and which days gave offense.
 
-## What the owner has settled
+### Your theory and the spy
 
-- The deal stays as strict as it is. So when "make the same move as them that day" and "fail to hold on their anniversary" are both ruled out, the habit is any of the four that can be dealt, except the last neighbor's, each as likely. Those are the one that reverses our last move, and those that lower if we just held, if our last two moves match, or if we just matched their move. The other six have no policy with another offense that passes the dealer's checks.
-- Some offenses are likelier than others, and a cycle of three moves may bring the poles down.
-- Older builds and unreadable saves stay as they are. An older build may drop a plan or the audiences, or deal a repeated offense, and any change replaces a save that can't be read.
+- The notebook keeps what you write, except over a stolen article or after peace. Filling in one blank changes no other. (Proved: `Posting.revises_to`, `Theory.filled_in`.)
+- Your theory says just what's in its blanks, and is whole once all seven are filled. (Proved: `Theory.anniversary`, `Theory.grudge_if_checkable`, `Theory.policy`.)
+- An article is finished once its own blanks are filled. But a grudge about their anniversary waits for the anniversary too, as the notebook says, even if it was stolen.
+- A day gets ✗ exactly when no way of finishing the theory would give its move and sign. An unfinished article may be finished in any way, whatever is in its blanks so far. So nothing clashes if the finished articles are the true ones. (Proved: `verdict_of`, `truth_never_clashes`.)
+- A whole theory gets ✓ on all the days that it doesn't clash with. (Proved: `verdict_of`.)
+- An unfinished theory gets ✓ where it fits, and a dot where it doesn't but some finishing would.
+- Each day is marked from just that day and those before, so two dots may need different finishings. (Proved: `entries_of`.)
+- A spy copies just the article that you asked for, in place of yours. (Proved: `Posting.steals_to`.)
+- With all three stolen and the talks open, the spy will also pencil in a way down.
 
-## Where the brief was silent
+### Plans
 
-- Poles run from 1 to 12, and start at 8. A move past either end counts as that move, and the pole stays put. So a prediction is of the neighbor's order, and not of its height.
-- Five in a row opens the talks for good. Until then each day needs a prediction, and afterward it's optional. If both poles are already low, the fifth right prediction makes peace at once.
-- The policy is secret until peace, apart from any article that a spy has stolen. Until then the page shows nothing of it beyond the neighbor's moves, the signs that its temper allows and the ruler's replies. A candid neighbor shows which past days were anniversaries and which were grudges, a guarded one shows only the anniversaries, and an inscrutable one shows neither.
-- Each offense's grudge expires, within 4 days. A neighbor may stay cross for longer, for as long as it's offended afresh.
-- Each border has one running history, and only peace ends it.
-- A tab ignores any order within half a second of the last that it took, so that a double click doesn't spend two days. The keys don't play from a blank, or while a dialog or a filter is open.
-- In a blank whose list is closed, R, H, L, 1, 2 and 3 change nothing, and the page says that Esc gets them back. Esc leaves the blank. The arrows, the other keys and an open list work as the browser has them.
-- A plan is kept with its border, so it outlasts a reload and is the same in every tab. Following it uses it up, and straying from it or making peace ends it, whichever tab gives the order. It's hidden, but kept, while the theory is unfinished, even if it's a dare.
-- Each day is marked by itself, so two dots may need different finishings. An unfinished article may be finished in any way, whatever is in its blanks so far. A grudge about their anniversary is unfinished until the anniversary is finished too, as the notebook says, even if it was stolen.
-- A pencilled day shows the anniversary or grudge that the theory expects, even where the neighbor would hide it.
-- An audience is saved with its border, and is never lost or changed. A request for one is dropped if another tab has meanwhile changed the morning, the border or the theory, or had that morning's audience.
-- The day that a dare names may be the one that makes peace. A sign that only peace uncovers doesn't count against a theory, so the chronicle may then show a clash for one that was confirmed. If it does, and the notebook has that theory, a line beside the confirmation says that it got every move right, and missed only hidden signs. An anniversary that's worded another way, with the same days and move, is still that theory's.
-- The treaty compares the notebook as it stood at peace, after which no tab can write in it. An article is unfinished there only if one of its own blanks is empty. Anniversaries with the same days and move are the same.
-- No policy is dealt for which alternating two moves from the start brings both poles to 3 or lower within 60 days. A saved border keeps its policy all the same.
-- A border that was dealt before offenses had to be fresh may repeat one. So only the dialog for the next border says what's ruled out, and the notebook always offers all eight.
+Once your theory is whole, you can **pencil in** days ahead.
+
+- Until peace, pencilling adds a day to the end of the plan, erasing takes off the last, and a dare or the spy's way down replaces it. None of them changes anything else. (Proved: `Posting.replans_to`, `Career.carry_out`.)
+- An order that follows the plan uses up a day of it, and one that strays or makes peace ends it. Nothing else can change the plan. (Proved: `Posting.plays_to`, `Career.carry_out`.)
+- Pencilled days have just the moves and heights that your theory leads to. (Proved: `rehearse`.)
+- They show the anniversary or grudge that the theory expects, even where the neighbor would hide it. The ledger lists them in words, apart from its table, so no filter finds them.
+- A plan is saved with its border, so it outlasts a reload and is the same in every tab. It's hidden, but kept, while the theory is unfinished, even if it's a dare.
+
+### Audiences
+
+You can **present your theory** to their ruler, who considers every way that you could play on until peace. A theory *fails* on a day if it gets wrong their move, or a sign that their temper shows before peace.
+
+- You get an audience exactly when the talks are open, there's no peace yet, and the notebook has the whole theory that you present, with no clash. There's one a morning at most, and none after a confirmation. (Proved: `Posting.grants_audience`, `Posting.presents_to`, `tells_of_obstacle`.)
+- An audience records its day, your theory and the reply. It changes nothing else, and spends no day. (Proved: `Posting.presents_to`.)
+- A theory that can never fail is **confirmed** for good, however it's worded. Any other gets a **dare**, which is the fewest moves, none making peace, after which it fails on the next day. Among equally short dares the ruler prefers hold, then lower, then raise, at the first move that differs. (Proved: `Hearing.deserves`, `Hearing.reply`.)
+- The day that a dare names may be the one that makes peace. You can pencil a dare in on the morning that it's given, if it has any moves.
+- Peace may uncover a sign that clashes with a confirmed theory. If the notebook has that theory, a line beside the confirmation says that it got every move right, and missed only hidden signs. It's still that theory if its anniversary is worded another way, with the same days and move.
+
+### The treaty
+
+- The treaty counts the stolen articles, and counts and lists the audiences.
+- You earn the Order of the Open Book exactly when a theory was confirmed and nothing was stolen, and its Grand Cross if that was at the first audience. Any other honor goes by the number of articles stolen. (Proved: `honor_of`.)
+- The treaty says that an article was stolen exactly when it was. It compares any other with your notebook as that stood at peace. Your finished anniversary is the same exactly when it has the true one's days and move. (Proved: `likeness_of`, `compare`, `Posting.revises_to`.)
+- A grudge or a habit is the same if each blank is, and an article that differs is quoted. The treaty calls an article unfinished only if one of its own blanks is empty.
+- No game is shorter than "Fewest possible", and **The shortest way** is a game of just that length. (Proved: `is_fair`, `Survey`, `Posting.shortest_way`.)
+- Finished histories are kept under **Treaties**, which opens at the newest. You can pick another from its numbered list, or step to an older or a newer one.
+
+### A new neighbor
+
+Peace opens the next border, where you choose the neighbor's temper. The dealer draws policies at random and throws back any that fails a check, so "Fewest possible" and the first three rules here are checked on every deal. What's proved of those is that the checks are right, and that no deal skips them.
+
+- Peace can be reached from the start, in 14 days or fewer. (Proved: `Posting`, `is_fair`, `deal`, `begin`, `Career.moves_on_to`.)
+- Whatever you've done, both poles can still be brought to 3 or lower within 30 days. (Proved: `is_fair`, `Survey`, `follows_from_moves`.)
+- Alternating two moves from the start doesn't bring them there within 60 days. (Proved: `resists_alternating`.)
+- Nor does making one move every day for 60 days, which also never draws one response five times running. No deal skips that check, as `deal` proves, but the check itself is only tested. A cycle of three moves may bring the poles down.
+- The border has the temper that you chose, and starts with no days, theory, plan, stolen article or audience. (Proved: `Career.moves_on_to`.)
+- The offense is neither of the last two neighbors', and the habit isn't the last one's. The list of what's ruled out has just those offenses, each once. (Proved: `Career.moves_on_to`, `deal`, `Career.ruled_out`.)
+- An older offense may come back, and some offenses are likelier than others. Only the dialog for the next border quotes what's ruled out. The notebook always offers all eight, since an older save may repeat one.
+- Each of the other nine habits is as likely, unless "make the same move as them that day" and "fail to hold on their anniversary" are both ruled out. Then six habits have no policy that passes the checks, and each of the other four is as likely, except the last neighbor's. Those are the one that reverses our last move, and those that lower if we just held, if our last two moves match, or if we just matched their move.
+
+### Keys and clicks
+
+- A tab ignores any order within half a second of the last that it took, so that a double click doesn't spend two days.
+- The keys don't play from a blank, or while a dialog or a filter is open.
+- In a blank whose list is closed, R, H, L, 1, 2 and 3 change nothing, and the page says to press Esc, which leaves the blank. The arrows, the other keys and an open list work as the browser has them.
+
+### Saving
+
+- The game is saved in the browser, with its audiences and treaties, and outlasts a crash.
 - The morning's prediction isn't saved. It's dropped by a reload, or when another tab saves anything, even a pencilled day.
-- The game is saved in the browser, where it outlasts a crash, and is shared by its tabs. If another tab has already played the morning that this one shows, its order, pencilling or erasing is dropped and it catches up. Anything that it does at a border that another tab has left is dropped too.
-- While the latest save has failed, a warning stays along the bottom of the window, above any dialog, and says that a reload would lose the unsaved play. It can't be dismissed, and play goes on. The next change tries again, and the warning goes once all is saved. If another tab has saved meanwhile, this one doesn't save over it, and warns until it's reloaded.
-- The save can be read and edited, which is acceptable in a game for one. It includes the policy, so someone who reads it or clears it can cheat, and one that's been edited can give a wrong "Fewest possible", shortest way or past reply.
-- If the save can't be read, the page says so and offers a new game, or the one that an earlier version left. Playing on replaces the save, though its text stays in the browser's storage.
+- While the latest save has failed, a warning stays along the bottom of the window, above any dialog, and says that a reload would lose the unsaved play. It can't be dismissed, and play goes on. The next change tries again, and the warning goes once all is saved.
+- A save is checked each time that it's read. Its days must follow from its policy, its solution must reach peace, and its treaties must be at peace.
+- If it can't be read, the page says so and offers a new game, or the one that an earlier version left. Any change then replaces the save, though its text stays in the browser's storage.
+- A career that was saved before there were plans, audiences or fresh offenses opens with its policies and honors. The rules for a new neighbor and the ruler's past replies aren't checked again, so an older or edited save may not meet them all.
+- An older build drops the plan or the audiences when it saves, if it doesn't know of them, and keeps the rest. It may also deal a repeated offense.
+- The save can be read and edited, which is acceptable in a game for one. It includes the policy, so someone who reads it or clears it can cheat, and an edited one can give a wrong "Fewest possible", shortest way or past reply.
 
-## The rules that it keeps
+### Several tabs
 
-The rules in these tables are **proved**, for every policy and history, by the claims in site/src/rules. The claims judge the neighbor by promises.stet, which states the three articles a second time, apart from the code that plays them. Two gaps apply throughout:
+- A browser's tabs share one game, and one that's refused for being behind catches up.
+- A tab that's a morning behind can't give an order, change the plan or have an audience, and one that's a border behind can't do anything. A request for an audience is also dropped if another tab has changed the theory, or had that morning's audience. (Proved: `Career.carry_out`, `Posting.presents_to`.)
+- If another tab saves while this one has unsaved play, this one doesn't save over it, and warns until it's reloaded.
 
-- The proofs cover the rules of the game, and not the page around them. Passing on your clicks, drawing and wording the results, and saving are only tested.
-- They say that an answer is right, and not that one comes. That a deal or a reply finishes is only tested.
+## What is proved, and what is only tested
 
-| Playing a day | Where |
-|-|-|
-| A pole moves one whole step as ordered, and never goes below 1 or above 12. | `moved`, `Day.followed_by`, `moves_in_steps` |
-| The neighbor decides from earlier days alone. Your move and your prediction can't change that morning's response. | `History`, `cannot_peek` |
-| The neighbor follows the first article that applies. A grudge lasts exactly its own length after the latest offense, and never more than 4 days. | `Policy.answer` |
-| The neighbor forgets any move made more than 5 days ago, though the poles' heights remain. It's 5 because some offenses take two days to give. | `forgets` |
-| There's peace exactly when five predictions in a row have been right, and both poles are at 3 or lower. | `History.is_at_peace` |
-| Until peace, an order adds one day, with your move and your prediction. It uses up a day of your plan if it follows it, and ends the plan if it strays or makes peace. Nothing else changes. | `Posting.plays_to`, `Career.carry_out` |
-| Nothing that you do removes or changes a past day, a prediction, an audience or a treaty. You can't leave a border before peace. | `Career`, `Posting`, `Career.moves_on_to` |
-| A tab that's a morning behind can't give an order, change the plan or have an audience. One that's a border behind can't do anything. | `Career.carry_out` |
+The rules that are marked as proved hold for every policy and history. Their claims judge the neighbor by promises.stet, which states the three articles a second time, apart from the code that plays them. The proofs leave three gaps, which are only tested.
 
-The dealer draws policies at random, and throws back any that fails a check. So the first four rules below are checked on every deal. What's proved is that the checks are right, and that no deal skips them.
+- They don't cover the page. Passing on your clicks and keys, with the morning that was shown, is only tested, and so are the words, the figures, the drawings and saving.
+- They say that an answer is right, and not that one comes. Tests show that the dealer finds a policy for every habit and after any two offenses. It goes by a table of which habits and offenses go together, which a test compares with its checks, and it's proved that no deal is asked for that the table rules out. test/audience.py expects the ruler to reply within a second, after 1,000 days, in the hardest case that we know.
+- They take as given that a candid or guarded neighbor shows the right sign for each article.
 
-| A new neighbor | Where |
-|-|-|
-| Peace can be reached from the start, in 14 days or fewer. | `Posting`, `is_fair`, `deal`, `begin`, `Career.moves_on_to` |
-| No game is shorter than "Fewest possible", and "The shortest way" is a game of just that length. | `is_fair`, `Survey`, `Posting.shortest_way` |
-| Whatever you've done, both poles can still be brought to 3 or lower within 30 days. | `is_fair`, `Survey`, `follows_from_moves` |
-| Alternating two moves from the start doesn't bring both poles to 3 or lower within 60 days. | `resists_alternating` |
-| Its offense is neither of the last two neighbors', and its habit isn't the last one's. The list of what's ruled out has just those offenses, each once. | `Career.moves_on_to`, `deal`, `Career.ruled_out` |
-| It has the temper that you chose, and starts with no days, theory, plan, stolen article or audience. | `Career.moves_on_to` |
+The other rules are only tested too, though no test runs an older build, or a save that's been edited to cheat. Most tests are examples, and these go further.
 
-| Your notebook and plan | Where |
-|-|-|
-| The notebook keeps what you write, except over a stolen article or after peace. Filling in one blank changes no other. | `Posting.revises_to`, `Theory.filled_in` |
-| A spy copies just the article that you asked for. | `Posting.steals_to` |
-| Your theory says just what's in its blanks, and is whole once all seven are filled. | `Theory.anniversary`, `Theory.grudge`, `Theory.policy` |
-| A whole theory fits exactly the days whose move and sign it gets right, and gets no dots. | `Theory.verdict` |
-| Any theory clashes with exactly the days whose move and sign no way of finishing it would give. So it never clashes if its finished articles are the true ones. Any other day gets ✓ or a dot, and for an unfinished theory, which of those is only tested. | `Theory.verdict`, `truth_never_clashes` |
-| Until peace, pencilling adds a day to the end of your plan, erasing takes off the last, and a dare or the spy's way down replaces it. None of them changes anything else, and only they or an order can change the plan. | `Posting.replans_to`, `Career.carry_out` |
-| Pencilled days have just the moves and heights that your theory leads to. | `rehearse` |
-
-| Audiences and the treaty | Where |
-|-|-|
-| You get an audience exactly when the talks are open, there's no peace yet, and the notebook has the whole theory that you present, with no clash. There's one a morning at most, and none after a confirmation. | `Posting.grants_audience`, `Posting.presents_to` |
-| An audience records its day, your theory and the reply, and changes nothing else. | `Posting.presents_to` |
-| The ruler never lies. A confirmed theory can't fail before peace, however you play on. A dare makes no peace, and your theory fails on the day after it. It's the shortest dare, and the ruler's preferred one of that length. | `Hearing.deserves`, `Hearing.reply` |
-| You earn the Open Book exactly when a theory was confirmed and nothing was stolen, and its Grand Cross if that was at the first audience. Any other honor goes by the number of articles stolen. | `honor_of` |
-| The treaty says that an article was stolen exactly when it was, and then doesn't compare it with yours. | `likeness_of` |
-| Unless it was stolen, the treaty calls your finished anniversary the same exactly when it has the true one's days and move. | `likeness_of`, `compare` |
-
-The page draws a border from a *briefing*, which is a record of all that the player may know.
-
-| What you're told | Where |
-|-|-|
-| Until peace, the briefing keeps the secret. It tells you nothing of the policy beyond the neighbor's moves, the signs that its temper shows, the ruler's replies and what you've stolen. | `keeps_secret` |
-| The briefing has the border's real days, streak, talks, peace, theory, plan and audiences, and each stolen article exactly. | `Briefing.new` |
-| Each day in the chronicle has its own moves, prediction and sign. Your theory's mark for a day depends on just that day and those before. | `Posting.entries` |
-
-These are **checked at run time**.
-
-- A saved game is read only if its days follow from its policy, its solution reaches peace and its treaties are at peace. The rules for a new neighbor and the ruler's past replies aren't checked again, so an older or edited save may not meet them all.
-- Each deal throws back a policy if one move, made every day for 60 days, brings the poles down or draws one response five times running. It's proved that no deal skips that check, and the check itself is only tested.
-
-These are **only tested**.
-
-- The page shows no more than the briefing. game.stet gives the views a policy or the offenses that are ruled out only at peace, and a way down only once all three articles are stolen. secrecy.tests swaps the neighbor for others who have shown the same, and compares the page's words, and each element's place, class, style, shape, position, color and title. That's after four days at each temper, and it compares words and classes with the talks open too, at a second border, at the question before an audience, and after the same dare from different neighbors.
-- test/secrecy.py compares the page's whole HTML in the same way, for neighbors, histories, theories, plans and spies that it draws. It tries each temper at four stages, at the first border and a later one, and opens the ledger, a filter and each dialog that there is before peace. Its histories have 9 days at most, and it doesn't look at timing.
-- The words of each offense, reprisal and habit name the right case.
-- A candid or guarded neighbor does show its signs, with the right one for each article. The proved rules that mention signs take that as given.
-- The dealer finds a policy, for every habit and after any two offenses, and each habit that's left is as likely. It goes by a table of which habits and offenses go together, which a test compares with the dealer's checks, trying every policy wherever the table says no. It's proved that no deal is asked for that the table rules out.
-- That the dialog for the next border quotes what's ruled out, and when a confirmed theory's clashes are explained.
-- The ruler's reply comes within a second. test/audience.py times the hardest case that we know of, after 1,000 days, which takes about half of that.
-- The words of a reply, with the day that a dare names, the reason that's given when there's no audience, and that "Pencil in the dare" passes on the dare's moves.
-- How the treaty compares a grudge or a habit, which articles it calls unfinished, and what it quotes.
-- The check on repeating one move agrees with 200 days of play, for every policy.
-- The numbers and signs of pencilled days, and that every tab shows the saved plan.
-- The ledger has the same pencilled days and offenses as the chart, and every column is whole at 1280 by 800.
-- A career that was saved before plans were, or before audiences were, still opens with its honors. site/src/golden has one of each. A build from before then drops the plan or the audiences if it saves, and keeps the rest.
-- A career whose neighbors share an offense still opens, with its policies. site/src/golden has one of those too. A tab that's still running a build from before offenses had to be fresh may deal a repeat.
+- Two tests check that the page shows no more than the briefing, by swapping the neighbor for others who have shown the same. secrecy.tests compares words and drawings. test/secrecy.py compares the whole HTML, at each temper and with each dialog open, for drawn histories of up to 9 days. Neither looks at timing.
+- An unfinished theory's marks are compared with every way of finishing it, for drawn theories.
+- The check on repeating one move is compared with 200 days of play, for every policy.
+- The ledger is compared with the chart's pencilled days and offenses, and has every column whole at 1280 by 800.
 - The warning about saving shows exactly when a reload would lose something, in drawn runs of play during which storage fills and is freed.
-- Everything else on the page: that it passes on the move and the prediction that were chosen and the morning that it showed, that a day needs a prediction until the talks open, the figures, the drawings, the keys and what they do in a blank, choosing among the treaties, the half second between orders, saving, and two tabs at once. test/crash.py kills Chromium in the middle of a game.
+- test/crash.py kills Chromium in the middle of a game, and expects to find every day.
 
 ## Known limits
 
 - In a window 320 pixels wide, the Lower buttons stick out of the desk.
 - In a short window, the warning about saving can cover the desk's buttons until the page is scrolled.
+- Stet's pages are experimental, and this one has been tried only in Chromium.
 
 ## The code
 
-site/src/rules has the game, with no vars or views. Its proofs/ has the lemmas about the dealer's search, the ruler's, and the marks of an unfinished theory. game.stet has the page's state, views/ draws it from a briefing, and clauses.stet and words.stet have the wording. saved/ records the layout of a saved game. In test/, chromium.py drives the browser for the three scripts, and neighbors.py is a plain model that writes their saves.
+The code is in site/src, and saved/ records the layout of a saved game.
 
-The page uses Stet's look, icons, dialogs, tabs, shortcuts and extra/data_table. It leaves some parts that might have fitted. Treaties has a select and not widgets/tabs, since a career outgrows one row. The chart doesn't use extra/zoomable, since it grows in one direction and only has to scroll. News of each day stays in a fixed line and not in widgets/toasts, since it's worth reading until the next move. Nor is the warning about saving a toast, since those can be dismissed. A chart column's hint is an SVG title and not widgets/tooltips, since the ledger gives the keyboard the same facts about every day, past or pencilled. Audiences are a list and not a data table, since each is a few sentences, with nothing to sort or filter by.
+- rules/ has the game, with no vars or views. posting.stet has what you can do at a border, and briefing.stet has what you're told. theory.stet keeps the blanks, and verdict.stet marks the days. The lemmas are in rules/proofs/.
+- game.stet has the page's state, and views/ draws it from a briefing. The views get a policy or the offenses that are ruled out only at peace.
+- clauses.stet words a policy. words.stet words the news, the signs, the ruler's replies, the citations, the tempers and both questions. Labels, short remarks and the help are in the views that show them, and the nations' names are in rules/nations.stet.
+- Tests sit beside what they test, except for saving.tests, two_tabs.tests and secrecy.tests, which cover the whole page. rules/helpers.tests builds borders, playing.tests drives the page, and golden/ has saves from earlier versions.
+- In the project's test/, chromium.py drives the browser for the three scripts, and neighbors.py is a plain model that writes their saves.
+
+promises.stet, the other spec functions, the tests' slow models and neighbors.py repeat the code in order to check it, so don't merge them with it.
+
+The page uses Stet's look, icons, dialogs, tabs, shortcuts and extra/data_table. It leaves some parts that might have fitted.
+
+- Treaties has a select and not widgets/tabs, since a career outgrows one row.
+- The chart doesn't use extra/zoomable, since it grows in one direction and only has to scroll.
+- The news and the warning about saving aren't widgets/toasts, since both have to stay in sight.
+- A chart column's hint is an SVG title and not widgets/tooltips, since the ledger gives the keyboard the same facts.
+- Audiences are a list and not a data table, since each is a few sentences, with nothing to sort or filter by.

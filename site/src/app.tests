@@ -1,6 +1,7 @@
 // The page as a whole.
-import test_tabs { css, open_tab }
-import ./playing { open_after, play, text_of, write_theory }
+import test_tabs { css, open_tab, wait }
+import ./playing { open_after, open_at, play, text_of, write_theory }
+import ./rules/career
 import ./rules/helpers { winning_moves }
 
 with test_tabs
@@ -12,6 +13,27 @@ test "a first visit deals a neighbor, and a reload doesn't reset the history" {
   news = text_of(tab, ".gazette")
   tab.reload()
   expect tab.is_visible("Morning of day 3") and text_of(tab, ".gazette") == news
+}
+
+// These seeds deal each of the ten habits.
+test "the first mornings go as README.md shows, whichever neighbor is dealt" {
+  set_time_limit(120s)
+  tab = open_at(career.begin(Size(each(0..10))))
+  mornings = [
+    ("2", "l", "Day 1. We lowered to 7."),
+    ("2", "h", "Day 2. We held at 7."),
+    ("3", "r", "Day 3. We raised to 8."),
+  ]
+
+  for (prediction, order, news) in mornings {
+    tab.press(prediction)
+    tab.press(order)
+    wait(1s)
+    expect text_of(tab, ".gazette").starts_with("{news} Grumbold ")
+  }
+
+  play(tab, "hh", predicted: "hh")
+  expect tab.count(css(".day[data-sign=bunting]")) > 0
 }
 
 test "random clicking breaks nothing" {
